@@ -1,0 +1,69 @@
+// Rewrites a phrase into its spelling: the form in which it's compared with other phrases.
+import unicode
+import ./recipe { Recipe, Tidy }
+
+pub type Tidier { steps: List<Tidy>, fillers: Set<Text>, long_forms: Map<Text, Text> }
+
+pub fn Tidier.new(recipe: Recipe) -> Tidier {
+  Tidier {
+    steps: recipe.tidying.filter(step => step.is_on).map(step => step.kind),
+    fillers: Set.of(unicode.words(recipe.fillers.replace(",", " ")).map(w => unicode.lower(w))),
+    long_forms: Map.of_pairs(recipe.short_forms.lines().filter_map(line => read_short_form(line))),
+  }
+}
+
+// Reads a line such as "mgr = manager". The short form has to be a single word.
+pub fn read_short_form(line: Str) -> (Text, Text)? {
+  (before, some(after)) = line.cut('=') else return none
+  [short] = unicode.words(before) else return none
+  long = unicode.trim(after)
+  if long.is_empty() { none } else { (unicode.lower(short), long) }
+}
+
+pub fn Tidier.spelling(self, phrase: Str) -> Text {
+  var spelling = single_spaced(phrase)
+  for step in @steps { spelling = @apply(step, spelling) }
+  spelling
+}
+
+pub fn Tidier.apply(self, step: Tidy, text: Str) -> Text {
+  rewritten = single_spaced(match step {
+    :fold_case => unicode.fold_full(text)
+    :strip_accents => without_accents(text)
+    :drop_punctuation => without_punctuation(text)
+    :drop_fillers => unicode.words(text).filter(word => not @is_filler(word)).join(" ")
+    :expand => unicode.words(text).map(word => @expanded(word)).join(" ")
+    :sort_words => unicode.words(text).sorted().join(" ")
+  })
+
+  // If steps could erase a phrase, "???" and "I work" would end up with the same spelling.
+  if rewritten.is_empty() { text } else { rewritten }
+}
+
+fn Tidier.is_filler(self, word: Str) -> Bool { @fillers.has(unicode.lower(word)) }
+
+fn Tidier.expanded(self, word: Str) -> Text { @long_forms.get(unicode.lower(word)) else word }
+
+pub fn single_spaced(text: Str) -> Text { unicode.words(text).join(" ") }
+
+// Only the accents of Latin, Greek and Cyrillic go, since other scripts write vowels as marks.
+fn without_accents(text: Str) -> Text {
+  if text.bytes.all(byte => byte < 128) { return text }
+  var plain = ""
+  for letter in unicode.nfd(text).chars {
+    if letter is not '\u{300}'..='\u{36f}' { plain.push_char(letter) }
+  }
+
+  unicode.nfc(plain)
+}
+
+// Points and apostrophes close up, as in "R.N." and "I'm", while other signs part two words.
+fn without_punctuation(text: Str) -> Text {
+  var plain = ""
+  for letter in text.chars {
+    if letter is '.' | '\'' | '’' { continue }
+    plain.push_char(if unicode.is_word_char(letter) { letter } else { ' ' })
+  }
+
+  plain
+}
