@@ -1,0 +1,35 @@
+fn typos(a: Str, b: Str, limit: Int) -> Int? { typos_between(Spelling(a), Spelling(b), limit) }
+
+test "each kind of typo counts once" {
+  for slip in ["nurs", "nursse", "nerse", "nusre", "nursé"] { expect typos(slip, "nurse", 2) == 1 }
+  expect typos("nurse", "nurse", 0) == 0
+  expect typos("elektrican", "electrician", 2) == 2
+  expect typos("elektrican", "electrician", 1) is none
+}
+
+test "longer spellings are forgiven more, and numbers nothing" {
+  expect ["ceo", "cook", "teacher", "engineer"].map(s => Spelling(s).allowance(3)) == [0, 1, 1, 2]
+  expect Spelling("physiotherapist").allowance(2) == 2
+  expect Spelling("grade 3 teacher").allowance(2) == 0
+}
+
+// The definition, with no table and no shortcuts.
+fn slow_distance(a: [u8], b: [u8]) -> Int {
+  if a.is_empty() or b.is_empty() { return a.size + b.size }
+  change = slow_distance(a[1..], b[1..]) + (if a[0] == b[0] { 0 } else { 1 })
+  best = min(change, min(slow_distance(a[1..], b), slow_distance(a, b[1..])) + 1)
+  is_swap = a.size > 1 and b.size > 1 and a[0] == b[1] and a[1] == b[0]
+  if is_swap { min(best, slow_distance(a[2..], b[2..]) + 1) } else { best }
+}
+
+// Words of few letters are often near each other.
+type Letter = a | b | c | d
+type Word = List<Letter> where it.size <= 6
+
+test "the distance matches its definition" (first: Word, second: Word) {
+  (a, b) = (first.map(letter => letter.name).join(""), second.map(letter => letter.name).join(""))
+  distance = slow_distance(a, b)
+  for limit in 0..=3 {
+    expect typos(a, b, limit) == (if distance <= limit { some(distance) } else { none })
+  }
+}
