@@ -13,16 +13,47 @@ pub fn Splitter.new(separators: Str, protected: Str) -> Splitter {
   }
 }
 
+// A phrase, and the bytes of the answer that it came from.
+type Piece { phrase: Text, start: Int, end: Int }
+
 // Returns the phrases as they were typed, without the spaces around them.
 pub fn Splitter.split(self, answer: Str) -> List<Text> {
+  @pieces(answer).map(piece => piece.phrase)
+}
+
+// Cuts out just the chosen phrases, and leaves each stretch between them as it was typed.
+pub fn Splitter.cut_around(self, answer: Str, chosen: Set<Text>) -> List<Text> {
+  claim every phrase in @split(answer) {
+    if chosen.has(phrase) { result.has(phrase) }
+  }
+
+  pieces = @pieces(answer)
+  var parts = List<Text>(), first = 0
+  for at, piece in pieces {
+    invariant every seen in pieces[..at] {
+      if chosen.has(seen.phrase) { parts.has(seen.phrase) }
+    }
+
+    if chosen.has(piece.phrase) {
+      parts.push(piece.phrase)
+      first = at + 1
+    } else if at + 1 == pieces.size or chosen.has(pieces[at + 1].phrase) {
+      parts.push(unicode.trim(answer[pieces[first].start..piece.end]))
+    }
+  }
+
+  parts
+}
+
+fn Splitter.pieces(self, answer: Str) -> List<Piece> {
   letters = lowered(answer)
   offsets = char_offsets(answer)
-  var phrases = List<Text>(), start = 0, at = 0
+  var pieces = List<Piece>(), start = 0, at = 0
   while at < letters.size {
     if longest_match(letters, at, @protected) is some(length) {
       at += length
     } else if longest_match(letters, at, @separators) is some(length) {
-      add_phrase(edit phrases, answer[offsets[start]..offsets[at]])
+      add_piece(edit pieces, answer, offsets[start], offsets[at])
       at += length
       start = at
     } else {
@@ -30,16 +61,16 @@ pub fn Splitter.split(self, answer: Str) -> List<Text> {
     }
   }
 
-  add_phrase(edit phrases, answer[offsets[start]..])
+  add_piece(edit pieces, answer, offsets[start], answer.size)
 
   // An answer such as "/" is all separators, but it's still something that a person typed.
-  if phrases.is_empty() { add_phrase(edit phrases, answer) }
-  phrases
+  if pieces.is_empty() { add_piece(edit pieces, answer, 0, answer.size) }
+  pieces
 }
 
-fn add_phrase(edit phrases: List<Text>, text: Str) {
-  phrase = unicode.trim(text)
-  if not phrase.is_empty() { phrases.push(phrase) }
+fn add_piece(edit pieces: List<Piece>, answer: Str, start: Int, end: Int) {
+  phrase = unicode.trim(answer[start..end])
+  if not phrase.is_empty() { pieces.push(Piece { phrase, start, end }) }
 }
 
 fn lowered(text: Str) -> List<Char> {

@@ -1,0 +1,165 @@
+// All that a person has decided. Decisions are kept by the text that was typed, and never by a
+// spelling or a cluster, so no step can change what they refer to.
+import json { Json }
+import unicode
+import ./recipe { Recipe }
+import ./splitting { Splitter }
+import ./tidying { single_spaced }
+
+pub data Codebook {
+  recipe: Recipe,
+  // The category that a person gave each phrase.
+  decisions: Map<Text, Text>,
+  // Phrases that a person has said mustn't be coded automatically.
+  held: Set<Text> = Set(),
+  // Answers that a person has coded a part of, cut around those parts.
+  cuts: Map<Text, List<Text>> = Map(),
+}
+
+pub Codebook is Json
+
+pub fn Codebook.new() -> Codebook { Codebook { recipe: Recipe {}, decisions: Map() } }
+
+pub fn Codebook.splitter(self) -> Splitter {
+  if @recipe.splits { Splitter(@recipe.separators, @recipe.never_split) } else { Splitter("", "") }
+}
+
+// An answer before any step has run. A part that has a decision is never split any further.
+pub fn Codebook.parts(self, answer: Str) -> List<Text> { parts_in(@cuts, answer) }
+
+fn parts_in(cuts: Map<Text, List<Text>>, answer: Str) -> List<Text> {
+  cuts.get(answer) else [answer]
+}
+
+// Gives the phrases a category, wherever the present steps find them in these answers.
+pub fn Codebook.assign(edit self, phrases: Set<Text>, category: Str, answers: Set<Text>) {
+  claim every phrase in phrases { @decisions.get(phrase) == category }
+  claim every answer in answers { (old self).is_cut_around(phrases, answer, @parts(answer)) }
+
+  // No earlier work is lost.
+  claim every other: Text {
+    phrases.has(other) or @decisions.get(other) == old @decisions.get(other)
+  }
+
+  claim every answer: Text { (old self).keeps_hand_work(answer, @parts(answer)) }
+
+  @cuts = @cuts_around(phrases, answers)
+  @held.remove_all(phrases)
+  set_all(edit @decisions, phrases, category)
+}
+
+// Whether `parts` has each of the phrases that the steps would split out of this answer.
+pub spec fn Codebook.is_cut_around(self, phrases: Set<Text>, answer: Str, parts: [Text]) -> Bool {
+  every part in @parts(answer) {
+    @decisions.has(part) or every phrase in @splitter().split(part) {
+      if phrases.has(phrase) { parts.has(phrase) }
+    }
+  }
+}
+
+pub spec fn Codebook.keeps_hand_work(self, answer: Str, parts: [Text]) -> Bool {
+  every part in @parts(answer) {
+    if @decisions.has(part) { parts.has(part) }
+  }
+}
+
+fn set_all(edit decisions: Map<Text, Text>, phrases: Set<Text>, category: Str) {
+  claim every phrase in phrases { decisions.get(phrase) == category }
+  claim every other: Text {
+    phrases.has(other) or decisions.get(other) == old decisions.get(other)
+  }
+
+  for phrase in phrases { decisions[phrase] = category }
+}
+
+fn Codebook.cuts_around(self, phrases: Set<Text>, answers: Set<Text>) -> Map<Text, List<Text>> {
+  claim every answer in answers { @is_cut_around(phrases, answer, parts_in(result, answer)) }
+  claim every answer: Text { @keeps_hand_work(answer, parts_in(result, answer)) }
+
+  splitter = @splitter()
+  var cuts = @cuts
+  for answer in answers {
+    invariant every done in answers {
+      _rest.has(done) or @is_cut_around(phrases, done, parts_in(cuts, done))
+    }
+
+    invariant every other: Text { @keeps_hand_work(other, parts_in(cuts, other)) }
+
+    parts = @parts_around(phrases, answer, splitter)
+    if parts != parts_in(cuts, answer) { cuts[answer] = parts }
+  }
+
+  cuts
+}
+
+fn Codebook.parts_around(self, phrases: Set<Text>, answer: Str, splitter: Splitter) -> List<Text> {
+  proved require identical(splitter, @splitter())
+  claim @is_cut_around(phrases, answer, result) and @keeps_hand_work(answer, result)
+
+  before = @parts(answer)
+  var parts = List<Text>()
+  for at, part in before {
+    invariant every done in before[..at] {
+      if @decisions.has(done) {
+        parts.has(done)
+      } else {
+        every phrase in splitter.split(done) {
+          if phrases.has(phrase) { parts.has(phrase) }
+        }
+      }
+    }
+
+    if @decisions.has(part) {
+      parts.push(part)
+    } else {
+      parts += splitter.cut_around(part, phrases)
+    }
+  }
+
+  parts
+}
+
+// Takes the phrases out of their categories, and leaves them for a person to code.
+pub fn Codebook.send_back(edit self, phrases: Set<Text>) {
+  claim every phrase: Text {
+    @decisions.get(phrase) == (if phrases.has(phrase) { none } else { old @decisions.get(phrase) })
+  }
+
+  @decisions.retain((phrase, _) => not phrases.has(phrase))
+  @held.add_all(phrases)
+  @drop_unused_cuts()
+}
+
+// If the new name is that of another category, this merges the two.
+pub fn Codebook.rename(edit self, category: Str, new_name: Str) {
+  claim every phrase, was in old @decisions {
+    @decisions.get(phrase) == (if was == category { new_name } else { was })
+  }
+
+  for _, edit name in @decisions {
+    if name == category { name = new_name }
+  }
+}
+
+pub fn Codebook.delete(edit self, category: Str) {
+  claim every phrase, was in old @decisions {
+    @decisions.get(phrase) == (if was == category { none } else { some(was) })
+  }
+
+  @decisions.retain((_, name) => name != category)
+  @drop_unused_cuts()
+}
+
+fn Codebook.drop_unused_cuts(edit self) {
+  @cuts.retain((_, parts) => parts.any(part => @decisions.has(part)))
+}
+
+pub fn Codebook.categories(self) -> List<Text> {
+  Set.of(@decisions.values()).into_list().sorted_by(name => unicode.name_key(name))
+}
+
+// The category that a typed name means, so that "nurse " doesn't start a second "Nurse".
+pub fn category_named(typed: Str, categories: [Text]) -> Text {
+  name = single_spaced(typed)
+  categories.first_where(other => unicode.name_key(other) == unicode.name_key(name)) else name
+}
