@@ -28,3 +28,7 @@ pub data Recipe {
 }
 
 pub Recipe is Json
+
+pub fn Recipe.allowed_typos(self) -> Int {
+  if @gathers { @max_typos } else { 0 }
+}

@@ -1,0 +1,92 @@
+// Codes a phrase automatically, by the decisions that a person made about others like it.
+import ./codebook { Codebook }
+import ./nearest { Example, nearest_labels }
+import ./tidying { Tidier }
+import ./typos { Spelling, typos_between }
+
+pub type Verdict =
+  | by_hand(category: Text)
+  | matched(category: Text)
+  | tied(categories: List<Text>)
+  | open
+
+pub fn Verdict.category(self) -> Text? {
+  match self {
+    :by_hand(category) | :matched(category) => category
+    :tied(_) | :open => none
+  }
+}
+
+// Only a person's decisions are examples, so one automatic match can't lead to another.
+pub type Matcher {
+  pub readonly decisions: Map<Text, Text>,
+  held: Set<Text>,
+  tidier: Tidier,
+  max_typos: Int,
+  examples: List<Example>,
+}
+  claim are_examples_of(@examples, @decisions, @tidier)
+
+spec fn are_examples_of(examples: [Example], decisions: Map<Text, Text>, tidier: Tidier) -> Bool {
+  examples.size == decisions.size and every i in 0..examples.size {
+    identical(examples[i], example_for(decisions.key_at(i), decisions.value_at(i), tidier))
+  }
+}
+
+fn example_for(phrase: Str, category: Str, tidier: Tidier) -> Example {
+  Example { spelling: Spelling(tidier.spelling(phrase)), label: category }
+}
+
+pub fn Matcher.new(book: Codebook) -> Matcher {
+  claim identical(result.decisions, book.decisions)
+
+  (decisions, tidier) = (book.decisions, Tidier(book.recipe))
+  var examples = List<Example>()
+  for at in 0..decisions.size {
+    invariant examples.size == at and every i in 0..at {
+      identical(examples[i], example_for(decisions.key_at(i), decisions.value_at(i), tidier))
+    }
+
+    examples.push(example_for(decisions.key_at(at), decisions.value_at(at), tidier))
+  }
+
+  Matcher { decisions, held: book.held, tidier, max_typos: book.recipe.allowed_typos(), examples }
+}
+
+// How many typos it takes to reach a decided phrase, or none if that's more than are forgiven.
+spec fn Matcher.distance(self, phrase: Str, example: Example) -> Int? {
+  spelling = Spelling(@tidier.spelling(phrase))
+  typos_between(spelling, example.spelling, spelling.allowance(@max_typos))
+}
+
+// Whether the phrase is near this category, and strictly nearer to it than to any other.
+pub spec fn Matcher.is_clearly(self, phrase: Str, category: Str) -> Bool {
+  any example in @examples {
+    example.label == category
+      and @distance(phrase, example) is some(typos)
+      and every other in @examples {
+        other.label == category or (@distance(phrase, other) else typos + 1) > typos
+      }
+  }
+}
+
+// What an automatic verdict may be. The very wording that a person decided on gets her category.
+// Any other gets a category only if no other is as close, and she hasn't held it back.
+pub spec fn Matcher.allows(self, phrase: Str, verdict: Verdict) -> Bool {
+  if @decisions.get(phrase) is some(decided) { return verdict == :matched(decided) }
+  match verdict {
+    :by_hand(_) => false
+    :matched(category) => @is_clearly(phrase, category) and not @held.has(phrase)
+    :tied(_) | :open => true
+  }
+}
+
+pub fn Matcher.verdict(self, phrase: Str) -> Verdict {
+  claim @allows(phrase, result)
+
+  if @decisions.get(phrase) is some(category) { return :matched(category) }
+  spelling = Spelling(@tidier.spelling(phrase))
+  nearest = nearest_labels(spelling, @examples, spelling.allowance(@max_typos))
+  if nearest.size > 1 { return :tied(nearest.keys().sorted()) }
+  if nearest.is_empty() or @held.has(phrase) { :open } else { :matched(nearest.key_at(0)) }
+}
