@@ -1,0 +1,129 @@
+// Applies a codebook to a wave.
+import ./codebook { Codebook }
+import ./matching { Matcher, Verdict }
+import ./splitting { Splitter }
+import ./wave { Wave }
+
+// One thing that a respondent named.
+pub data Mention { phrase: Text, verdict: Verdict }
+
+pub data Respondent { key id: Text, answers: List<Text>, mentions: List<Mention> }
+
+// Whether each part of the answer that a person coded is there, with the category that she gave
+// it. This doesn't read the recipe, so what it asks for is the same whatever the steps are.
+spec fn keeps_assignments(book: Codebook, answer: Str, mentions: [Mention]) -> Bool {
+  every part in book.parts(answer) { has_assignment(book, part, mentions) }
+}
+
+spec fn has_assignment(book: Codebook, part: Str, mentions: [Mention]) -> Bool {
+  category = book.decisions.get(part) else return true
+  any mention in mentions {
+    mention.phrase == part and mention.verdict == :by_hand(category)
+  }
+}
+
+spec fn are_sound(mentions: [Mention], matcher: Matcher) -> Bool {
+  every mention in mentions {
+    match mention.verdict {
+      :by_hand(category) => matcher.decisions.get(mention.phrase) == category
+      else => matcher.allows(mention.phrase, mention.verdict)
+    }
+  }
+}
+
+pub fn code_wave(wave: Wave, book: Codebook) -> List<Respondent> {
+  claim lists_everyone(result, wave, wave.respondents.size)
+  claim every respondent in result {
+    every answer in respondent.answers { keeps_assignments(book, answer, respondent.mentions) }
+  }
+
+  claim every respondent in result { are_sound(respondent.mentions, Matcher(book)) }
+
+  // Nothing ever overrules a person, or leaves uncoded a phrase that she has decided on.
+  claim every respondent in result {
+    every mention in respondent.mentions {
+      if book.decisions.get(mention.phrase) is some(hers) { mention.verdict.category() == hers }
+    }
+  }
+
+  (matcher, splitter) = (Matcher(book), book.splitter())
+
+  // Most answers are given many times, so each is coded just once.
+  var known = Map<Text, List<Mention>>(), coded = List<Respondent>()
+  for at in 0..wave.respondents.size {
+    invariant is_well_coded(known, book, matcher) and lists_everyone(coded, wave, at)
+    invariant every respondent in coded {
+      are_sound(respondent.mentions, matcher) and every answer in respondent.answers {
+        keeps_assignments(book, answer, respondent.mentions)
+      }
+    }
+
+    answers = wave.respondents.value_at(at)
+    mentions = code_answers(answers, book, matcher, splitter, edit known)
+    coded.push(Respondent { id: wave.respondents.key_at(at), answers, mentions })
+  }
+
+  coded
+}
+
+spec fn lists_everyone(coded: [Respondent], wave: Wave, count: Int) -> Bool {
+  coded.size == count and count <= wave.respondents.size and every i in 0..count {
+    coded[i].id == wave.respondents.key_at(i) and coded[i].answers == wave.respondents.value_at(i)
+  }
+}
+
+spec fn is_well_coded(known: Map<Text, List<Mention>>, book: Codebook, matcher: Matcher) -> Bool {
+  every answer, mentions in known {
+    keeps_assignments(book, answer, mentions) and are_sound(mentions, matcher)
+  }
+}
+
+fn code_answers(
+  answers: [Text],
+  book: Codebook,
+  matcher: Matcher,
+  splitter: Splitter,
+  edit known: Map<Text, List<Mention>>,
+) -> List<Mention> {
+  proved require identical(matcher.decisions, book.decisions)
+    and is_well_coded(known, book, matcher)
+  claim is_well_coded(known, book, matcher) and are_sound(result, matcher)
+  claim every answer in answers { keeps_assignments(book, answer, result) }
+
+  var mentions = List<Mention>()
+  for at, answer in answers {
+    invariant is_well_coded(known, book, matcher) and are_sound(mentions, matcher)
+    invariant every done in answers[..at] { keeps_assignments(book, done, mentions) }
+
+    if not known.has(answer) { known[answer] = code_answer(answer, book, matcher, splitter) }
+    mentions.extend(known[answer])
+  }
+
+  mentions
+}
+
+fn code_answer(answer: Str, book: Codebook, matcher: Matcher, splitter: Splitter) -> List<Mention> {
+  proved require identical(matcher.decisions, book.decisions)
+  claim keeps_assignments(book, answer, result) and are_sound(result, matcher)
+
+  parts = book.parts(answer)
+  var mentions = List<Mention>()
+  for at, part in parts {
+    invariant are_sound(mentions, matcher)
+    invariant every done in parts[..at] { has_assignment(book, done, mentions) }
+
+    if book.decisions.get(part) is some(category) {
+      mentions.push(Mention { phrase: part, verdict: :by_hand(category) })
+    } else {
+      mentions += match_each(splitter.split(part), matcher)
+    }
+  }
+
+  mentions
+}
+
+fn match_each(phrases: [Text], matcher: Matcher) -> List<Mention> {
+  claim are_sound(result, matcher)
+
+  phrases.map(phrase => Mention { phrase, verdict: matcher.verdict(phrase) })
+}

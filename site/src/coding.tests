@@ -1,0 +1,77 @@
+import ./helpers { book_of, wave_of }
+import ./recipe { Recipe }
+
+fn mentions_of(answer: Str, book: Codebook) -> List<(Text, Verdict)> {
+  code_wave(wave_of([answer]), book)[0].mentions.map(mention => (mention.phrase, mention.verdict))
+}
+
+test "a hand-made assignment outranks the spelling" {
+  book = book_of([("Nurse", "Nurse"), ("NURSE", "Nurse"), ("nurse", "Nanny")])
+  expect mentions_of("nurse", book) == [("nurse", :by_hand("Nanny"))]
+}
+
+test "an assignment inside an answer survives the split being turned off" {
+  var book = Codebook()
+  book.assign(Set.of(["nurse"]), "Nurse", Set.of(["nurse, cook and baker"]))
+  book.recipe.splits = false
+  expect mentions_of("nurse, cook and baker", book)
+    == [("nurse", :by_hand("Nurse")), ("cook and baker", :open)]
+}
+
+test "an assignment of a whole answer survives the split being turned on" {
+  var book = Codebook()
+  book.recipe.splits = false
+  book.assign(Set.of(["bed and breakfast"]), "Host", Set.of(["bed and breakfast"]))
+  book.recipe.splits = true
+  expect mentions_of("bed and breakfast", book) == [("bed and breakfast", :by_hand("Host"))]
+}
+
+test "a known phrase that's split out of a new answer is an automatic match" {
+  expect mentions_of("cook/nurse", book_of([("nurse", "Nurse")]))
+    == [("cook", :open), ("nurse", :matched("Nurse"))]
+}
+
+table Token   | text: Str {
+  nurse       | "nurse"
+  capital     | "Nurse"
+  slip        | "nurs"
+  cook        | "cook"
+  comma       | ","
+  conjunction | "and"
+}
+
+type Move = assign(position: u8, category: Token) | change_steps(Recipe, separators: List<Token>)
+
+fn joined(tokens: [Token]) -> Text { tokens.map(token => token.text).join(" ") }
+
+fn hand_work(wave: Wave, book: Codebook) -> List<(Text, Mention)> {
+  code_wave(wave, book).flat_map(respondent => {
+    respondent.mentions.filter(it => it.verdict is :by_hand(_)).map(it => (respondent.id, it))
+  })
+}
+
+test "in any session, changing the steps changes nothing that was done by hand" (
+  answers: List<List<Token>>,
+  moves: List<Move>,
+) {
+  wave = wave_of(answers.map(tokens => joined(tokens)))
+  var book = Codebook()
+  for move in moves {
+    match move {
+      :assign(position, category) => {
+        mentions = code_wave(wave, book).flat_map(respondent => respondent.mentions)
+        if mentions.is_empty() { continue }
+        phrase = mentions[Int(position) % mentions.size].phrase
+        book.assign(Set.of([phrase]), category.name, wave.distinct_answers())
+        assigned = Mention { phrase, verdict: :by_hand(category.name) }
+        expect hand_work(wave, book).count(it => it.1 == assigned)
+          == mentions.count(it => it.phrase == phrase)
+      }
+      :change_steps(recipe, separators) => {
+        before = hand_work(wave, book)
+        book.recipe = Recipe { ..recipe, separators: joined(separators) }
+        expect hand_work(wave, book) == before
+      }
+    }
+  }
+}
