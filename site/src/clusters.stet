@@ -1,0 +1,104 @@
+// Gathers the phrases that have no category yet into clusters for a person to name. A cluster is
+// only a proposal, and codes nothing.
+import ./coding { Respondent }
+import ./matching { Verdict }
+import ./nearest { Example, nearest_labels }
+import ./recipe { Recipe }
+import ./tidying { Tidier }
+import ./typos { Spelling }
+
+// A spelling is taken for a word in its own right, as "writer" is beside "waiter", if it has this
+// many mentions and its neighbor has at most `typo_rarity` times as many.
+const common_count = 5
+const typo_rarity = 4
+
+// A phrase, and the number of mentions in which it got this verdict.
+pub data Wording { phrase: Text, verdict: Verdict, count: Int }
+
+// The wordings that tidy to the same spelling.
+pub data Group { key spelling: Text, wordings: List<Wording>, count: Int }
+
+// Its first group is the most common, and the others are near spellings of that one.
+pub data Cluster { key spelling: Text, groups: List<Group>, count: Int }
+
+pub fn Group.title(self) -> Str { @wordings[0].phrase }
+
+// The categories that this spelling is equally close to, if it's tied.
+pub fn Group.rivals(self) -> List<Text> {
+  if @wordings[0].verdict is :tied(categories) { categories } else { [] }
+}
+
+pub fn Cluster.title(self) -> Str { @groups[0].title() }
+
+pub fn Cluster.is_tied(self) -> Bool { not @groups[0].rivals().is_empty() }
+
+pub fn phrases_of(groups: [Group]) -> Set<Text> {
+  Set.of(groups.flat_map(group => group.wordings.map(wording => wording.phrase)))
+}
+
+// The most common come first, here and in each list below.
+pub fn count_wordings(respondents: [Respondent]) -> List<Wording> {
+  var counts = Map<(Text, Verdict), Int>()
+  for respondent in respondents {
+    for mention in respondent.mentions { counts.increment((mention.phrase, mention.verdict)) }
+  }
+
+  wordings = counts.map((found, count) => Wording { phrase: found.0, verdict: found.1, count })
+  wordings.sorted_by(wording => -wording.count)
+}
+
+pub fn propose(wordings: [Wording], recipe: Recipe) -> List<Cluster> {
+  uncoded = wordings.filter(wording => wording.verdict.category() is none)
+  gather(group_by_spelling(uncoded, Tidier(recipe)), recipe.allowed_typos())
+}
+
+fn group_by_spelling(wordings: [Wording], tidier: Tidier) -> List<Group> {
+  var groups = Map<Text, Group>()
+  for wording in wordings {
+    spelling = tidier.spelling(wording.phrase)
+    edit group = groups.get_or_insert(spelling, Group { spelling, wordings: [], count: 0 })
+    group.wordings.push(wording)
+    group.count += wording.count
+  }
+
+  groups.values().sorted_by(group => -group.count)
+}
+
+// Each spelling joins its nearest leader, so a chain of typos can't link two different words. One
+// that's equally close to two leaders, or to two categories, stands alone.
+fn gather(groups: [Group], max_typos: Int) -> List<Cluster> {
+  leaders = choose_leaders(groups, max_typos)
+  var clusters = Map<Text, Cluster>()
+  for group in groups {
+    nearest = nearest_leaders(group, leaders, max_typos)
+    joins = nearest.size == 1 and group.rivals().is_empty()
+    spelling = if joins { nearest.key_at(0) } else { group.spelling }
+    edit cluster = clusters.get_or_insert(spelling, Cluster { spelling, groups: [], count: 0 })
+    cluster.groups.push(group)
+    cluster.count += group.count
+  }
+
+  clusters.values().sorted_by(cluster => -cluster.count)
+}
+
+fn choose_leaders(groups: [Group], max_typos: Int) -> List<Example> {
+  var leaders = List<Example>(), counts = Map<Text, Int>()
+  for group in groups {
+    if not group.rivals().is_empty() { continue }
+    nearest = nearest_leaders(group, leaders, max_typos)
+    if nearest.any(leader => may_be_typo(group.count, counts[leader])) { continue }
+    leaders.push(Example { spelling: Spelling(group.spelling), label: group.spelling })
+    counts[group.spelling] = group.count
+  }
+
+  leaders
+}
+
+fn may_be_typo(count: Int, leader_count: Int) -> Bool {
+  count < common_count or count * typo_rarity < leader_count
+}
+
+fn nearest_leaders(group: Group, leaders: [Example], max_typos: Int) -> Set<Text> {
+  spelling = Spelling(group.spelling)
+  nearest_labels(spelling, leaders, spelling.allowance(max_typos))
+}
