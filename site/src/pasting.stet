@@ -1,0 +1,94 @@
+// Reads pasted answers: a plain list, or a table from a spreadsheet.
+import csv
+import unicode
+
+pub table Layout | label: Str                 | separator: csv.Separator? {
+  lines          | "One answer on each line"  | none
+  tabs           | "Cells from a spreadsheet" | '\t'
+  commas         | "CSV with commas"          | ','
+  semicolons     | "CSV with semicolons"      | ';'
+}
+
+// What the rows and columns mean. With no id column, respondents are numbered from 1.
+pub data Columns { has_header: Bool, id: Int?, answers: List<Int> }
+
+pub fn guess_layout(text: Str) -> Layout {
+  if text.cut('\n').0.has('\t') { return :tabs }
+  for layout in [Layout.commas, Layout.semicolons] {
+    if (even_width(text, layout) else 0) > 1 { return layout }
+  }
+
+  // A spreadsheet quotes some cells even when it saves a single column.
+  has_quoted_cell = text.starts_with("\"") or text.contains("\n\"")
+  if has_quoted_cell and even_width(text, :tabs) == 1 { :tabs } else { :lines }
+}
+
+// The number of cells in each row, if there are several rows and they all agree.
+fn even_width(text: Str, layout: Layout) -> Int? {
+  rows = read_rows(text, layout) catch _ { return none }
+  widths = rows.filter(row => not is_blank(row)).map(row => row.size)
+  if widths.size > 1 and widths.all(size => size == widths[0]) { widths[0] } else { none }
+}
+
+// Blank rows are kept, except at the end, so that the coded table lines up with what was pasted.
+pub fn read_rows(text: Str, layout: Layout) -> List<List<Text>> fails csv.ParseError {
+  plain = (text.strip_prefix("\u{feff}") else text).replace("\r\n", "\n").replace("\r", "\n")
+  var rows = List<List<Text>>()
+  if layout.separator is some(separator) {
+    repaired =
+      csv.repair(plain, separator, csv.Leniency { quotes: :allow_stray, trim_around_quotes: true })
+    var reader = csv.reader_with_blank_lines(repaired, separator)
+    while reader.next() { rows.push(reader.row) }
+  } else {
+    for line in plain.split('\n') { rows.push([line]) }
+  }
+
+  last = rows.find_last_where(row => not is_blank(row)) else return []
+  rows.truncate(last + 1)
+  rows
+}
+
+pub fn width(rows: [List<Text>]) -> Int { rows.map(row => row.size).max() else 0 }
+
+pub fn cell(row: [Text], column: Int) -> Text { unicode.trim(row.get(column) else return "") }
+
+fn is_blank(row: [Text]) -> Bool { row.all(text => unicode.trim(text).is_empty()) }
+
+const id_headings: List<Text> = ["id", "respondent", "respondent id", "respondent_id", "responseid"]
+
+// The first column is the id if it's named like one, or has digits and never repeats. The answers
+// are in the other column that has the most different texts that start with a letter.
+pub fn guess_columns(rows: [List<Text>]) -> Columns {
+  if width(rows) < 2 { return Columns { has_header: false, id: none, answers: [0] } }
+  body = rows[1..].filter(row => not is_blank(row))
+  ids = Set.of(body.map(row => cell(row, 0)))
+  are_ids = ids.size == body.size and ids.all(id => id.bytes.any(byte => byte.is_digit()))
+  has_id = are_ids or id_headings.has(unicode.lower(cell(rows[0], 0)))
+  others =
+    List.filled_by(width(rows), column => Int(column)).filter(column => column > 0 or not has_id)
+  answers = others.max_by(column => variety(body, column)) else panic("there's a second column")
+  Columns { has_header: true, id: if has_id { 0 } else { none }, answers: [answers] }
+}
+
+fn variety(rows: [List<Text>], column: Int) -> Int {
+  texts = Set.of(rows.map(row => cell(row, column)))
+  texts.count(text => not unicode.split_prefix_where(text, unicode.is_letter).0.is_empty())
+}
+
+// Rows that share an id are one respondent, who would otherwise be counted twice.
+pub fn read_respondents(rows: [List<Text>], columns: Columns) -> Map<Text, List<Text>> {
+  body = if columns.has_header and not rows.is_empty() { rows[1..] } else { rows }
+  var respondents = Map<Text, List<Text>>()
+  for at, row in body {
+    var id = "{at + 1}"
+    if columns.id is some(column) {
+      if is_blank(row) { continue }
+      id = if cell(row, column).is_empty() { "(row {at + 1})" } else { cell(row, column) }
+    }
+
+    answers = columns.answers.map(column => cell(row, column))
+    respondents.get_or_insert(id, []).append(answers.filter(answer => not answer.is_empty()))
+  }
+
+  respondents
+}

@@ -1,0 +1,40 @@
+// Each respondent as an id and her answers, with everything guessed.
+fn guessed(text: Str) -> List<Text> {
+  rows = read_rows(text, guess_layout(text))
+  read_respondents(rows, guess_columns(rows)).map((id, answers) => "{id}:{answers.join("|")}")
+}
+
+test "a plain list is numbered, and keeps its commas and its blank lines" {
+  expect guessed("nurse, cook\r\n\r\n vet \r\n\r\n") == ["1:nurse, cook", "2:", "3:vet"]
+  expect guessed("nurse, cook") == ["1:nurse, cook"]
+  expect guessed(" \n").is_empty()
+}
+
+test "a stray quote in a list swallows nothing" {
+  expect guessed("\"nurse\ncook\nvet") == ["1:\"nurse", "2:cook", "3:vet"]
+}
+
+test "a single column from a spreadsheet loses its quotes" {
+  expect guessed("\"nurse, cook\"\nvet") == ["1:nurse, cook", "2:vet"]
+}
+
+test "a table's id and answer columns are found" {
+  expect guessed("case\tage\tsex\tjob\nA7\t31\tf\tnurse\nA2\t45\tf\tcook")
+    == ["A7:nurse", "A2:cook"]
+  expect guessed("\u{feff}job,age\n\"nurse, cook\",31\nvet,45") == ["1:nurse, cook", "2:vet"]
+}
+
+test "rows with the same id are one respondent, and rows with none are each their own" {
+  expect guessed("ID;job\n7;nurse\n;cook\n\n7;RN\n;vet")
+    == ["7:nurse|RN", "(row 2):cook", "(row 5):vet"]
+}
+
+test "several columns can hold answers, and a short row is fine" {
+  rows = read_rows("nurse\tcook\nvet", :tabs)
+  respondents = read_respondents(rows, Columns { has_header: false, id: none, answers: [0, 1] })
+  expect respondents.values() == [["nurse", "cook"], ["vet"]]
+}
+
+test "a quote that's never closed is refused in a table" {
+  expect read_rows("id,job\n1,\"nurse\n2,cook", :commas) fails csv.ParseError { .. }
+}
