@@ -11,3 +11,15 @@ pub fn Wave.distinct_answers(self) -> Set<Text> {
   for _, answers in @respondents { distinct.extend(answers) }
   distinct
 }
+
+// A name that tells a new wave from the others. A blank one becomes "Wave 3" or the like.
+pub fn unused_name(wanted: Str, waves: [Wave]) -> Text {
+  base = if wanted.is_blank() { "Wave {waves.size + 1}" } else { wanted.trim() }
+  var name: Text = base, number = 1
+  while waves.any(wave => wave.name == name) {
+    number += 1
+    name = "{base} ({number})"
+  }
+
+  name
+}

@@ -1,0 +1,169 @@
+// The form that takes a batch of answers, and shows how it will be read.
+import icons { Icon }
+import uploads
+import ./pasting { Columns, Layout }
+import ./project
+import ./wave { unused_name }
+
+const preview_rows = 4
+
+pub view PasteForm(on.done) {
+  var text = "", name = "", file_problem = ""
+
+  // These follow the guesses until the person chooses for herself.
+  var chosen_layout: Layout? = none
+  var chosen_columns: Columns? = none
+
+  live layout = @chosen_layout else pasting.guess_layout(@text)
+  live sheet = read_sheet(@text, @layout)
+  live columns = @chosen_columns else pasting.guess_columns(@sheet.rows)
+  live respondents = pasting.read_respondents(@sheet.rows, @columns)
+  live has_answers = @respondents.any((_, answers) => not answers.is_empty())
+
+  // Her choices outlast a correction to the text, but not a text of another shape.
+  fn set_text(new_text: Str) {
+    old_width = pasting.width(@sheet.rows)
+    (@text, @file_problem) = (new_text, "")
+    if pasting.width(@sheet.rows) != old_width { (@chosen_layout, @chosen_columns) = (none, none) }
+  }
+
+  action open_file(file: File) {
+    restart if running
+
+    if await Files.read_text(file) is some(contents) {
+      (@chosen_layout, @chosen_columns) = (none, none)
+      set_text(contents)
+    } else {
+      @file_problem = "That file isn't UTF-8 text. Copy its cells, and paste them here instead."
+    }
+  }
+
+  fn submit() {
+    if not @has_answers { return }
+    project.add_wave(@name, @respondents)
+    on.done()
+  }
+
+  <form class="stack" on.submit={submit()}>
+    <uploads.DropZone class="paste-zone" on.files={for file in value { open_file(file) }}>
+      <label>
+        "Answers"
+        <textarea
+          spellcheck="false"
+          wrap="off"
+          value={@text}
+          on.input={set_text(value)}
+          placeholder="Paste one answer on each line, or columns from a spreadsheet."
+        ></textarea>
+      </label>
+    </uploads.DropZone>
+    for problem in [@file_problem, @sheet.problem].filter(it => not it.is_empty()) {
+      <p class="alert danger" role="alert">{problem}</p>
+    }
+    if not @text.is_blank() {
+      <div class="paste-options">
+        <label>
+          "Read as"
+          <select value={@layout} on.change={(@chosen_layout, @chosen_columns) = (value, none)}>
+            for layout in Layout.all { <option value={layout.name}>{layout.label}</option> }
+          </select>
+        </label>
+        <label>
+          "Name of this wave"
+          <input value={edit @name} placeholder={unused_name("", project.waves)}/>
+        </label>
+      </div>
+      <ColumnChoices rows={@sheet.rows} columns={@columns} on.choose={@chosen_columns = value}/>
+      <Preview respondents={@respondents}/>
+    }
+    <div class="row">
+      <uploads.FileButton
+        accept=".csv,.tsv,.txt"
+        multiple={false}
+        on.files={for file in value { open_file(file) }}
+      >
+        <Icon name={icons.file_up}/>"Open a file"
+      </uploads.FileButton>
+      <button class="primary end" disabled={not @has_answers}>"Start coding"</button>
+    </div>
+  </form>
+}
+
+data Sheet { rows: List<List<Text>> = [], problem: Text = "" }
+
+fn read_sheet(text: Str, layout: Layout) -> Sheet {
+  rows = pasting.read_rows(text, layout) catch e {
+    return Sheet { problem: "This can't be read as a table ({e})." }
+  }
+
+  Sheet { rows }
+}
+
+view ColumnChoices(rows: [List<Text>], columns: Columns, on.choose: Columns) {
+  live headings = List.filled_by(pasting.width(rows), column => {
+    heading = if columns.has_header { pasting.cell(rows[0], column) } else { "" }
+    if heading.is_empty() { "Column {column + 1}" } else { heading }
+  })
+
+  fn toggle(column: Int, holds_answers: Bool) {
+    var answers = columns.answers.filter(other => other != column)
+    if holds_answers { answers.push(column) }
+    on.choose(Columns { ..columns, answers: answers.sorted() })
+  }
+
+  <label>
+    <input
+      type="checkbox"
+      checked={columns.has_header}
+      on.change={on.choose(Columns { ..columns, has_header: checked })}
+    />
+    "The first row is a heading"
+  </label>
+  if @headings.size > 1 {
+    <div class="paste-options">
+      <label>
+        "Respondent id"
+        <select
+          value="{columns.id else -1}"
+          on.change={on.choose(Columns { ..columns, id: value.parse_digits(10) })}
+        >
+          <option value="-1">"None, so number the rows"</option>
+          for column, heading in @headings key column {
+            <option value="{column}">{heading}</option>
+          }
+        </select>
+      </label>
+      <fieldset class="answer-columns">
+        <legend>"Columns with answers"</legend>
+        for column, heading in @headings key column {
+          <label>
+            <input
+              type="checkbox"
+              checked={columns.answers.has(column)}
+              on.change={toggle(column, checked)}
+            />
+            {heading}
+          </label>
+        }
+      </fieldset>
+    </div>
+  }
+}
+
+view Preview(respondents: Map<Text, List<Text>>) {
+  live blanks = respondents.count((_, answers) => answers.is_empty())
+
+  <div class="preview">
+    <strong>
+      "{respondents.size.with_noun("respondent", "respondents")}, {@blanks.with_commas()} blank"
+    </strong>
+    <ul>
+      for at in 0..min(preview_rows, respondents.size) {
+        <li>
+          <span class="muted">{respondents.key_at(at)}</span>
+          " {respondents.value_at(at).join(" | ")}"
+        </li>
+      }
+    </ul>
+  </div>
+}

@@ -1,0 +1,47 @@
+import test_tabs { css, open_tab, role }
+import ./page_helpers { coverage_key, start_with }
+
+with test_tabs
+
+test "pasted answers are counted, and are still there after a reload" {
+  tab = start_with(["nurse, cook", "", "vet"])
+  tab.reload()
+  expect coverage_key(tab) == "0 by hand, 0 automatic, 0 tied, 3 to name"
+  expect tab.is_visible("3 mentions · 0 of 2 respondents fully coded")
+}
+
+test "coding can't start until there's an answer" {
+  tab = open_tab("/")
+  expect tab.is_disabled("Start coding")
+  tab.type("Answers", "job")
+  expect not tab.is_disabled("Start coding")
+  tab.click("The first row is a heading")
+  expect tab.is_disabled("Start coding")
+}
+
+test "the preview follows the chosen columns" {
+  tab = open_tab("/")
+  tab.type("Answers", "id\tjob\tother job\n9\tnurse\tcook\n4\tvet\t\n9\tRN\t\n5\t\t")
+  expect tab.texts(css(".preview li")) == ["9 nurse | RN", "4 vet", "5"]
+  expect tab.is_visible("3 respondents, 1 blank")
+  tab.click("other job")
+  tab.type("Respondent id", "None, so number the rows")
+  expect tab.texts(css(".preview li")) == ["1 nurse | cook", "2 vet", "3 RN", "4"]
+}
+
+test "a broken table says so" {
+  tab = open_tab("/")
+  tab.type("Answers", "id,job\n1,\"nurse\n2,cook")
+  tab.type("Read as", "CSV with commas")
+  expect tab.has_text(role(:alert), "can't be read as a table") and tab.is_disabled("Start coding")
+}
+
+test "a dropped file is read, unless it isn't text" {
+  tab = open_tab("/")
+  tab.add_file("jobs.xlsx", "application/zip", [0xff, 0xfe, 0x80])
+  tab.drop_files("Answers", ["jobs.xlsx"])
+  expect tab.has_text(role(:alert), "isn't UTF-8 text")
+  tab.add_file("jobs.csv", "text/csv", "id,job\n7,nurse".bytes)
+  tab.drop_files("Answers", ["jobs.csv"])
+  expect tab.texts(css(".preview li")) == ["7 nurse"] and tab.count(css(".alert")) == 0
+}

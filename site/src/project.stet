@@ -1,0 +1,31 @@
+// The page's state: the waves and the codebook, which are saved, and all that follows from them.
+import storage
+import ./codebook { Codebook }
+import ./coding { code_wave }
+import ./tally { Coverage }
+import ./wave { Wave, unused_name }
+
+live saved_waves = storage.slot("waves", List<Wave>())
+live saved_choice = storage.slot("open wave", Text(""))
+live saved_book = storage.slot("codebook", Codebook(), area: :unsent)
+
+pub live waves = @saved_waves.value
+pub live book = @saved_book.value
+
+pub live wave: Wave? =
+  @waves.first_where(wave => wave.name == @saved_choice.value) else @waves.last()
+
+pub live respondents = if @wave is some(wave) { code_wave(wave, @book) } else { [] }
+pub live coverage = Coverage.of(@respondents)
+
+pub fn add_wave(name: Str, respondents: Map<Text, List<Text>>) {
+  added = @saved_waves.change(waves => {
+    unused = unused_name(name, waves)
+    waves.push(Wave { name: unused, respondents })
+    unused
+  })
+
+  open_wave(added)
+}
+
+pub fn open_wave(name: Str) { @saved_choice.set(name) }
