@@ -34,4 +34,22 @@ body { background: var(--paper) }
   h1 svg { color: var(--primary-text) }
 }
 
-.welcome { max-width: 40rem; margin: auto; padding: var(--gutter) }
+/* What a respondent typed, and the category that it goes in, look the same on every screen. */
+.typed {
+  padding: 0.1rem 0.45rem;
+  border: 1px solid var(--border);
+  border-radius: 0.3rem;
+  background: var(--card);
+  color: var(--foreground);
+  font: 400 0.8rem/1.5 ui-monospace, Menlo, Consolas, monospace;
+  overflow-wrap: anywhere;
+}
+
+.category {
+  padding: 0.15rem 0.65rem;
+  border-radius: 1rem;
+  background: color-mix(in srgb, var(--by-hand) 14%, var(--card));
+  color: var(--primary-text);
+  font-size: 0.85rem;
+  font-weight: 600;
+}

@@ -1,7 +1,7 @@
 import icons { Icon }
 import ./coverage_bar { CoverageBar }
-import ./paste_form { PasteForm }
 import ./project
+import ./welcome { Welcome }
 
 view Page() {
   <div class="app">
@@ -10,12 +10,6 @@ view Page() {
     </header>
     if project.wave is none { <Welcome/> } else { <Workspace/> }
   </div>
-}
-
-view Welcome() {
-  <main class="welcome">
-    <div class="card"><PasteForm/></div>
-  </main>
 }
 
 view Workspace() {

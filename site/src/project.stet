@@ -2,6 +2,7 @@
 import storage
 import ./codebook { Codebook }
 import ./coding { code_wave }
+import ./sample
 import ./tally { Coverage }
 import ./wave { Wave, unused_name }
 
@@ -26,6 +27,11 @@ pub fn add_wave(name: Str, respondents: Map<Text, List<Text>>) {
   })
 
   open_wave(added)
+}
+
+pub fn add_sample_wave() {
+  number = @waves.size + 1
+  add_wave("Sample wave {number}", sample.survey(number))
 }
 
 pub fn open_wave(name: Str) { @saved_choice.set(name) }

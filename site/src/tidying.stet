@@ -46,6 +46,11 @@ fn Tidier.expanded(self, word: Str) -> Text { @long_forms.get(unicode.lower(word
 
 pub fn single_spaced(text: Str) -> Text { unicode.words(text).join(" ") }
 
+pub fn capitalized(text: Str) -> Text {
+  first = unicode.first_graphemes(text, 1)
+  "{unicode.upper(first)}{text[first.size..]}"
+}
+
 // Only the accents of Latin, Greek and Cyrillic go, since other scripts write vowels as marks.
 fn without_accents(text: Str) -> Text {
   if text.bytes.all(byte => byte < 128) { return text }
