@@ -53,3 +53,9 @@ body { background: var(--paper) }
   font-size: 0.85rem;
   font-weight: 600;
 }
+
+.count { color: var(--muted-foreground); font-variant-numeric: tabular-nums }
+
+h2, h3 { font-family: var(--font-heading) }
+
+.workspace { padding: 1.25rem var(--page-margin) 2rem }

@@ -1,6 +1,7 @@
 import icons { Icon }
 import ./coverage_bar { CoverageBar }
 import ./project
+import ./queue { Queue }
 import ./welcome { Welcome }
 
 view Page() {
@@ -14,4 +15,5 @@ view Page() {
 
 view Workspace() {
   <CoverageBar coverage={project.coverage}/>
+  <main class="workspace"><Queue/></main>
 }

@@ -9,3 +9,12 @@ pub fn start_with(answers: [Text]) -> BrowserTab {
 }
 
 pub fn coverage_key(tab: BrowserTab) -> Text { tab.texts(css(".coverage li")).join(", ") }
+
+// The clusters that are left, each as its title and its count.
+pub fn queue(tab: BrowserTab) -> List<Text> { tab.texts(css("#queue button")) }
+
+// Names the cluster that's showing.
+pub fn name_it(tab: BrowserTab, category: Str) {
+  tab.type("Category", category)
+  tab.press("enter")
+}

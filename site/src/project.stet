@@ -1,6 +1,7 @@
 // The page's state: the waves and the codebook, which are saved, and all that follows from them.
 import storage
-import ./codebook { Codebook }
+import ./clusters { common_words_at_risk, count_wordings, propose }
+import ./codebook { Codebook, category_named }
 import ./coding { code_wave }
 import ./sample
 import ./tally { Coverage }
@@ -18,6 +19,28 @@ pub live wave: Wave? =
 
 pub live respondents = if @wave is some(wave) { code_wave(wave, @book) } else { [] }
 pub live coverage = Coverage.of(@respondents)
+pub live wordings = count_wordings(@respondents)
+pub live clusters = propose(@wordings, @book.recipe)
+pub live categories = @book.categories()
+
+// What the latest change did, if it was an assignment.
+pub var news = ""
+
+// Gives the phrases a category by hand. Those in `held` were left out on purpose, so they mustn't
+// follow the others in as near spellings.
+pub fn assign(phrases: Set<Text>, name: Str, held: Set<Text> = Set()) {
+  answers = @wave?.distinct_answers() else Set()
+  category = category_named(name, @categories)
+  mentions = @wordings.filter(wording => phrases.has(wording.phrase)).sum(wording => wording.count)
+  proposed = @clusters
+  @saved_book.change(book => {
+    book.assign(phrases, category, answers)
+    book.held.add_all(held)
+    book.held.add_all(common_words_at_risk(proposed, book))
+  })
+
+  @news = "Coded {mentions.with_noun("mention", "mentions")} as {category}."
+}
 
 pub fn add_wave(name: Str, respondents: Map<Text, List<Text>>) {
   added = @saved_waves.change(waves => {

@@ -1,0 +1,137 @@
+// The cluster that's being named.
+import text_search
+import widgets/combobox { Combobox }
+import ./clusters { Cluster, Group, phrases_of }
+import ./codebook { category_named }
+import ./project
+import ./suggestions
+
+const max_wordings = 10
+const max_options = 50
+const not_codable = "Not codable"
+
+pub view ClusterCard(cluster: Cluster, can_skip: Bool, on.skip, on.coded) {
+  var typed = ""
+  var unticked = Set<Text>()
+
+  live ticked = cluster.groups.filter(group => not @unticked.has(group.spelling))
+  live options = project.categories.filter(name => text_search.contains(name, @typed))
+
+  // A tie gets no default, so that a run of Enters can't settle it unseen.
+  live default_name = if @ticked.first() is some(group) and not cluster.is_tied() {
+    suggestions.new_name(group)
+  } else {
+    ""
+  }
+
+  live name =
+    category_named(if @typed.is_blank() { @default_name } else { @typed }, project.categories)
+
+  fn code_as(category: Str) {
+    if category.is_empty() or @ticked.is_empty() { return }
+    left_out = cluster.groups.filter(group => @unticked.has(group.spelling))
+    project.assign(phrases_of(@ticked), category, held: phrases_of(left_out))
+    (@typed, @unticked) = ("", Set())
+    on.coded()
+  }
+
+  <article class="card cluster" class.tie={cluster.is_tied()}>
+    <header>
+      <h2>{cluster.title()}</h2>
+      <p class="mentions">{@ticked.sum(group => group.count).with_noun("mention", "mentions")}</p>
+    </header>
+    <form on.submit={code_as(copy @name)}>
+      <Combobox
+        id="category"
+        aria-label="Category"
+        text={@typed}
+        no_options=""
+        placeholder={if @default_name.is_empty() { "Name a category" } else { @default_name }}
+        options={@options[..min(max_options, @options.size)]}
+        on.input={@typed = value}
+        on.pick={code_as(value)}
+      >
+        view row(category) { {category} }
+      </Combobox>
+      <button class="primary" disabled={@name.is_empty() or @ticked.is_empty()}>
+        <span>
+          if @name.is_empty() {
+            "Code"
+          } else if project.categories.has(@name) {
+            "Add to {@name}"
+          } else {
+            "Create {@name}"
+          }
+        </span>
+      </button>
+    </form>
+    <Choices cluster={cluster} is_disabled={@ticked.is_empty()} on.pick={code_as(value)}/>
+    <ul class="groups" aria-label="Spellings in this cluster">
+      for group in cluster.groups {
+        <GroupRow
+          group={group}
+          is_ticked={not @unticked.has(group.spelling)}
+          on.tick={
+            if value {
+              @unticked.swap_remove(group.spelling)
+            } else {
+              @unticked.add(group.spelling)
+            }
+          }
+        />
+      }
+    </ul>
+    <footer>
+      <small class="muted">"Untick what doesn't belong, and it will wait for you."</small>
+      <button class="ghost small" disabled={@ticked.is_empty()} on.click={code_as(not_codable)}>
+        {not_codable}
+      </button>
+      <button class="ghost small" disabled={not can_skip} on.click={on.skip()}>"Skip"</button>
+    </footer>
+  </article>
+}
+
+view Choices(cluster: Cluster, is_disabled: Bool, on.pick: Text) {
+  live categories = if cluster.is_tied() {
+    cluster.groups[0].rivals()
+  } else {
+    suggestions.related_categories(cluster.spelling, project.book)
+  }
+
+  if not @categories.is_empty() {
+    <div class="choices">
+      <span>
+        if cluster.is_tied() { "Your call. It's equally close to" } else { "Or add it to" }
+      </span>
+      for category in @categories {
+        <button class="category" disabled={is_disabled} on.click={on.pick(category)}>
+          {category}
+        </button>
+      }
+    </div>
+  }
+}
+
+view GroupRow(group: Group, is_ticked: Bool, on.tick: Bool) {
+  live shown = min(max_wordings, group.wordings.size)
+
+  <li class.unticked={not is_ticked}>
+    <label>
+      <input
+        type="checkbox"
+        aria-label="Include {group.title()}"
+        checked={is_ticked}
+        on.change={on.tick(checked)}
+      />
+      <span class="wordings">
+        for wording in group.wordings[..@shown] key wording.phrase {
+          <span class="typed">
+            {wording.phrase} if wording.count > 1 { <small>" ×{wording.count}"</small> }
+          </span>
+        }
+        if group.wordings.size > @shown { <small>"and {group.wordings.size - @shown} more"</small> }
+      </span>
+      <span class="count">{group.count.with_commas()}</span>
+    </label>
+  </li>
+}
