@@ -1,14 +1,30 @@
-import icons { Icon }
+import widgets/shortcuts { Command }
 import ./coverage_bar { CoverageBar }
 import ./project
 import ./queue { Queue }
+import ./top_bar { TopBar }
 import ./welcome { Welcome }
 
+type Shortcut = undo | redo
+
+const commands = [
+  Command { id: Shortcut.undo, label: "Undo", keys: "mod+z" },
+  Command { id: Shortcut.redo, label: "Redo", keys: "mod+shift+z" },
+]
+
 view Page() {
-  <div class="app">
-    <header class="top-bar">
-      <h1><Icon name={icons.tags}/>"Answer Coder"</h1>
-    </header>
+  var listener = shortcuts.Listener()
+
+  fn press(key: KeyEvent) {
+    shortcut = @listener.press(key, commands) else return
+    match shortcut {
+      :undo => project.undo()
+      :redo => project.redo()
+    }
+  }
+
+  <div on.keydown={press(event)}>
+    <TopBar/>
     if project.wave is none { <Welcome/> } else { <Workspace/> }
   </div>
 }

@@ -1,6 +1,7 @@
 // The cluster that's being named.
 import text_search
 import widgets/combobox { Combobox }
+import widgets/shortcuts
 import ./clusters { Cluster, Group, phrases_of }
 import ./codebook { category_named }
 import ./project
@@ -35,12 +36,23 @@ pub view ClusterCard(cluster: Cluster, can_skip: Bool, on.skip, on.coded) {
     on.coded()
   }
 
+  // The focus stays in the field from one cluster to the next, so Undo has to work from there.
+  fn undo_if_empty(key: KeyEvent) {
+    if not key.in_text_field or not @typed.is_empty() or shortcuts.keys_of(key) != "mod+z" {
+      return
+    }
+
+    key.prevent_default()
+    project.undo()
+    Window.focus("category")
+  }
+
   <article class="card cluster" class.tie={cluster.is_tied()}>
     <header>
       <h2>{cluster.title()}</h2>
       <p class="mentions">{@ticked.sum(group => group.count).with_noun("mention", "mentions")}</p>
     </header>
-    <form on.submit={code_as(copy @name)}>
+    <form on.submit={code_as(copy @name)} on.keydown={undo_if_empty(event)}>
       <Combobox
         id="category"
         aria-label="Category"

@@ -1,5 +1,6 @@
 // The page's state: the waves and the codebook, which are saved, and all that follows from them.
 import storage
+import extra/undo { History }
 import ./clusters { common_words_at_risk, count_wordings, propose }
 import ./codebook { Codebook, category_named }
 import ./coding { code_wave }
@@ -7,9 +8,16 @@ import ./sample
 import ./tally { Coverage }
 import ./wave { Wave, unused_name }
 
+const undo_steps = 100
+
 live saved_waves = storage.slot("waves", List<Wave>())
 live saved_choice = storage.slot("open wave", Text(""))
-live saved_book = storage.slot("codebook", Codebook(), area: :unsent)
+
+// Undo would erase what another tab has just done, so that tab's change clears the history.
+live saved_book =
+  storage.slot("codebook", Codebook(), area: :unsent, on.outside_change: forget_history())
+
+pub var history = History<Codebook>.new(max_steps: undo_steps)
 
 pub live waves = @saved_waves.value
 pub live book = @saved_book.value
@@ -26,6 +34,34 @@ pub live categories = @book.categories()
 // What the latest change did, if it was an assignment.
 pub var news = ""
 
+// Makes a change to the codebook, as one step to undo.
+fn change(make_change: fn(edit Codebook)) {
+  @saved_book.read_again()
+  var changed = copy @book
+  @history.change(edit changed, make_change)
+  save(changed)
+}
+
+pub fn undo() {
+  var earlier = copy @book
+  if @history.undo(edit earlier) { save(earlier) }
+}
+
+pub fn redo() {
+  var later = copy @book
+  if @history.redo(edit later) { save(later) }
+}
+
+fn save(changed: Codebook) {
+  @saved_book.set(changed)
+  @news = ""
+}
+
+fn forget_history() {
+  @history.clear()
+  @news = ""
+}
+
 // Gives the phrases a category by hand. Those in `held` were left out on purpose, so they mustn't
 // follow the others in as near spellings.
 pub fn assign(phrases: Set<Text>, name: Str, held: Set<Text> = Set()) {
@@ -33,7 +69,7 @@ pub fn assign(phrases: Set<Text>, name: Str, held: Set<Text> = Set()) {
   category = category_named(name, @categories)
   mentions = @wordings.filter(wording => phrases.has(wording.phrase)).sum(wording => wording.count)
   proposed = @clusters
-  @saved_book.change(book => {
+  change(book => {
     book.assign(phrases, category, answers)
     book.held.add_all(held)
     book.held.add_all(common_words_at_risk(proposed, book))

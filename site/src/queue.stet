@@ -19,6 +19,11 @@ pub view Queue() {
     Window.focus("category")
   }
 
+  fn undo() {
+    project.undo()
+    go_to(@position)
+  }
+
   if project.clusters.is_empty() {
     <div class="card done">
       <Icon name={icons.circle_check}/>
@@ -37,7 +42,12 @@ pub view Queue() {
           on.coded={go_to(@position)}
         />
       }
-      <p class="news" role="status">{project.news}</p>
+      <p class="news">
+        <span role="status">{project.news}</span>
+        if not project.news.is_empty() {
+          " " <button class="link" on.click={undo()}>"Undo that"</button>
+        }
+      </p>
     </div>
     <section class="queue">
       <h2>"{project.clusters.size.with_noun("cluster", "clusters")} to name"</h2>

@@ -1,0 +1,16 @@
+import icons { Icon }
+import ./project
+
+pub view TopBar() {
+  <header class="top-bar">
+    <h1><Icon name={icons.tags}/>"Answer Coder"</h1>
+    if project.wave is not none {
+      <button class="ghost end" disabled={not project.history.can_undo()} on.click={project.undo()}>
+        <Icon name={icons.undo_2}/>"Undo"
+      </button>
+      <button class="ghost" disabled={not project.history.can_redo()} on.click={project.redo()}>
+        <Icon name={icons.redo_2}/>"Redo"
+      </button>
+    }
+  </header>
+}
