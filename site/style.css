@@ -13,7 +13,7 @@
   --page-margin: max(var(--gutter), (100vw - 90rem) / 2);
 }
 
-body { background: var(--paper) }
+:root, body { background: var(--paper) }
 
 .is-by_hand { --tone: var(--by-hand) }
 .is-matched { --tone: var(--matched) }
@@ -58,4 +58,15 @@ body { background: var(--paper) }
 
 h2, h3 { font-family: var(--font-heading) }
 
-.workspace { padding: 1.25rem var(--page-margin) 2rem }
+.workspace {
+  display: grid;
+  grid-template-columns: minmax(0, 1fr);
+  align-items: start;
+  gap: 1.75rem;
+  padding: 1.25rem var(--page-margin) 2rem;
+}
+
+@media (min-width: 56rem) {
+  .workspace { grid-template-columns: 18.5rem minmax(0, 1fr) }
+  .workspace > aside { order: -1 }
+}

@@ -2,7 +2,9 @@ import widgets/shortcuts { Command }
 import ./coverage_bar { CoverageBar }
 import ./project
 import ./queue { Queue }
+import ./steps_pane { StepsPane }
 import ./top_bar { TopBar }
+import ./wave { Wave }
 import ./welcome { Welcome }
 
 type Shortcut = undo | redo
@@ -25,11 +27,14 @@ view Page() {
 
   <div on.keydown={press(event)}>
     <TopBar/>
-    if project.wave is none { <Welcome/> } else { <Workspace/> }
+    if project.wave is some(wave) { <Workspace wave={wave}/> } else { <Welcome/> }
   </div>
 }
 
-view Workspace() {
+view Workspace(wave: Wave) {
   <CoverageBar coverage={project.coverage}/>
-  <main class="workspace"><Queue/></main>
+  <div class="workspace">
+    <main><Queue/></main>
+    <StepsPane wave={wave}/>
+  </div>
 }

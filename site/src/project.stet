@@ -4,6 +4,7 @@ import extra/undo { History }
 import ./clusters { common_words_at_risk, count_wordings, propose }
 import ./codebook { Codebook, category_named }
 import ./coding { code_wave }
+import ./recipe { Recipe }
 import ./sample
 import ./tally { Coverage }
 import ./wave { Wave, unused_name }
@@ -21,6 +22,7 @@ pub var history = History<Codebook>.new(max_steps: undo_steps)
 
 pub live waves = @saved_waves.value
 pub live book = @saved_book.value
+pub live recipe = @book.recipe
 
 pub live wave: Wave? =
   @waves.first_where(wave => wave.name == @saved_choice.value) else @waves.last()
@@ -61,6 +63,8 @@ fn forget_history() {
   @history.clear()
   @news = ""
 }
+
+pub fn change_recipe(make_change: fn(edit Recipe)) { change(book => make_change(edit book.recipe)) }
 
 // Gives the phrases a category by hand. Those in `held` were left out on purpose, so they mustn't
 // follow the others in as near spellings.
