@@ -70,3 +70,17 @@ h2, h3 { font-family: var(--font-heading) }
   .workspace { grid-template-columns: 18.5rem minmax(0, 1fr) }
   .workspace > aside { order: -1 }
 }
+
+.workspace [role="tablist"] { overflow-x: auto }
+.workspace [role="tabpanel"] { display: grid; grid-template-columns: minmax(0, 1fr); gap: 0.75rem; padding-top: 1rem }
+
+.summary { display: flex; flex-wrap: wrap; align-items: center; gap: 0.5rem }
+.summary p { flex: 1 1 20rem; margin: 0; color: var(--muted-foreground) }
+
+.results {
+  border: 1px solid var(--border);
+  border-radius: var(--radius);
+  background: var(--card);
+
+  @media screen { max-height: max(20rem, 100dvh - 21rem) }
+}

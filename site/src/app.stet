@@ -1,11 +1,8 @@
 import widgets/shortcuts { Command }
-import ./coverage_bar { CoverageBar }
 import ./project
-import ./queue { Queue }
-import ./steps_pane { StepsPane }
 import ./top_bar { TopBar }
-import ./wave { Wave }
 import ./welcome { Welcome }
+import ./workspace { Workspace }
 
 type Shortcut = undo | redo
 
@@ -28,13 +25,5 @@ view Page() {
   <div on.keydown={press(event)}>
     <TopBar/>
     if project.wave is some(wave) { <Workspace wave={wave}/> } else { <Welcome/> }
-  </div>
-}
-
-view Workspace(wave: Wave) {
-  <CoverageBar coverage={project.coverage}/>
-  <div class="workspace">
-    <main><Queue/></main>
-    <StepsPane wave={wave}/>
   </div>
 }

@@ -18,3 +18,14 @@ pub fn name_it(tab: BrowserTab, category: Str) {
   tab.type("Category", category)
   tab.press("enter")
 }
+
+pub fn table_rows(tab: BrowserTab) -> List<Text> {
+  tab.texts(css("tbody tr")).filter(row => not row.is_empty())
+}
+
+// The lines of the latest download.
+pub fn downloaded(tab: BrowserTab) -> List<Text> {
+  files = tab.downloads()
+  text = files[files.size - 1].text().replace("\u{feff}", "")
+  text.lines().map(line => Text(line))
+}

@@ -5,7 +5,7 @@ import ./clusters { Cluster }
 import ./project
 import ./tally { percent_of }
 
-pub view Queue() {
+pub view Queue(on.finish) {
   // When a cluster is coded, the next one moves up to its position.
   var wanted = 0
 
@@ -28,6 +28,7 @@ pub view Queue() {
     <div class="card done">
       <Icon name={icons.circle_check}/>
       <h2>"Every answer is coded"</h2>
+      <button class="primary" on.click={on.finish()}>"See the counts"</button>
     </div>
     return
   }

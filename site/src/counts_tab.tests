@@ -1,0 +1,25 @@
+import test_tabs { css }
+import ./page_helpers { downloaded, name_it, start_with, table_rows }
+
+with test_tabs
+
+test "someone who says the same thing twice is counted once" {
+  tab = start_with(["nurse, RN", "nurse / nurse", "", "cook and nurse", "cook", "vet", "RN"])
+  name_it(tab, "Nurse")
+  name_it(tab, "Nurse")
+  name_it(tab, "Cook")
+  tab.click("Counts")
+  expect table_rows(tab) == ["Nurse 4 66.7%", "Cook 2 33.3%"]
+  expect tab.has_text(css(".summary"), "of the 6 who answered")
+  expect tab.has_text(css(".summary"), "with 1 not yet fully coded")
+  expect tab.texts(css(`tr:has(.bar[style*=" 50"])`)) == ["Cook 2 33.3%"]
+  tab.click("Download counts")
+  expect downloaded(tab)
+    == ["Category,Respondents,Percent of those who answered", "Nurse,4,66.7", "Cook,2,33.3"]
+}
+
+test "with no categories, the counts say what to do" {
+  tab = start_with(["nurse"])
+  tab.click("Counts")
+  expect tab.is_visible("Name a cluster, and its category will be counted here.")
+}
