@@ -3,7 +3,7 @@ import csv
 import fields
 import unicode
 import ./coding { Respondent }
-import ./tally { Coverage, categories_of, count_respondents, percent_of }
+import ./tally { Coverage, categories_of, count_respondents, percent_of, status }
 
 // `percent` is of those who answered. It can add up to over 100, since people name several things.
 pub data CountRow { category: Text, respondents: Int, percent: F64 }
@@ -25,6 +25,38 @@ pub fn count_rows(respondents: [Respondent], categories: [Text]) -> List<CountRo
 pub fn counts_csv(rows: [CountRow]) -> Text {
   body: List<List<Text>> = rows.map(row => [row.category, "{row.respondents}", row.percent.to_fixed(1)])
   spreadsheet(["Category", "Respondents", "Percent of those who answered"], body)
+}
+
+// `waiting` has the phrases of the answer that have no category yet.
+pub data CodedRow { id: Text, answer: Text, categories: List<Text>, waiting: List<Text>, status: Text }
+
+pub CodedRow is fields.Fields
+
+pub fn coded_row(respondent: Respondent) -> CodedRow {
+  uncoded = respondent.mentions.filter(mention => mention.verdict.category() is none)
+  CodedRow {
+    id: respondent.id,
+    answer: respondent.answers.join(" | "),
+    categories: categories_of(respondent).into_list(),
+    waiting: uncoded.map(mention => mention.phrase),
+    status: status(respondent).label,
+  }
+}
+
+// Each category also gets a column of ones and zeros, which is what statistics packages expect.
+// Those are empty for a blank answer, so that a column's mean is the category's share.
+pub fn coded_csv(rows: [CodedRow], categories: [Text]) -> Text {
+  body = rows.map(row => {
+    described: List<Text> = [row.id, row.answer, row.categories.join("; "), row.status]
+    described + categories.map(category => indicator(row, category))
+  })
+
+  header: List<Text> = ["Respondent", "Answer", "Categories", "Status"]
+  spreadsheet(header + categories, body)
+}
+
+fn indicator(row: CodedRow, category: Str) -> Text {
+  if row.answer.is_empty() { "" } else if row.categories.has(category) { "1" } else { "0" }
 }
 
 // Excel needs the byte-order mark to read accents, and `for_people` keeps it from running an answer

@@ -1,5 +1,6 @@
 // The screen on which a wave is coded.
 import widgets/tabs
+import ./coded_tab { CodedTab }
 import ./counts_tab { CountsTab }
 import ./coverage_bar { CoverageBar }
 import ./project
@@ -10,6 +11,7 @@ import ./wave { Wave }
 table Section | label: Str {
   naming | "Name clusters"
   counts | "Counts"
+  coded | "Coded table"
 }
 
 pub view Workspace(wave: Wave) {
@@ -25,6 +27,7 @@ pub view Workspace(wave: Wave) {
         match @section {
           :naming => <Queue on.finish={@section = :counts}/>
           :counts => <CountsTab wave={wave}/>
+          :coded => <CodedTab wave={wave}/>
         }
       </tabs.Panel>
     </main>
