@@ -1,4 +1,6 @@
 import widgets/shortcuts { Command }
+import widgets/toasts
+import widgets/tooltips
 import ./project
 import ./top_bar { TopBar }
 import ./welcome { Welcome }
@@ -25,5 +27,7 @@ view Page() {
   <div on.keydown={press(event)}>
     <TopBar/>
     if project.wave is some(wave) { <Workspace wave={wave}/> } else { <Welcome/> }
+    <toasts.ToastList/>
+    <tooltips.Tooltips/>
   </div>
 }

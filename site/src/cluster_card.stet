@@ -1,14 +1,12 @@
 // The cluster that's being named.
-import text_search
-import widgets/combobox { Combobox }
 import widgets/shortcuts
+import ./category_dialog { CategoryField }
 import ./clusters { Cluster, Group, phrases_of }
 import ./codebook { category_named }
 import ./project
 import ./suggestions
 
 const max_wordings = 10
-const max_options = 50
 const not_codable = "Not codable"
 
 pub view ClusterCard(cluster: Cluster, can_skip: Bool, on.skip, on.coded) {
@@ -16,7 +14,6 @@ pub view ClusterCard(cluster: Cluster, can_skip: Bool, on.skip, on.coded) {
   var unticked = Set<Text>()
 
   live ticked = cluster.groups.filter(group => not @unticked.has(group.spelling))
-  live options = project.categories.filter(name => text_search.contains(name, @typed))
 
   // A tie gets no default, so that a run of Enters can't settle it unseen.
   live default_name = if @ticked.first() is some(group) and not cluster.is_tied() {
@@ -53,18 +50,12 @@ pub view ClusterCard(cluster: Cluster, can_skip: Bool, on.skip, on.coded) {
       <p class="mentions">{@ticked.sum(group => group.count).with_noun("mention", "mentions")}</p>
     </header>
     <form on.submit={code_as(copy @name)} on.keydown={undo_if_empty(event)}>
-      <Combobox
+      <CategoryField
         id="category"
-        aria-label="Category"
-        text={@typed}
-        no_options=""
+        typed={edit @typed}
         placeholder={if @default_name.is_empty() { "Name a category" } else { @default_name }}
-        options={@options[..min(max_options, @options.size)]}
-        on.input={@typed = value}
-        on.pick={code_as(value)}
-      >
-        view row(category) { {category} }
-      </Combobox>
+        on.choose={code_as(value)}
+      />
       <button class="primary" disabled={@name.is_empty() or @ticked.is_empty()}>
         <span>
           if @name.is_empty() {

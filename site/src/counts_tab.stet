@@ -1,4 +1,7 @@
+import icons { Icon }
 import extra/data_table { column }
+import widgets/toasts
+import ./category_dialog { CategoryDialog }
 import ./download { DownloadButton, Summary, download }
 import ./project
 import ./report { CountRow, count_rows, counts_csv }
@@ -6,12 +9,15 @@ import ./tally { Coverage, percent_of }
 import ./wave { Wave }
 
 pub view CountsTab(wave: Wave) {
+  var renaming: Text? = none
+
   live rows = count_rows(project.respondents, project.categories)
   live largest = @rows.first()?.respondents else 0
   live columns = [
     column("category", "Category", cell_class: "wrap"),
     column("respondents", "Respondents"),
     column("percent", "Share"),
+    data_table.actions_column("Actions", width: 92),
   ]
   live table = data_table.table(@rows, row => row.category, @columns, is_paged: false)
 
@@ -33,10 +39,47 @@ pub view CountsTab(wave: Wave) {
       match field {
         "category" => "{row.category}"
         "respondents" => "{row.respondents.with_commas()}"
-        else => <Share row={row} largest={@largest}/>
+        "percent" => <Share row={row} largest={@largest}/>
+        else => <Actions category={row.category} on.rename={@renaming = row.category}/>
       }
     }
   </data_table.Table>
+  if @renaming is some(category) {
+    <CategoryDialog
+      title="Rename {category}"
+      hint="To merge it into another category, give it that one's name."
+      verb="Rename"
+      on.choose={
+        project.rename_category(category, value)
+        @renaming = none
+      }
+      on.close={@renaming = none}
+    />
+  }
+}
+
+view Actions(category: Str, on.rename) {
+  fn delete() {
+    toasts.show("Deleted {category}. Undo brings it back.")
+    project.delete_category(category)
+  }
+
+  <button
+    class="ghost icon small"
+    aria-label="Rename {category}"
+    data-tip="Rename or merge"
+    on.click={on.rename()}
+  >
+    <Icon name={icons.pencil}/>
+  </button>
+  <button
+    class="ghost icon small"
+    aria-label="Delete {category}"
+    data-tip="Delete"
+    on.click={delete()}
+  >
+    <Icon name={icons.trash_2}/>
+  </button>
 }
 
 fn describe(coverage: Coverage) -> Text {

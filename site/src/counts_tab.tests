@@ -1,5 +1,5 @@
 import test_tabs { css }
-import ./page_helpers { downloaded, name_it, start_with, table_rows }
+import ./page_helpers { coverage_key, downloaded, name_it, start_with, table_rows }
 
 with test_tabs
 
@@ -22,4 +22,31 @@ test "with no categories, the counts say what to do" {
   tab = start_with(["nurse"])
   tab.click("Counts")
   expect tab.is_visible("Name a cluster, and its category will be counted here.")
+}
+
+test "merging two categories doesn't count someone who was in both twice" {
+  tab = start_with(["chef, cook", "chef", "chef", "cook"])
+  name_it(tab, "Chef")
+  name_it(tab, "cook")
+  tab.click("Counts")
+  tab.click("Rename Chef")
+  name_it(tab, "COOK")
+  expect table_rows(tab) == ["cook 4 100.0%"]
+  tab.click("Rename cook")
+  name_it(tab, "Cook")
+  expect table_rows(tab) == ["Cook 4 100.0%"]
+}
+
+test "a blank or abandoned name changes nothing, and a deletion can be undone" {
+  tab = start_with(["chef"])
+  name_it(tab, "Chef")
+  tab.click("See the counts")
+  tab.click("Rename Chef")
+  name_it(tab, "  ")
+  tab.type("Category", "Zoo")
+  tab.click("Cancel")
+  tab.click("Delete Chef")
+  expect coverage_key(tab) == "0 by hand, 0 automatic, 0 tied, 1 to name"
+  tab.click("Undo")
+  expect table_rows(tab) == ["Chef 1 100.0%"]
 }

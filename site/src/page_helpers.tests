@@ -13,7 +13,7 @@ pub fn coverage_key(tab: BrowserTab) -> Text { tab.texts(css(".coverage li")).jo
 // The clusters that are left, each as its title and its count.
 pub fn queue(tab: BrowserTab) -> List<Text> { tab.texts(css("#queue button")) }
 
-// Names the cluster that's showing.
+// Enters a category, for the cluster or in the dialog that's showing.
 pub fn name_it(tab: BrowserTab, category: Str) {
   tab.type("Category", category)
   tab.press("enter")

@@ -82,6 +82,13 @@ pub fn assign(phrases: Set<Text>, name: Str, held: Set<Text> = Set()) {
   @news = "Coded {mentions.with_noun("mention", "mentions")} as {category}."
 }
 
+pub fn rename_category(category: Str, typed: Str) {
+  new_name = category_named(typed, @categories.filter(other => other != category))
+  change(book => book.rename(category, new_name))
+}
+
+pub fn delete_category(category: Str) { change(book => book.delete(category)) }
+
 pub fn add_wave(name: Str, respondents: Map<Text, List<Text>>) {
   added = @saved_waves.change(waves => {
     unused = unused_name(name, waves)

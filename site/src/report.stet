@@ -23,12 +23,19 @@ pub fn count_rows(respondents: [Respondent], categories: [Text]) -> List<CountRo
 }
 
 pub fn counts_csv(rows: [CountRow]) -> Text {
-  body: List<List<Text>> = rows.map(row => [row.category, "{row.respondents}", row.percent.to_fixed(1)])
+  body: List<List<Text>> =
+    rows.map(row => [row.category, "{row.respondents}", row.percent.to_fixed(1)])
   spreadsheet(["Category", "Respondents", "Percent of those who answered"], body)
 }
 
 // `waiting` has the phrases of the answer that have no category yet.
-pub data CodedRow { id: Text, answer: Text, categories: List<Text>, waiting: List<Text>, status: Text }
+pub data CodedRow {
+  id: Text,
+  answer: Text,
+  categories: List<Text>,
+  waiting: List<Text>,
+  status: Text,
+}
 
 pub CodedRow is fields.Fields
 

@@ -9,9 +9,9 @@ import ./steps_pane { StepsPane }
 import ./wave { Wave }
 
 table Section | label: Str {
-  naming | "Name clusters"
-  counts | "Counts"
-  coded | "Coded table"
+  naming      | "Name clusters"
+  counts      | "Counts"
+  coded       | "Coded table"
 }
 
 pub view Workspace(wave: Wave) {
@@ -20,7 +20,13 @@ pub view Workspace(wave: Wave) {
   <CoverageBar coverage={project.coverage}/>
   <div class="workspace">
     <main>
-      <tabs.Tabs id="sections" aria-label="Sections" items={Section.all} selected={@section} on.select={@section = value}>
+      <tabs.Tabs
+        id="sections"
+        aria-label="Sections"
+        items={Section.all}
+        selected={@section}
+        on.select={@section = value}
+      >
         view label(section) { {section.label} }
       </tabs.Tabs>
       <tabs.Panel id="sections">
