@@ -84,3 +84,8 @@ h2, h3 { font-family: var(--font-heading) }
 
   @media screen { max-height: max(20rem, 100dvh - 21rem) }
 }
+
+.wave-menu span { max-width: 14rem; overflow: hidden; text-overflow: ellipsis; white-space: nowrap }
+
+.next-wave { --gap: 0.5rem; width: min(40rem, 100vw - 2rem); max-width: none }
+.next-wave > *, .next-wave h2 { margin: 0 }

@@ -1,3 +1,4 @@
+import widgets/dialog
 import widgets/shortcuts { Command }
 import widgets/toasts
 import widgets/tooltips
@@ -27,6 +28,7 @@ view Page() {
   <div on.keydown={press(event)}>
     <TopBar/>
     if project.wave is some(wave) { <Workspace wave={wave}/> } else { <Welcome/> }
+    <dialog.ConfirmDialog/>
     <toasts.ToastList/>
     <tooltips.Tooltips/>
   </div>

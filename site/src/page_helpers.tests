@@ -29,3 +29,9 @@ pub fn downloaded(tab: BrowserTab) -> List<Text> {
   text = files[files.size - 1].text().replace("\u{feff}", "")
   text.lines().map(line => Text(line))
 }
+
+pub fn add_wave(tab: BrowserTab, answers: [Text]) {
+  tab.click("Next wave")
+  tab.type("Answers", answers.join("\n"))
+  tab.click("Start coding")
+}

@@ -7,7 +7,7 @@ import ./wave { unused_name }
 
 const preview_rows = 4
 
-pub view PasteForm(on.done) {
+pub view PasteForm(takes_focus: Bool = false, on.done) {
   var text = "", name = "", file_problem = ""
 
   // These follow the guesses until the person chooses for herself.
@@ -49,6 +49,7 @@ pub view PasteForm(on.done) {
       <label>
         "Answers"
         <textarea
+          autofocus={takes_focus}
           spellcheck="false"
           wrap="off"
           value={@text}

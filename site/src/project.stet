@@ -104,4 +104,17 @@ pub fn add_sample_wave() {
   add_wave("Sample wave {number}", sample.survey(number))
 }
 
-pub fn open_wave(name: Str) { @saved_choice.set(name) }
+pub fn open_wave(name: Str) {
+  @saved_choice.set(name)
+  @news = ""
+}
+
+pub fn remove_wave(name: Str) {
+  @saved_waves.change(waves => waves.retain(wave => wave.name != name))
+}
+
+pub fn erase_everything() {
+  @saved_waves.set([])
+  save(Codebook())
+  forget_history()
+}

@@ -31,7 +31,7 @@ pub view Workspace(wave: Wave) {
       </tabs.Tabs>
       <tabs.Panel id="sections">
         match @section {
-          :naming => <Queue on.finish={@section = :counts}/>
+          :naming => <Queue key={wave.name} on.finish={@section = :counts}/>
           :counts => <CountsTab wave={wave}/>
           :coded => <CodedTab wave={wave}/>
         }
