@@ -31,21 +31,28 @@ fn parts_in(cuts: Map<Text, List<Text>>, answer: Str) -> List<Text> {
   cuts.get(answer) else [answer]
 }
 
-// Gives the phrases a category, wherever the present steps find them in these answers.
-pub fn Codebook.assign(edit self, phrases: Set<Text>, category: Str, answers: Set<Text>) {
-  claim every phrase in phrases { @decisions.get(phrase) == category }
-  claim every answer in answers { (old self).is_cut_around(phrases, answer, @parts(answer)) }
+// Gives each phrase its category, wherever the present steps find it in these answers.
+pub fn Codebook.assign(edit self, choices: Map<Text, Text>, answers: Set<Text>) {
+  claim every phrase, category in choices { @decisions.get(phrase) == category }
+  claim every answer in answers {
+    (old self).is_cut_around(Set.of(choices.keys()), answer, @parts(answer))
+  }
 
   // No earlier work is lost.
   claim every other: Text {
-    phrases.has(other) or @decisions.get(other) == old @decisions.get(other)
+    choices.has(other) or @decisions.get(other) == old @decisions.get(other)
   }
 
   claim every answer: Text { (old self).keeps_hand_work(answer, @parts(answer)) }
 
+  phrases = Set.of(choices.keys())
   @cuts = @cuts_around(phrases, answers)
   @held.remove_all(phrases)
-  set_all(edit @decisions, phrases, category)
+  set_all(edit @decisions, choices)
+}
+
+pub fn all_as(category: Str, phrases: [Text]) -> Map<Text, Text> {
+  Map.of(phrases, phrase => (phrase, Text(category)))
 }
 
 // Whether `parts` has each of the phrases that the steps would split out of this answer.
@@ -63,13 +70,13 @@ pub spec fn Codebook.keeps_hand_work(self, answer: Str, parts: [Text]) -> Bool {
   }
 }
 
-fn set_all(edit decisions: Map<Text, Text>, phrases: Set<Text>, category: Str) {
-  claim every phrase in phrases { decisions.get(phrase) == category }
+fn set_all(edit decisions: Map<Text, Text>, choices: Map<Text, Text>) {
+  claim every phrase, category in choices { decisions.get(phrase) == category }
   claim every other: Text {
-    phrases.has(other) or decisions.get(other) == old decisions.get(other)
+    choices.has(other) or decisions.get(other) == old decisions.get(other)
   }
 
-  for phrase in phrases { decisions[phrase] = category }
+  for phrase, category in choices { decisions[phrase] = category }
 }
 
 fn Codebook.cuts_around(self, phrases: Set<Text>, answers: Set<Text>) -> Map<Text, List<Text>> {
@@ -156,6 +163,11 @@ fn Codebook.drop_unused_cuts(edit self) {
 
 pub fn Codebook.categories(self) -> List<Text> {
   Set.of(@decisions.values()).into_list().sorted_by(name => unicode.name_key(name))
+}
+
+pub fn Codebook.size_in_words(self) -> Text {
+  phrases = @decisions.size.with_noun("phrase", "phrases")
+  "{phrases} in {@categories().size.with_noun("category", "categories")}"
 }
 
 // The category that a typed name means, so that "nurse " doesn't start a second "Nurse".

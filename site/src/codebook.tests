@@ -3,23 +3,23 @@ fn set(items: [Text]) -> Set<Text> { Set.of(items) }
 test "a decision cuts its phrase out of an answer, and leaves the rest whole" {
   var book = Codebook()
   answer = "bed and breakfast, nurse / cook"
-  book.assign(set(["nurse"]), "Nurse", set([answer, "nurse", "cook, waiter"]))
+  book.assign(all_as("Nurse", ["nurse"]), set([answer, "nurse", "cook, waiter"]))
   expect book.parts(answer) == ["bed and breakfast", "nurse", "cook"]
   expect book.cuts.keys() == [answer]
 }
 
 test "a phrase that's sent back is held, until it's assigned again" {
   var book = Codebook()
-  book.assign(set(["nurse", "RN"]), "Nurse", set(["nurse, cook"]))
+  book.assign(all_as("Nurse", ["nurse", "RN"]), set(["nurse, cook"]))
   book.send_back(set(["nurse"]))
   expect book.decisions.keys() == ["RN"] and book.held.has("nurse") and book.cuts.is_empty()
-  book.assign(set(["nurse"]), "Carer", Set())
+  book.assign(all_as("Carer", ["nurse"]), Set())
   expect book.held.is_empty()
 }
 
 test "renaming onto another category merges them, and deleting one spares the others" {
   var book = Codebook()
-  for name in ["chef", "Cook", "Baker"] { book.assign(set([name]), name, Set()) }
+  for name in ["chef", "Cook", "Baker"] { book.assign(all_as(name, [name]), Set()) }
   expect book.categories() == ["Baker", "chef", "Cook"]
   book.rename("chef", "Cook")
   expect book.categories() == ["Baker", "Cook"]

@@ -1,3 +1,4 @@
+import ./codebook { all_as }
 import ./helpers { book_of, wave_of }
 import ./recipe { Recipe }
 
@@ -12,7 +13,7 @@ test "a hand-made assignment outranks the spelling" {
 
 test "an assignment inside an answer survives the split being turned off" {
   var book = Codebook()
-  book.assign(Set.of(["nurse"]), "Nurse", Set.of(["nurse, cook and baker"]))
+  book.assign(all_as("Nurse", ["nurse"]), Set.of(["nurse, cook and baker"]))
   book.recipe.splits = false
   expect mentions_of("nurse, cook and baker", book)
     == [("nurse", :by_hand("Nurse")), ("cook and baker", :open)]
@@ -21,7 +22,7 @@ test "an assignment inside an answer survives the split being turned off" {
 test "an assignment of a whole answer survives the split being turned on" {
   var book = Codebook()
   book.recipe.splits = false
-  book.assign(Set.of(["bed and breakfast"]), "Host", Set.of(["bed and breakfast"]))
+  book.assign(all_as("Host", ["bed and breakfast"]), Set.of(["bed and breakfast"]))
   book.recipe.splits = true
   expect mentions_of("bed and breakfast", book) == [("bed and breakfast", :by_hand("Host"))]
 }
@@ -62,7 +63,7 @@ test "in any session, changing the steps changes nothing that was done by hand" 
         mentions = code_wave(wave, book).flat_map(respondent => respondent.mentions)
         if mentions.is_empty() { continue }
         phrase = mentions[Int(position) % mentions.size].phrase
-        book.assign(Set.of([phrase]), category.name, wave.distinct_answers())
+        book.assign(all_as(category.name, [phrase]), wave.distinct_answers())
         assigned = Mention { phrase, verdict: :by_hand(category.name) }
         expect hand_work(wave, book).count(it => it.1 == assigned)
           == mentions.count(it => it.phrase == phrase)

@@ -2,9 +2,10 @@
 import storage
 import extra/undo { History }
 import ./clusters { common_words_at_risk, count_wordings, propose }
-import ./codebook { Codebook, category_named }
+import ./codebook { Codebook, all_as, category_named }
 import ./coding { code_wave }
 import ./recipe { Recipe }
+import ./report { match_rows }
 import ./sample
 import ./tally { Coverage }
 import ./wave { Wave, unused_name }
@@ -31,6 +32,7 @@ pub live respondents = if @wave is some(wave) { code_wave(wave, @book) } else { 
 pub live coverage = Coverage.of(@respondents)
 pub live wordings = count_wordings(@respondents)
 pub live clusters = propose(@wordings, @book.recipe)
+pub live matches = match_rows(@wordings, @book)
 pub live categories = @book.categories()
 
 // What the latest change did, if it was an assignment.
@@ -69,18 +71,23 @@ pub fn change_recipe(make_change: fn(edit Recipe)) { change(book => make_change(
 // Gives the phrases a category by hand. Those in `held` were left out on purpose, so they mustn't
 // follow the others in as near spellings.
 pub fn assign(phrases: Set<Text>, name: Str, held: Set<Text> = Set()) {
-  answers = @wave?.distinct_answers() else Set()
   category = category_named(name, @categories)
   mentions = @wordings.filter(wording => phrases.has(wording.phrase)).sum(wording => wording.count)
+  decide(all_as(category, phrases.keys()), held: held)
+  @news = "Coded {mentions.with_noun("mention", "mentions")} as {category}."
+}
+
+pub fn decide(choices: Map<Text, Text>, held: Set<Text> = Set()) {
+  answers = @wave?.distinct_answers() else Set()
   proposed = @clusters
   change(book => {
-    book.assign(phrases, category, answers)
+    book.assign(choices, answers)
     book.held.add_all(held)
     book.held.add_all(common_words_at_risk(proposed, book))
   })
-
-  @news = "Coded {mentions.with_noun("mention", "mentions")} as {category}."
 }
+
+pub fn send_back(phrases: Set<Text>) { change(book => book.send_back(phrases)) }
 
 pub fn rename_category(category: Str, typed: Str) {
   new_name = category_named(typed, @categories.filter(other => other != category))

@@ -2,6 +2,8 @@
 import csv
 import fields
 import unicode
+import ./clusters { Wording }
+import ./codebook { Codebook }
 import ./coding { Respondent }
 import ./tally { Coverage, categories_of, count_respondents, percent_of, status }
 
@@ -64,6 +66,32 @@ pub fn coded_csv(rows: [CodedRow], categories: [Text]) -> Text {
 
 fn indicator(row: CodedRow, category: Str) -> Text {
   if row.answer.is_empty() { "" } else if row.categories.has(category) { "1" } else { "0" }
+}
+
+pub data PhraseRow { phrase: Text, category: Text, mentions: Int }
+
+pub PhraseRow is fields.Fields
+
+// The automatic matches that are worth a look. An exact repeat of a decided phrase isn't.
+pub fn match_rows(wordings: [Wording], book: Codebook) -> List<PhraseRow> {
+  wordings.filter_map(wording => {
+    :matched(category) = wording.verdict else return none
+    if book.decisions.has(wording.phrase) { return none }
+    some(PhraseRow { phrase: wording.phrase, category, mentions: wording.count })
+  })
+}
+
+// Every decision, with its number of mentions among these wordings.
+pub fn decision_rows(wordings: [Wording], book: Codebook) -> List<PhraseRow> {
+  var counts = Map<Text, Int>()
+  for wording in wordings { counts.get_or_insert(wording.phrase, 0) += wording.count }
+  rows = book.decisions.map((phrase, category) => PhraseRow {
+    phrase,
+    category,
+    mentions: counts.get(phrase) else 0,
+  })
+
+  rows.sorted_by(row => (unicode.name_key(row.category), -row.mentions))
 }
 
 // Excel needs the byte-order mark to read accents, and `for_people` keeps it from running an answer

@@ -1,8 +1,10 @@
 // The screen on which a wave is coded.
 import widgets/tabs
+import ./codebook_tab { CodebookTab }
 import ./coded_tab { CodedTab }
 import ./counts_tab { CountsTab }
 import ./coverage_bar { CoverageBar }
+import ./matches_tab { MatchesTab }
 import ./project
 import ./queue { Queue }
 import ./steps_pane { StepsPane }
@@ -10,8 +12,10 @@ import ./wave { Wave }
 
 table Section | label: Str {
   naming      | "Name clusters"
+  matches     | "Check matches"
   counts      | "Counts"
   coded       | "Coded table"
+  codebook    | "Codebook"
 }
 
 pub view Workspace(wave: Wave) {
@@ -27,13 +31,20 @@ pub view Workspace(wave: Wave) {
         selected={@section}
         on.select={@section = value}
       >
-        view label(section) { {section.label} }
+        view label(section) {
+          <span>{section.label}</span>
+          if section == :matches and not project.matches.is_empty() {
+            <span class="badge">{project.matches.size.with_commas()}</span>
+          }
+        }
       </tabs.Tabs>
       <tabs.Panel id="sections">
         match @section {
           :naming => <Queue key={wave.name} on.finish={@section = :counts}/>
+          :matches => <MatchesTab key={wave.name}/>
           :counts => <CountsTab wave={wave}/>
           :coded => <CodedTab wave={wave}/>
+          :codebook => <CodebookTab/>
         }
       </tabs.Panel>
     </main>

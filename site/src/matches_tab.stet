@@ -1,0 +1,16 @@
+import ./download { Summary }
+import ./phrase_table { PhraseTable }
+import ./project
+
+const explanation = "These were coded automatically, since they're spelled like phrases that you "
+  + "coded. They count already, and they follow the steps until you confirm them."
+
+pub view MatchesTab() {
+  <Summary text={explanation}/>
+  <PhraseTable
+    rows={project.matches}
+    label="Automatic matches"
+    empty="There are no new spellings to check."
+    can_confirm={true}
+  />
+}

@@ -1,0 +1,50 @@
+import test_tabs { BrowserTab, css, in_row, role }
+import ./page_helpers { add_wave, coverage_key, name_it, queue, start_with, table_rows }
+
+with test_tabs
+
+fn second_wave() -> BrowserTab {
+  tab = start_with(["baker", "cook"])
+  name_it(tab, "Baker")
+  name_it(tab, "Chef")
+  add_wave(tab, ["bakr", "banker", "banker", "COOK", "baker / baker", "baker"])
+  tab.click(css("[role=tab] span", text: "Check matches"))
+  tab
+}
+
+fn select(tab: BrowserTab, phrase: Str) { tab.click(in_row(phrase, role(:checkbox))) }
+
+test "a match that's moved by hand stays where it was put" {
+  tab = second_wave()
+  expect table_rows(tab) == ["banker Baker 2", "bakr Baker 1", "COOK Chef 1"]
+  expect tab.texts(css("[role=tab] .badge")) == ["3"] and tab.is_disabled("Move to…")
+  select(tab, "banker")
+  tab.click("Move to…")
+  tab.type(css("dialog input"), "Finance")
+  tab.click("Move")
+  tab.click("Codebook")
+  expect table_rows(tab) == ["baker Baker 3", "cook Chef 0", "banker Finance 2"]
+  expect tab.has_text(css(".summary"), "3 phrases in 3 categories")
+}
+
+test "confirmed matches outlast the steps that found them, and a rejected one waits" {
+  tab = second_wave()
+  select(tab, "banker")
+  tab.click("Send back")
+  expect table_rows(tab) == ["bakr Baker 1", "COOK Chef 1"]
+  tab.click(css("thead input"))
+  tab.click("Confirm")
+  for step in ["Gather near spellings", "Fold case"] { tab.click(step) }
+  expect coverage_key(tab) == "3 by hand, 2 automatic, 0 tied, 2 to name"
+  tab.click("Counts")
+  expect table_rows(tab) == ["Baker 3 50.0%", "Chef 1 16.7%"]
+}
+
+test "a decision can be sent back from the codebook" {
+  tab = second_wave()
+  tab.click("Codebook")
+  select(tab, "cook")
+  tab.click("Send back")
+  tab.click("Name clusters")
+  expect queue(tab) == ["COOK 1"]
+}
