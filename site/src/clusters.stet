@@ -41,7 +41,7 @@ pub fn phrases_of(groups: [Group]) -> Set<Text> {
 pub fn count_wordings(respondents: [Respondent]) -> List<Wording> {
   var counts = Map<(Text, Verdict), Int>()
   for respondent in respondents {
-    for mention in respondent.mentions { counts.increment((mention.phrase, mention.verdict)) }
+    for mention in respondent.mentions { counts.increment((mention.phrase, copy mention.verdict)) }
   }
 
   wordings = counts.map((found, count) => Wording { phrase: found.0, verdict: found.1, count })

@@ -96,6 +96,8 @@ pub fn rename_category(category: Str, typed: Str) {
 
 pub fn delete_category(category: Str) { change(book => book.delete(category)) }
 
+pub fn replace_codebook(opened: Codebook) { change(book => book = opened) }
+
 pub fn add_wave(name: Str, respondents: Map<Text, List<Text>>) {
   added = @saved_waves.change(waves => {
     unused = unused_name(name, waves)

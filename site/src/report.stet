@@ -94,6 +94,11 @@ pub fn decision_rows(wordings: [Wording], book: Codebook) -> List<PhraseRow> {
   rows.sorted_by(row => (unicode.name_key(row.category), -row.mentions))
 }
 
+pub fn decisions_csv(rows: [PhraseRow]) -> Text {
+  body: List<List<Text>> = rows.map(row => [row.category, row.phrase])
+  spreadsheet(["Category", "Typed as"], body)
+}
+
 // Excel needs the byte-order mark to read accents, and `for_people` keeps it from running an answer
 // as a formula.
 fn spreadsheet(header: [Text], body: [List<Text>]) -> Text {

@@ -1,7 +1,9 @@
 // The first screen, for as long as there are no answers.
 import icons { Icon }
+import ./codebook_tab { OpenCodebookButton }
 import ./paste_form { PasteForm }
 import ./project
+import ./wave_menu
 
 const examples: List<(Text, List<Text>)> = [
   ("Nurse", ["NURSE", "nusre", "I'm a nurse", "nurse!"]),
@@ -25,12 +27,23 @@ pub view Welcome() {
           <dd><Icon name={icons.arrow_right}/><span class="category">{category}</span></dd>
         }
       </dl>
-      <button class="primary" on.click={project.add_sample_wave()}>
-        <Icon name={icons.sparkles}/>"Try it on a sample survey"
-      </button>
+      <div class="row">
+        <button class="primary" on.click={project.add_sample_wave()}>
+          <Icon name={icons.sparkles}/>"Try it on a sample survey"
+        </button>
+        <OpenCodebookButton/>
+      </div>
     </div>
     <div class="card stack">
       <h3>"Code your own answers"</h3>
+      if not project.book.decisions.is_empty() {
+        <p class="alert primary">
+          <span>
+            "Your codebook of {project.book.size_in_words()} will be applied. "
+            <button class="link" on.click={wave_menu.start_over()}>"Start without it"</button>
+          </span>
+        </p>
+      }
       <PasteForm/>
       <small class="muted">
         "Nothing is uploaded. Your answers and decisions stay in this browser."

@@ -1,0 +1,1 @@
+.open-codebook { padding: 0; border: 0 }

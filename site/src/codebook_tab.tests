@@ -1,0 +1,41 @@
+import test_tabs { BrowserTab, open_tab }
+import ./page_helpers { coverage_key, downloaded, name_it, queue, start_with }
+
+with test_tabs
+
+fn open_file(tab: BrowserTab, text: Str) {
+  tab.add_file("codebook.json", "application/json", text.bytes)
+  tab.drop_files("Open a codebook", ["codebook.json"])
+}
+
+test "a saved codebook codes the next wave on another computer" {
+  tab = start_with(["nurse", "Nurse", "Nurse"])
+  name_it(tab, "Health")
+  tab.click("Strip accents")
+  tab.click("Codebook")
+  tab.click("List as CSV")
+  expect downloaded(tab) == ["Category,Typed as", "Health,Nurse", "Health,nurse"]
+  tab.click("Save codebook")
+
+  other = open_tab("/", browser: "other")
+  open_file(other, downloaded(tab).join("\n"))
+  expect other.screen().contains("Your codebook of 2 phrases in 1 category will be applied.")
+  other.type("Answers", "nurse\nnusre\nvet")
+  other.press_in("Name of this wave", "enter")
+  expect coverage_key(other) == "1 by hand, 1 automatic, 0 tied, 1 to name"
+  expect not other.is_checked("Strip accents")
+}
+
+test "a wrong file changes nothing, and a right one asks before it replaces any work" {
+  tab = start_with(["nurse", "vet"])
+  name_it(tab, "Nurse")
+  tab.click("Codebook")
+  open_file(tab, `{"name": "something else"}`)
+  expect tab.screen().contains("That isn't a codebook.") and tab.is_visible("50% coded")
+  open_file(tab, `{"recipe": {}, "decisions": {"vet": "Vet"}}`)
+  tab.click("Replace")
+  tab.click("Name clusters")
+  expect queue(tab) == ["nurse 1"]
+  tab.click("Undo")
+  expect queue(tab) == ["vet 1"]
+}
