@@ -1,5 +1,6 @@
 // Gathers the phrases that have no category yet into clusters for a person to name. A cluster is
 // only a proposal, and codes nothing.
+import text_search
 import ./coding { Respondent }
 import ./matching { Matcher, Verdict }
 import ./nearest { Example, nearest_labels }
@@ -32,6 +33,22 @@ pub fn Group.rivals(self) -> List<Text> {
 pub fn Cluster.title(self) -> Str { @groups[0].title() }
 
 pub fn Cluster.is_tied(self) -> Bool { not @groups[0].rivals().is_empty() }
+
+pub fn Cluster.has_text(self, words: Str) -> Bool {
+  @groups.any(group => group.wordings.any(wording => text_search.contains(wording.phrase, words)))
+}
+
+// Several clusters as one, or none if there aren't several. Ties are left out, to be settled one
+// at a time.
+pub fn combine(clusters: [Cluster]) -> Cluster? {
+  untied = clusters.filter(cluster => not cluster.is_tied())
+  if untied.size < 2 { return none }
+  Cluster {
+    spelling: untied.map(cluster => cluster.spelling).join("\n"),
+    groups: untied.flat_map(cluster => cluster.groups).sorted_by(group => -group.count),
+    count: untied.sum(cluster => cluster.count),
+  }
+}
 
 pub fn phrases_of(groups: [Group]) -> Set<Text> {
   Set.of(groups.flat_map(group => group.wordings.map(wording => wording.phrase)))

@@ -1,20 +1,33 @@
 // The clusters that are left to name, from the most common down.
 import icons { Icon }
 import ./cluster_card { ClusterCard }
-import ./clusters { Cluster }
+import ./clusters { Cluster, combine }
 import ./project
 import ./tally { percent_of }
 
 pub view Queue(on.finish) {
   // When a cluster is coded, the next one moves up to its position.
   var wanted = 0
+  var search = "", is_combining = false
 
-  live listed = project.clusters
+  live listed = if @search.is_blank() {
+    project.clusters
+  } else {
+    project.clusters.filter(cluster => cluster.has_text(@search.trim()))
+  }
+
   live position = if @wanted < @listed.size { @wanted } else { 0 }
+  live combined = if @search.is_blank() { none } else { combine(@listed) }
+  live current: Cluster? = if @is_combining and @combined is not none {
+    @combined
+  } else {
+    @listed.get(@position)
+  }
 
   fn go_to(position: Int) {
-    @wanted = position
-    cluster = @listed.get(@position) else return
+    if @listed.is_empty() { @search = "" }
+    (@wanted, @is_combining) = (position, false)
+    cluster = @current else return
     Window.reveal_row("queue", cluster.spelling)
     Window.focus("category")
   }
@@ -24,17 +37,18 @@ pub view Queue(on.finish) {
     go_to(@position)
   }
 
+  fn start_combining() {
+    @is_combining = true
+    Window.focus("category")
+  }
+
   if project.clusters.is_empty() {
-    <div class="card done">
-      <Icon name={icons.circle_check}/>
-      <h2>"Every answer is coded"</h2>
-      <button class="primary" on.click={on.finish()}>"See the counts"</button>
-    </div>
+    <Finished on.click={on.finish()}/>
     return
   }
   <div class="naming">
     <div class="stack">
-      if @listed.get(@position) is some(cluster) {
+      if @current is some(cluster) {
         <ClusterCard
           key={cluster.spelling}
           cluster={cluster}
@@ -42,20 +56,33 @@ pub view Queue(on.finish) {
           on.skip={go_to(@position + 1)}
           on.coded={go_to(@position)}
         />
+      } else {
+        <p class="card done">"Nothing that's left to name has “{@search.trim()}” in it."</p>
       }
-      <p class="news">
-        <span role="status">{project.news}</span>
-        if not project.news.is_empty() {
-          " " <button class="link" on.click={undo()}>"Undo that"</button>
-        }
-      </p>
+      <News on.undo={undo()}/>
     </div>
     <section class="queue">
       <h2>"{project.clusters.size.with_noun("cluster", "clusters")} to name"</h2>
+      <input
+        type="search"
+        aria-label="Find clusters"
+        placeholder="Find clusters"
+        value={@search}
+        on.input={(@search, @wanted, @is_combining) = (value, 0, false)}
+      />
+      if @combined is not none {
+        <button aria-pressed={@is_combining} on.click={start_combining()}>
+          <Icon name={icons.combine}/>"Name these together"
+        </button>
+      }
       <ol id="queue">
         for at, cluster in @listed row_height 34 {
           <li>
-            <button class="plain" aria-current={at == @position} on.click={go_to(at)}>
+            <button
+              class="plain"
+              aria-current={cluster.spelling == @current?.spelling}
+              on.click={go_to(at)}
+            >
               <Entry cluster={cluster}/>
             </button>
           </li>
@@ -63,6 +90,28 @@ pub view Queue(on.finish) {
       </ol>
     </section>
   </div>
+}
+
+view Finished(on.click) {
+  <div class="card done">
+    <Icon name={icons.circle_check}/>
+    <h2>"Every answer is coded"</h2>
+    <p class="muted">
+      "Your codebook has {project.book.size_in_words()}, ready for the next wave."
+    </p>
+    <button class="primary" on.click={on.click()}>"See the counts"</button>
+  </div>
+}
+
+view News(on.undo) {
+  <p class="news">
+    <span role="status">{project.news}</span>
+    if project.news.is_empty() {
+      "Type a name, or take the one that's offered, and press Enter."
+    } else {
+      " " <button class="link" on.click={on.undo()}>"Undo that"</button>
+    }
+  </p>
 }
 
 view Entry(cluster: Cluster) {

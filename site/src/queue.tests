@@ -72,3 +72,19 @@ test "a category is offered if it shares a word, or as its name is typed" {
   tab.press("enter")
   expect queue(tab) == ["??? 1"] and tab.is_visible("Coded 1 mention as Health.")
 }
+
+test "clusters that a search finds can be named together" {
+  tab = start_with(["cook", "school nurse", "nurse", "nurse", "nursery teacher", "vet"])
+  tab.type("Find clusters", "zebra")
+  expect tab.is_visible("Nothing that's left to name has “zebra” in it.")
+  tab.type("Find clusters", "NURSE")
+  expect queue(tab) == ["nurse 2", "school nurse 1", "nursery teacher 1"]
+  tab.click("Name these together")
+  tab.click("Include nursery teacher")
+  tab.click("Create Nurse")
+  expect tab.is_visible("Coded 3 mentions as Nurse.") and queue(tab) == ["nursery teacher 1"]
+
+  // The search ends by itself once it has nothing left to show.
+  name_it(tab, "Teacher")
+  expect queue(tab) == ["cook 1", "vet 1"]
+}
