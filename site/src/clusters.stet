@@ -86,11 +86,12 @@ fn group_by_spelling(wordings: [Wording], tidier: Tidier) -> List<Group> {
 // that's equally close to two leaders, or to two categories, stands alone.
 fn gather(groups: [Group], max_typos: Int) -> List<Cluster> {
   leaders = choose_leaders(groups, max_typos)
+  leading = Set.of(leaders.map(leader => leader.label))
   var clusters = Map<Text, Cluster>()
   for group in groups {
-    nearest = nearest_leaders(group, leaders, max_typos)
-    joins = nearest.size == 1 and group.rivals().is_empty()
-    spelling = if joins { nearest.key_at(0) } else { group.spelling }
+    may_join = not leading.has(group.spelling) and group.rivals().is_empty()
+    nearest = if may_join { nearest_leaders(group, leaders, max_typos) } else { Set() }
+    spelling = if nearest.size == 1 { nearest.key_at(0) } else { group.spelling }
     edit cluster = clusters.get_or_insert(spelling, Cluster { spelling, groups: [], count: 0 })
     cluster.groups.push(group)
     cluster.count += group.count

@@ -27,25 +27,24 @@ pub fn typos_between(a: Spelling, b: Spelling, limit: Int) -> Int? {
   if (a.letters.size - b.letters.size).abs() > limit { return none }
   if (a.letter_bits & ~b.letter_bits).count_ones() > limit { return none }
   if (b.letter_bits & ~a.letter_bits).count_ones() > limit { return none }
-  edit_distance(a.letters, b.letters, limit)
-}
-
-// Fills the usual table a row at a time, and gives up once a whole row is past the limit.
-fn edit_distance(a: [Char], b: [Char], limit: Int) -> Int? {
-  var two_above = List<Int>(), above = List.filled_by(b.size + 1, j => Int(j))
-  for i, letter in a {
-    var row: List<Int> = [i + 1]
-    for j, other in b {
-      change = above[j] + (if letter == other { 0 } else { 1 })
-      var cost = min(change, min(above[j + 1], row[j]) + 1)
-      is_swap = i > 0 and j > 0 and letter == b[j - 1] and other == a[i - 1]
-      if is_swap { cost = min(cost, two_above[j - 1] + 1) }
-      row.push(cost)
-    }
-
-    if row.all(cost => cost > limit) { return none }
-    two_above = replace(edit above, row)
+  for typos in 0..=limit {
+    if is_within(a.letters, b.letters, typos) { return typos }
   }
 
-  if above[b.size] <= limit { above[b.size] } else { none }
+  none
+}
+
+// Tries each kind of typo at the first difference. With a limit of three at most, that's much
+// quicker than filling the usual table, above all for long answers.
+fn is_within(first: [Char], second: [Char], typos: Int) -> Bool {
+  if (first.size - second.size).abs() > typos { return false }
+  var at = 0
+  while at < first.size and at < second.size and first[at] == second[at] { at += 1 }
+  if at == first.size or at == second.size { return true }
+  if typos == 0 { return false }
+
+  (a, b, left) = (first[at..], second[at..], typos - 1)
+  is_swap = a.size > 1 and b.size > 1 and a[0] == b[1] and a[1] == b[0]
+  if is_swap and is_within(a[2..], b[2..], left) { return true }
+  is_within(a[1..], b[1..], left) or is_within(a[1..], b, left) or is_within(a, b[1..], left)
 }
