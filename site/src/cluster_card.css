@@ -21,5 +21,7 @@ form button span { overflow: hidden; text-overflow: ellipsis; white-space: nowra
 .wordings { display: flex; flex: 1; flex-wrap: wrap; align-items: center; gap: 0.3rem; min-width: 0 }
 .unticked .typed { text-decoration: line-through; opacity: 0.6 }
 
+.sources { overflow-wrap: anywhere }
+
 footer { display: flex; flex-wrap: wrap; align-items: center; gap: 0.25rem }
 footer small { margin-inline-end: auto }

@@ -1,12 +1,13 @@
 // The cluster that's being named.
 import widgets/shortcuts
 import ./category_dialog { CategoryField }
-import ./clusters { Cluster, Group, phrases_of }
+import ./clusters { Cluster, Group, phrases_of, sources_of }
 import ./codebook { category_named }
 import ./project
 import ./suggestions
 
 const max_wordings = 10
+const max_sources = 3
 const not_codable = "Not codable"
 
 pub view ClusterCard(cluster: Cluster, can_skip: Bool, on.skip, on.coded) {
@@ -84,6 +85,7 @@ pub view ClusterCard(cluster: Cluster, can_skip: Bool, on.skip, on.coded) {
         />
       }
     </ul>
+    <Sources cluster={cluster}/>
     <footer>
       <small class="muted">"Untick what doesn't belong, and it will wait for you."</small>
       <button class="ghost small" disabled={@ticked.is_empty()} on.click={code_as(not_codable)}>
@@ -113,6 +115,18 @@ view Choices(cluster: Cluster, is_disabled: Bool, on.pick: Text) {
       }
     </div>
   }
+}
+
+// A fragment such as "breakfast" only makes sense beside the answer that it came from.
+view Sources(cluster: Cluster) {
+  live sources = sources_of(phrases_of(cluster.groups), project.respondents)
+  live shown = min(max_sources, @sources.size)
+
+  if @sources.is_empty() { return }
+  <small class="muted sources">
+    "Split out of {@sources[..@shown].map(source => "“{source}”").join(", ")}"
+    if @sources.size > @shown { " and {@sources.size - @shown} more" }
+  </small>
 }
 
 view GroupRow(group: Group, is_ticked: Bool, on.tick: Bool) {

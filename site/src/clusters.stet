@@ -54,6 +54,19 @@ pub fn phrases_of(groups: [Group]) -> Set<Text> {
   Set.of(groups.flat_map(group => group.wordings.map(wording => wording.phrase)))
 }
 
+// The longer answers that these phrases were split out of.
+pub fn sources_of(phrases: Set<Text>, respondents: [Respondent]) -> List<Text> {
+  var sources = Set<Text>()
+  for respondent in respondents {
+    if respondent.mentions.size <= respondent.answers.size { continue }
+    if respondent.mentions.any(mention => phrases.has(mention.phrase)) {
+      sources.add(respondent.answers.join(" | "))
+    }
+  }
+
+  sources.into_list()
+}
+
 // The most common come first, here and in each list below.
 pub fn count_wordings(respondents: [Respondent]) -> List<Wording> {
   var counts = Map<(Text, Verdict), Int>()

@@ -88,3 +88,10 @@ test "clusters that a search finds can be named together" {
   name_it(tab, "Teacher")
   expect queue(tab) == ["cook 1", "vet 1"]
 }
+
+test "a fragment shows the answer that it was split out of" {
+  tab = start_with(["bed and breakfast", "bed", "vet / cook"])
+  expect tab.texts(css(".sources")) == ["Split out of “bed and breakfast”"]
+  tab.click("Split multiple answers")
+  expect tab.count(css(".sources")) == 0
+}
