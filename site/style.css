@@ -71,18 +71,21 @@ h2, h3 { font-family: var(--font-heading) }
   .workspace > aside { order: -1 }
 }
 
-.workspace [role="tablist"] { overflow-x: auto }
+.workspace [role="tablist"] { flex-wrap: wrap; row-gap: 0 }
 .workspace [role="tabpanel"] { display: grid; grid-template-columns: minmax(0, 1fr); gap: 0.75rem; padding-top: 1rem }
 
 .summary { display: flex; flex-wrap: wrap; align-items: center; gap: 0.5rem }
 .summary p { flex: 1 1 20rem; margin: 0; color: var(--muted-foreground) }
 
 .results {
+  --background: var(--card);
+  --row-background: var(--card);
+  margin-inline: 0;
   border: 1px solid var(--border);
   border-radius: var(--radius);
   background: var(--card);
 
-  @media screen { max-height: max(20rem, 100dvh - 21rem) }
+  @media screen { max-height: max(20rem, 100dvh - 23rem) }
 }
 
 .wave-menu span { max-width: 14rem; overflow: hidden; text-overflow: ellipsis; white-space: nowrap }

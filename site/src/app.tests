@@ -1,4 +1,4 @@
-import test_tabs { open_tab }
+import test_tabs { css, open_tab }
 import ./page_helpers { name_it, queue, start_with }
 
 with test_tabs
@@ -26,4 +26,22 @@ test "two tabs share their decisions, and neither can undo the other's" {
   name_it(second, "Cook")
   expect queue(first) == ["vet 1"] and queue(second) == ["vet 1"]
   expect first.is_disabled("Undo")
+}
+
+test "every section fits a phone, with the whole sample loaded" {
+  set_time_limit(120s)
+  tab = open_tab("/")
+  tab.resize(390, 800)
+  expect not tab.overflows_horizontally(css("html"))
+  tab.click("Try it on a sample survey")
+  name_it(tab, "Teachers, lecturers and everyone else who works in education")
+  for position in 1..=5 {
+    tab.click(css("[role=tab]:nth-child({position})"))
+    expect not tab.overflows_horizontally(css("html"))
+  }
+}
+
+test "random use never breaks the page" {
+  set_time_limit(120s)
+  start_with(["waiter", "writer, witer", "", "Nurse and nurse", "???"]).run_random_steps(150)
 }

@@ -1,8 +1,4 @@
 .share { display: flex; align-items: center; justify-content: end; gap: 0.5rem }
-.track { flex: 1; min-width: 22vw }
+.track { flex: 1 }
 .bar { display: block; height: 0.9rem; border-radius: 0 0.25rem 0.25rem 0; background: var(--by-hand) }
 .figure { min-width: 3rem }
-
-@media (max-width: 40rem) {
-  .track { display: none }
-}

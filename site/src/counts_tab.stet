@@ -16,7 +16,7 @@ pub view CountsTab(wave: Wave) {
   live columns = [
     column("category", "Category", cell_class: "wrap"),
     column("respondents", "Respondents"),
-    column("percent", "Share"),
+    column("percent", "Share", width: 420),
     data_table.actions_column("Actions", width: 92),
   ]
   live table = data_table.table(@rows, row => row.category, @columns, is_paged: false)
@@ -32,7 +32,6 @@ pub view CountsTab(wave: Wave) {
     class="results"
     table={@table}
     label="Counts"
-    cards={false}
     empty="Name a cluster, and its category will be counted here."
   >
     view cell(row, field) {

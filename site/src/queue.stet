@@ -107,7 +107,7 @@ view News(on.undo) {
   <p class="news">
     <span role="status">{project.news}</span>
     if project.news.is_empty() {
-      "Type a name, or take the one that's offered, and press Enter."
+      "Press Enter in the field to code a cluster and go on to the next."
     } else {
       " " <button class="link" on.click={on.undo()}>"Undo that"</button>
     }

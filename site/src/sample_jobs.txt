@@ -14,7 +14,7 @@ cleaner, office cleaner, janitor
 chef, cook, line cook
 unemployed, looking for work, between jobs
 doctor, physician, GP
-baker, pâtissier
+baker, pâtissier, patissier
 homemaker, stay at home parent
 banker, bank teller
 carpenter, joiner
@@ -32,7 +32,7 @@ hairdresser, hair stylist, barber
 graphic designer
 social worker
 warehouse worker, warehouse picker
-barista, café worker
+barista, café worker, cafe worker
 pharmacist
 civil engineer, civil eng
 secretary

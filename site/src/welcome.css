@@ -10,6 +10,7 @@
 
 h2 { margin: 0; font-size: clamp(2rem, 3.6vw, 2.9rem); line-height: 1.1 }
 h2 em { display: block; color: var(--primary-text) }
+h3 { font-size: 1.25rem }
 
 .pitch > p { margin: 1.25rem 0 0; font-size: 1.1rem; line-height: 1.55; color: var(--muted-foreground) }
 
