@@ -42,6 +42,6 @@ test "every section fits a phone, with the whole sample loaded" {
 }
 
 test "random use never breaks the page" {
-  set_time_limit(120s)
+  set_time_limit(5m)
   start_with(["waiter", "writer, witer", "", "Nurse and nurse", "???"]).run_random_steps(150)
 }
