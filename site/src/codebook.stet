@@ -132,6 +132,8 @@ pub fn Codebook.send_back(edit self, phrases: Set<Text>) {
     @decisions.get(phrase) == (if phrases.has(phrase) { none } else { old @decisions.get(phrase) })
   }
 
+  claim every answer: Text { @has_cut_out(answer, (old self).parts(answer)) }
+
   @decisions.retain((phrase, _) => not phrases.has(phrase))
   @held.add_all(phrases)
   @drop_unused_cuts()
@@ -143,6 +145,8 @@ pub fn Codebook.rename(edit self, category: Str, new_name: Str) {
     @decisions.get(phrase) == (if was == category { new_name } else { was })
   }
 
+  claim identical(@cuts, old @cuts)
+
   for _, edit name in @decisions {
     if name == category { name = new_name }
   }
@@ -153,8 +157,17 @@ pub fn Codebook.delete(edit self, category: Str) {
     @decisions.get(phrase) == (if was == category { none } else { some(was) })
   }
 
+  claim every answer: Text { @has_cut_out(answer, (old self).parts(answer)) }
+
   @decisions.retain((_, name) => name != category)
   @drop_unused_cuts()
+}
+
+// Whether each of these earlier parts that still has a decision is still a part of the answer.
+pub spec fn Codebook.has_cut_out(self, answer: Str, earlier: [Text]) -> Bool {
+  every part in earlier {
+    if @decisions.has(part) { @parts(answer).has(part) }
+  }
 }
 
 fn Codebook.drop_unused_cuts(edit self) {

@@ -37,6 +37,8 @@ pub fn typos_between(a: Spelling, b: Spelling, limit: Int) -> Int? {
 // Tries each kind of typo at the first difference. With a limit of three at most, that's much
 // quicker than filling the usual table, above all for long answers.
 fn is_within(first: [Char], second: [Char], typos: Int) -> Bool {
+  decreases first.size + second.size
+
   if (first.size - second.size).abs() > typos { return false }
   var at = 0
   while at < first.size and at < second.size and first[at] == second[at] { at += 1 }
