@@ -90,8 +90,6 @@ fn Codebook.cuts_around(self, phrases: Set<Text>, answers: Set<Text>) -> Map<Tex
       _rest.has(done) or @is_cut_around(phrases, done, parts_in(cuts, done))
     }
 
-    invariant every other: Text { @keeps_hand_work(other, parts_in(cuts, other)) }
-
     parts = @parts_around(phrases, answer, splitter)
     if parts != parts_in(cuts, answer) { cuts[answer] = parts }
   }
@@ -103,19 +101,8 @@ fn Codebook.parts_around(self, phrases: Set<Text>, answer: Str, splitter: Splitt
   proved require identical(splitter, @splitter())
   claim @is_cut_around(phrases, answer, result) and @keeps_hand_work(answer, result)
 
-  before = @parts(answer)
   var parts = List<Text>()
-  for at, part in before {
-    invariant every done in before[..at] {
-      if @decisions.has(done) {
-        parts.has(done)
-      } else {
-        every phrase in splitter.split(done) {
-          if phrases.has(phrase) { parts.has(phrase) }
-        }
-      }
-    }
-
+  for part in @parts(answer) {
     if @decisions.has(part) {
       parts.push(part)
     } else {

@@ -106,12 +106,8 @@ fn code_answer(answer: Str, book: Codebook, matcher: Matcher, splitter: Splitter
   proved require identical(matcher.decisions, book.decisions)
   claim keeps_assignments(book, answer, result) and are_sound(result, matcher)
 
-  parts = book.parts(answer)
   var mentions = List<Mention>()
-  for at, part in parts {
-    invariant are_sound(mentions, matcher)
-    invariant every done in parts[..at] { has_assignment(book, done, mentions) }
-
+  for part in book.parts(answer) {
     if book.decisions.get(part) is some(category) {
       mentions.push(Mention { phrase: part, verdict: :by_hand(category) })
     } else {

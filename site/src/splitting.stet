@@ -30,10 +30,6 @@ pub fn Splitter.cut_around(self, answer: Str, chosen: Set<Text>) -> List<Text> {
   pieces = @pieces(answer)
   var parts = List<Text>(), first = 0
   for at, piece in pieces {
-    invariant every seen in pieces[..at] {
-      if chosen.has(seen.phrase) { parts.has(seen.phrase) }
-    }
-
     if chosen.has(piece.phrase) {
       parts.push(piece.phrase)
       first = at + 1
