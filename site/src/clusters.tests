@@ -34,6 +34,14 @@ test "coded phrases are left out, and a tied one is never swept into a cluster" 
   expect proposed(["writer", "wiper", "wiper", "witer"], book) == ["wiper 2", "witer 1"]
 }
 
+test "combining clusters leaves out the ties" {
+  book = book_of([("writer", "Writer"), ("waiter", "Waiter")])
+  combined =
+    combine(clusters_for(["witer", "vet", "cook", "cook"], book)) else panic("two are untied")
+  expect phrases_of(combined.groups).keys() == ["cook", "vet"] and combined.count == 3
+  expect combine(clusters_for(["witer", "vet"], book)) is none
+}
+
 type Letter = a | b | c
 
 test "every uncoded phrase is in exactly one cluster" (words: List<(Letter, Letter, Letter)>) {
