@@ -27,7 +27,7 @@ pub view Queue(on.finish) {
   fn go_to(position: Int) {
     if @listed.is_empty() { @search = "" }
     (@wanted, @is_combining) = (position, false)
-    cluster = @current else return
+    cluster = @current else return Window.focus("see-counts")
     Window.reveal_row("queue", cluster.spelling)
     Window.focus("category")
   }
@@ -99,7 +99,7 @@ view Finished(on.click) {
     <p class="muted">
       "Your codebook has {project.book.size_in_words()}, ready for the next wave."
     </p>
-    <button class="primary" on.click={on.click()}>"See the counts"</button>
+    <button id="see-counts" class="primary" on.click={on.click()}>"See the counts"</button>
   </div>
 }
 

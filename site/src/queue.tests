@@ -16,6 +16,7 @@ test "clusters are named from the most common down, by the keyboard alone" {
   tab.type("Category", " nurse")
   tab.click("Add to Nurse")
   expect tab.is_visible("Every answer is coded") and tab.is_visible("100% coded")
+  expect tab.is_focused("See the counts")
   tab.reload()
   expect coverage_key(tab) == "7 by hand, 0 automatic, 0 tied, 0 to name"
 }
