@@ -2,7 +2,7 @@
 import ./codebook { Codebook }
 import ./nearest { Example, nearest_labels }
 import ./tidying { Tidier }
-import ./typos { Spelling, typos_between }
+import ./typos { Spelling, typos_if_near }
 
 pub type Verdict =
   | by_hand(category: Text)
@@ -56,7 +56,7 @@ pub fn Matcher.new(book: Codebook) -> Matcher {
 // How many typos it takes to reach a decided phrase, or none if that's more than are forgiven.
 spec fn Matcher.distance(self, phrase: Str, example: Example) -> Int? {
   spelling = Spelling(@tidier.spelling(phrase))
-  typos_between(spelling, example.spelling, spelling.allowance(@max_typos))
+  typos_if_near(spelling, example.spelling, spelling.allowance(@max_typos))
 }
 
 // Whether the phrase is near this category, and strictly nearer to it than to any other.

@@ -21,6 +21,11 @@ test "a phrase that's equally close to two categories waits" {
     == :tied(["Assistant", "Parent"])
 }
 
+test "a spelling that isn't near neither wins nor ties" {
+  book = book_of([("IT director", "IT"), ("HR directers", "HR"), ("PR director", "PR")])
+  expect Matcher(book).verdict("HR director") == :matched("HR")
+}
+
 test "more examples don't break a tie" {
   book = book_of([
     ("writer", "Writer"), ("Writer", "Writer"), ("WRITER", "Writer"), ("waiter", "Waiter"),

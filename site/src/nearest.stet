@@ -1,18 +1,18 @@
 // Finds what a spelling is closest to, without ever breaking a tie.
-import ./typos { Spelling, typos_between }
+import ./typos { Spelling, typos_if_near }
 
 pub data Example { spelling: Spelling, label: Text }
 
-// Whether this example is within `limit` typos of the spelling, and no other is closer.
+// Whether this example is near the spelling, and no other is closer.
 pub spec fn is_nearest(
   example: Example,
   spelling: Spelling,
   examples: [Example],
   limit: Int,
 ) -> Bool {
-  distance = typos_between(spelling, example.spelling, limit) else return false
+  distance = typos_if_near(spelling, example.spelling, limit) else return false
   every other in examples {
-    (typos_between(spelling, other.spelling, limit) else distance) >= distance
+    (typos_if_near(spelling, other.spelling, limit) else distance) >= distance
   }
 }
 
@@ -31,24 +31,24 @@ pub fn nearest_labels(spelling: Spelling, examples: [Example], limit: Int) -> Se
   var labels = Set<Text>(), least: Int? = none
   for at, example in examples {
     invariant every seen in examples[..at] {
-      if typos_between(spelling, seen.spelling, limit) is some(typos) {
+      if typos_if_near(spelling, seen.spelling, limit) is some(typos) {
         least is some(fewest) and typos >= fewest and (typos > fewest or labels.has(seen.label))
       }
     }
 
     invariant every label in labels {
       any seen in examples[..at] {
-        seen.label == label and typos_between(spelling, seen.spelling, limit) == least
+        seen.label == label and typos_if_near(spelling, seen.spelling, limit) == least
       }
     }
 
     invariant if least is none {
       labels.is_empty()
     } else {
-      any seen in examples[..at] { typos_between(spelling, seen.spelling, limit) == least }
+      any seen in examples[..at] { typos_if_near(spelling, seen.spelling, limit) == least }
     }
 
-    distance = typos_between(spelling, example.spelling, limit) else continue
+    distance = typos_if_near(spelling, example.spelling, limit) else continue
     if least is some(fewest) and distance > fewest { continue }
     if least != distance { labels.clear() }
     least = distance

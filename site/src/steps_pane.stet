@@ -155,6 +155,6 @@ view TypoLimit() {
     }
   </div>
   <small class="muted">
-    "At most one is forgiven in every four letters, and none if there's a digit."
+    "At most one is forgiven in every four letters of a word, and none if there's a digit."
   </small>
 }

@@ -15,15 +15,42 @@ pub fn Spelling.new(text: Str) -> Spelling {
   Spelling { letters, letter_bits }
 }
 
+pub fn Spelling.allowance(self, max_typos: Int) -> Int { allowance_for(@letters, max_typos) }
+
 // Short spellings are forgiven less, since "CEO" isn't a slip for "CFO". Nor is one number a slip
 // for another, as in "grade 3" and "grade 4".
-pub fn Spelling.allowance(self, max_typos: Int) -> Int {
-  if @letters.any(letter => letter.is_digit()) { return 0 }
-  min(max_typos, @letters.size / letters_per_typo)
+fn allowance_for(letters: [Char], max_typos: Int) -> Int {
+  if letters.any(letter => letter.is_digit()) { return 0 }
+  min(max_typos, letters.size / letters_per_typo)
 }
 
+// The typos between two spellings, if the one that's being placed is near the known one. `limit` is
+// for the whole phrase. Each word has its own too, or "HR manager" would be a slip for "IT
+// manager".
+pub fn typos_if_near(placed: Spelling, known: Spelling, limit: Int) -> Int? {
+  typos = try typos_between(placed, known, limit)
+  is_near = typos == 0
+    or is_each_word_forgiven(placed, known, limit)
+    or placed.without_spaces() == known.without_spaces()
+  if is_near { typos } else { none }
+}
+
+fn is_each_word_forgiven(placed: Spelling, known: Spelling, limit: Int) -> Bool {
+  (words, others) = (placed.words(), known.words())
+  if words.size != others.size { return false }
+  for at, word in words {
+    if not is_within(word, others[at], allowance_for(word, limit)) { return false }
+  }
+
+  true
+}
+
+fn Spelling.words(self) -> List<[Char]> { @letters.split_where(letter => letter == ' ') }
+
+fn Spelling.without_spaces(self) -> List<Char> { @letters.filter(letter => letter != ' ') }
+
 // Returns none if it takes more than `limit` typos.
-pub fn typos_between(a: Spelling, b: Spelling, limit: Int) -> Int? {
+fn typos_between(a: Spelling, b: Spelling, limit: Int) -> Int? {
   if (a.letters.size - b.letters.size).abs() > limit { return none }
   if (a.letter_bits & ~b.letter_bits).count_ones() > limit { return none }
   if (b.letter_bits & ~a.letter_bits).count_ones() > limit { return none }

@@ -13,6 +13,34 @@ test "longer spellings are forgiven more, and numbers nothing" {
   expect Spelling("grade 3 teacher").allowance(2) == 0
 }
 
+fn near(placed: Str, known: Str, max_typos: Int) -> Int? {
+  typos_if_near(Spelling(placed), Spelling(known), Spelling(placed).allowance(max_typos))
+}
+
+test "a word's allowance is that of the word being placed" {
+  expect near("cart driver", "car driver", 2) == 1
+  expect near("car driver", "cart driver", 2) is none
+  expect near("thé seller", "the seller", 2) is none
+}
+
+test "the limit is for the whole phrase" {
+  expect near("ofice manger", "office manager", 2) == 2
+  expect near("ofice manger", "office manager", 1) is none
+}
+
+test "a space counts as a typo, and changes the words only if nothing else differs" {
+  expect near("bus driver", "busdriver", 2) == 1
+  expect near("bu sdriver", "bus driver", 2) == 1
+  expect near("busdrivr", "bus driver", 2) is none
+  expect near("r n", "rn", 2) is none
+}
+
+test "a moved space doesn't carry a word past the limit" {
+  (placed, known) = ("occupational alphysiotherapist", "occupationalxal hysiotherapist")
+  expect typos(placed, known, 2) == 2
+  expect near(placed, known, 2) is none
+}
+
 // The definition, with no table and no shortcuts.
 fn slow_distance(a: [u8], b: [u8]) -> Int {
   if a.is_empty() or b.is_empty() { return a.size + b.size }
