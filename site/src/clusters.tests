@@ -1,6 +1,6 @@
 import ./codebook { Codebook }
 import ./coding { code_wave }
-import ./helpers { book_of, wave_of }
+import ./helpers { book_of, times, wave_of }
 
 fn clusters_for(answers: [Text], book: Codebook) -> List<Cluster> {
   propose(count_wordings(code_wave(wave_of(answers), book)), book.recipe)
@@ -11,8 +11,6 @@ fn proposed(answers: [Text], book: Codebook = Codebook()) -> List<Text> {
   clusters_for(answers, book)
     .map(it => "{it.groups.map(group => group.spelling).join(" ")} {it.count}")
 }
-
-fn times(count: Size, answer: Text) -> List<Text> { List.filled(count, answer) }
 
 test "near spellings gather round the most common, and the largest cluster comes first" {
   expect proposed(["cook", "cook", "cook", "nurs", "Nurse", "nurse", "nrse"])

@@ -1,5 +1,6 @@
 // What the page shows when an answer is spelled nearly like another job.
 import test_tabs { BrowserTab, css }
+import ./helpers { times }
 import ./page_helpers { add_wave, coverage_key, name_it, queue, start_with, table_rows }
 
 with test_tabs
@@ -42,4 +43,28 @@ test "a lost space is forgiven, and so is a typo in each word that's long enough
   add_wave(tab, ["busdriver", "ofice manger", "bu driver"])
   expect queue(tab) == ["bu driver 1"]
   expect counts(tab) == ["Driver 1 33.3%", "Office 1 33.3%"]
+}
+
+test "a word that many people typed isn't taken for a slip" {
+  tab = start_coded([("unemployed", "Unemployed")])
+  add_wave(tab, times(30, "unemployed") + times(3, "employed") + times(2, "Employed"))
+  expect coverage_key(tab) == "30 by hand, 0 automatic, 0 tied, 5 to name"
+  expect queue(tab) == ["employed 5"]
+  expect counts(tab) == ["Unemployed 30 85.7%"]
+}
+
+test "the same spelling is matched however common it is, and so is a slip with four mentions" {
+  tab = start_coded([("nurse", "Nurse")])
+  add_wave(tab, times(6, "NURSE") + times(4, "nusre"))
+  expect coverage_key(tab) == "0 by hand, 10 automatic, 0 tied, 0 to name"
+  expect counts(tab) == ["Nurse 10 100.0%"]
+}
+
+test "a common spelling that's equally close to two categories is still a tie" {
+  tab = start_with(times(5, "head waiter") + times(5, "head writer"))
+  name_it(tab, "Waiter")
+  name_it(tab, "Writer")
+  add_wave(tab, times(5, "head witer"))
+  expect coverage_key(tab) == "0 by hand, 0 automatic, 5 tied, 0 to name"
+  expect tab.texts(css(".choices button")) == ["Waiter", "Writer"]
 }

@@ -15,3 +15,5 @@ pub fn wave_of(answers: [Text]) -> Wave {
 
   Wave { name: "Wave 1", respondents }
 }
+
+pub fn times(count: Size, answer: Text) -> List<Text> { List.filled(count, answer) }
