@@ -2,6 +2,7 @@
 import ./codebook { Codebook }
 import ./matching { Matcher, Verdict }
 import ./splitting { Splitter }
+import ./tidying { Tidier }
 import ./wave { Wave }
 
 // One thing that a respondent named.
@@ -31,6 +32,17 @@ spec fn are_sound(mentions: [Mention], matcher: Matcher) -> Bool {
   }
 }
 
+spec fn mentions_spelled(spelling: Str, coded: [Respondent], tidier: Tidier) -> Int {
+  coded.sum(it => it.mentions.count(mention => tidier.spelling(mention.phrase) == spelling))
+}
+
+// Whether a person gave this category to a phrase with this very spelling.
+spec fn was_given(book: Codebook, spelling: Str, category: Str) -> Bool {
+  any phrase, hers in book.decisions {
+    hers == category and Tidier(book.recipe).spelling(phrase) == spelling
+  }
+}
+
 pub fn code_wave(wave: Wave, book: Codebook) -> List<Respondent> {
   claim lists_everyone(result, wave, wave.respondents.size)
   claim every respondent in result {
@@ -43,6 +55,17 @@ pub fn code_wave(wave: Wave, book: Codebook) -> List<Respondent> {
   claim every respondent in result {
     every mention in respondent.mentions {
       if book.decisions.get(mention.phrase) is some(hers) { mention.verdict.category() == hers }
+    }
+  }
+
+  // No spelling with five or more mentions gets its category by way of a typo.
+  claim every respondent in result {
+    every mention in respondent.mentions {
+      tidier = Tidier(book.recipe)
+      spelling = tidier.spelling(mention.phrase)
+      if mention.verdict.category() is some(category) {
+        mentions_spelled(spelling, result, tidier) < 5 or was_given(book, spelling, category)
+      }
     }
   }
 

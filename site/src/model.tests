@@ -1,6 +1,7 @@
 // Codes drawn surveys, in which the answers are all much alike, and checks the outcome against a
 // slow reading of README.md's rules. That shares only the tidying with the code.
 import random { Rng }
+import unicode
 import ./clusters { count_wordings, propose }
 import ./codebook { Codebook }
 import ./coding { code_wave }
@@ -12,7 +13,8 @@ import ./tidying { Tidier, single_spaced }
 
 const surveys_per_seed = 10
 
-data Survey { book: Codebook, answers: List<Text> }
+// The answers are made of the phrases.
+data Survey { book: Codebook, phrases: List<Text>, answers: List<Text> }
 
 fn surveys(seed: Int, max_typos: Typos) -> List<Survey> {
   var rng = random.new(seed)
@@ -24,8 +26,19 @@ fn draw_survey(edit rng: Rng, max_typos: Typos) -> Survey {
   decisions = List.filled_by(3, _ => (mistyped(edit rng, job), pick(edit rng, "XYZ")))
   tidying = Tidy.all.map(kind => TidyStep { kind, is_on: rng.chance(0.7) })
   recipe = Recipe { tidying, max_typos, gathers: rng.chance(0.9) }
-  answers = List.filled_by(6, _ => mistyped(edit rng, job))
-  Survey { book: Codebook { ..book_of(decisions), recipe }, answers }
+  phrases = List.filled_by(6, _ => mistyped(edit rng, job))
+  answers = List.filled_by(20, _ => draw_answer(edit rng, phrases))
+  Survey { book: Codebook { ..book_of(decisions), recipe }, phrases, answers }
+}
+
+// A spelling's mentions come in several wordings, and one respondent may make two of them.
+fn draw_answer(edit rng: Rng, phrases: [Text]) -> Text {
+  phrase = phrases[rng.below(phrases.size)]
+  match rng.below(4) {
+    0 => unicode.upper(phrase)
+    1 => "{phrase}, {phrases[rng.below(phrases.size)]}"
+    else => phrase
+  }
 }
 
 fn draw_word(edit rng: Rng) -> Text {
@@ -102,7 +115,12 @@ fn expected_verdict(phrase: Str, survey: Survey) -> Verdict {
 
   (fewest, _) = near.min() else return :open
   nearest = Set.of(near.filter(it => it.0 == fewest).map(it => it.1)).keys().sorted()
-  if nearest.size > 1 { :tied(nearest) } else { :matched(nearest[0]) }
+  if nearest.size > 1 { return :tied(nearest) }
+  mentions = survey.answers.sum(answer => {
+    answer.split(',').list().count(piece => tidier.spelling(piece) == spelling)
+  })
+
+  if fewest > 0 and mentions >= 5 { :open } else { :matched(nearest[0]) }
 }
 
 test "an answer is matched, tied or left open as the rules say" (seed: Int, max_typos: Typos) {
@@ -122,7 +140,7 @@ test "two rare answers are one cluster just if the second is near the first" (
   for survey in surveys(seed, max_typos) {
     (recipe, first) = (survey.book.recipe, survey.book.decisions.key_at(0))
     tidier = Tidier(recipe)
-    for second in survey.answers {
+    for second in survey.phrases {
       wave = wave_of([first, second])
       clusters = if is_near(tidier.spelling(second), tidier.spelling(first), recipe) {
         1
@@ -145,7 +163,7 @@ fn is_taken_for(answer: Str, decided: Str, max_typos: Typos) -> Bool {
 test "a word that's forgiven in a phrase is forgiven alone" (seed: Int, max_typos: Typos) {
   for survey in surveys(seed, max_typos) {
     decided = survey.book.decisions.key_at(0)
-    for answer in survey.answers {
+    for answer in survey.phrases {
       if differ_in_spaces_alone(answer, decided) { continue }
       if not is_taken_for(answer, decided, max_typos) { continue }
       (words, others) = (words_of(answer), words_of(decided))
