@@ -1,17 +1,15 @@
 // Gathers the phrases that have no category yet into clusters for a person to name. A cluster is
 // only a proposal, and codes nothing.
 import text_search
-import ./coding { Respondent }
-import ./matching { Matcher, Verdict }
+import ./coding { Respondent, common_count }
+import ./matching { Verdict }
 import ./nearest { Example, nearest_labels }
 import ./recipe { Recipe }
 import ./tidying { Tidier }
 import ./typos { Spelling }
-import ./codebook { Codebook }
 
-// A spelling is taken for a word in its own right, as "writer" is beside "waiter", if it has this
-// many mentions and its neighbor has at most `typo_rarity` times as many.
-const common_count = 5
+// A common spelling leads a cluster of its own, as "writer" does beside "waiter", if its neighbor
+// has at most this many times as many mentions.
 const typo_rarity = 4
 
 // A phrase, and the number of mentions in which it got this verdict.
@@ -133,14 +131,4 @@ fn may_be_typo(count: Int, leader_count: Int) -> Bool {
 fn nearest_leaders(group: Group, leaders: [Example], max_typos: Int) -> Set<Text> {
   spelling = Spelling(group.spelling)
   nearest_labels(spelling, leaders, spelling.allowance(max_typos))
-}
-
-// The common spellings in these clusters that the codebook would now take for typos. They have to
-// be held, or naming "waiter" would swallow the cluster of "writer" before its turn came.
-pub fn common_words_at_risk(clusters: [Cluster], book: Codebook) -> Set<Text> {
-  matcher = Matcher(book)
-  common = clusters.map(cluster => cluster.groups[0]).filter(group => group.count >= common_count)
-  phrases_of(common).filter(phrase => {
-    not book.decisions.has(phrase) and matcher.verdict(phrase) is :matched(_)
-  })
 }

@@ -1,12 +1,13 @@
 // Applies a codebook to a wave.
 import ./codebook { Codebook }
-import ./matching { Matcher, Verdict }
+import ./matching { Matcher, Mention }
 import ./splitting { Splitter }
 import ./tidying { Tidier }
 import ./wave { Wave }
 
-// One thing that a respondent named.
-pub data Mention { phrase: Text, verdict: Verdict }
+// A spelling with this many mentions in a wave may be a word in its own right, as "employed" is
+// beside "unemployed".
+pub const common_count = 5
 
 pub data Respondent { key id: Text, answers: List<Text>, mentions: List<Mention> }
 
@@ -25,7 +26,7 @@ spec fn has_assignment(book: Codebook, part: Str, mentions: [Mention]) -> Bool {
 
 spec fn are_sound(mentions: [Mention], matcher: Matcher) -> Bool {
   every mention in mentions {
-    match mention.verdict {
+    mention.spelling == matcher.tidier.spelling(mention.phrase) and match mention.verdict {
       :by_hand(category) => matcher.decisions.get(mention.phrase) == category
       else => matcher.allows(mention.phrase, mention.verdict)
     }
@@ -86,7 +87,31 @@ pub fn code_wave(wave: Wave, book: Codebook) -> List<Respondent> {
     coded.push(Respondent { id: wave.respondents.key_at(at), answers, mentions })
   }
 
+  without_common_typos(coded, matcher)
+}
+
+// Reopens each match that took a common spelling for a typo. It comes last, since the mentions can
+// only be counted once every answer is split.
+fn without_common_typos(take coded: List<Respondent>, matcher: Matcher) -> List<Respondent> {
+  (counts, decided) = (count_spellings(coded), matcher.decided_spellings())
+  for edit respondent in coded {
+    for edit mention in respondent.mentions {
+      :matched(category) = mention.verdict else continue
+      if counts[mention.spelling] < common_count { continue }
+      if not decided.has((mention.spelling, category)) { mention.verdict = :open }
+    }
+  }
+
   coded
+}
+
+fn count_spellings(coded: [Respondent]) -> Map<Text, Int> {
+  var counts = Map<Text, Int>()
+  for respondent in coded {
+    for mention in respondent.mentions { counts.increment(mention.spelling) }
+  }
+
+  counts
 }
 
 spec fn lists_everyone(coded: [Respondent], wave: Wave, count: Int) -> Bool {
@@ -132,7 +157,8 @@ fn code_answer(answer: Str, book: Codebook, matcher: Matcher, splitter: Splitter
   var mentions = List<Mention>()
   for part in book.parts(answer) {
     if book.decisions.get(part) is some(category) {
-      mentions.push(Mention { phrase: part, verdict: :by_hand(category) })
+      spelling = matcher.spelling(part)
+      mentions.push(Mention { phrase: part, spelling, verdict: :by_hand(category) })
     } else {
       mentions += match_each(splitter.split(part), matcher)
     }
@@ -144,5 +170,5 @@ fn code_answer(answer: Str, book: Codebook, matcher: Matcher, splitter: Splitter
 fn match_each(phrases: [Text], matcher: Matcher) -> List<Mention> {
   claim are_sound(result, matcher)
 
-  phrases.map(phrase => Mention { phrase, verdict: matcher.verdict(phrase) })
+  phrases.map(phrase => matcher.mention(phrase))
 }

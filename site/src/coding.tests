@@ -1,5 +1,6 @@
 import ./codebook { all_as }
-import ./helpers { book_of, wave_of }
+import ./helpers { book_of, times, wave_of }
+import ./matching { Verdict }
 import ./recipe { Recipe }
 
 fn mentions_of(answer: Str, book: Codebook) -> List<(Text, Verdict)> {
@@ -32,6 +33,31 @@ test "a known phrase that's split out of a new answer is an automatic match" {
     == [("cook", :open), ("nurse", :matched("Nurse"))]
 }
 
+fn first_verdict(answers: [Text], book: Codebook) -> Verdict {
+  code_wave(wave_of(answers), book)[0].mentions[0].verdict
+}
+
+test "a spelling's mentions are counted after the steps, held ones and repeats too" {
+  var book = book_of([("unemployed", "Unemployed")])
+  book.held.add("Employed")
+  answers: List<Text> = ["employed", "employed / employed", "cook, employed", "Employed"]
+  expect first_verdict(answers, book) == :open
+  book.recipe.tidying.retain(step => step.kind != :fold_case)
+  expect first_verdict(answers, book) == :matched("Unemployed")
+}
+
+test "a common slip that was coded by hand stays coded, and takes its spelling along" {
+  book = book_of([("nurse", "Nurse"), ("nusre", "Nurse")])
+  expect first_verdict(times(5, "nusre"), book) == :by_hand("Nurse")
+  expect first_verdict(times(5, "NUSRE"), book) == :matched("Nurse")
+}
+
+test "a lost space is a typo, so it waits if it's common" {
+  book = book_of([("bus driver", "Driver")])
+  expect first_verdict(times(4, "busdriver"), book) == :matched("Driver")
+  expect first_verdict(times(5, "busdriver"), book) == :open
+}
+
 table Token   | text: Str {
   nurse       | "nurse"
   capital     | "Nurse"
@@ -45,9 +71,10 @@ type Move = assign(position: u8, category: Token) | change_steps(Recipe, separat
 
 fn joined(tokens: [Token]) -> Text { tokens.map(token => token.text).join(" ") }
 
-fn hand_work(wave: Wave, book: Codebook) -> List<(Text, Mention)> {
+fn hand_work(wave: Wave, book: Codebook) -> List<(Text, (Text, Verdict))> {
   code_wave(wave, book).flat_map(respondent => {
-    respondent.mentions.filter(it => it.verdict is :by_hand(_)).map(it => (respondent.id, it))
+    by_hand = respondent.mentions.filter(it => it.verdict is :by_hand(_))
+    by_hand.map(it => (respondent.id, (it.phrase, it.verdict)))
   })
 }
 
@@ -64,7 +91,7 @@ test "in any session, changing the steps changes nothing that was done by hand" 
         if mentions.is_empty() { continue }
         phrase = mentions[Int(position) % mentions.size].phrase
         book.assign(all_as(category.name, [phrase]), wave.distinct_answers())
-        assigned = Mention { phrase, verdict: :by_hand(category.name) }
+        assigned = (phrase, Verdict.by_hand(category.name))
         expect hand_work(wave, book).count(it => it.1 == assigned)
           == mentions.count(it => it.phrase == phrase)
       }

@@ -68,3 +68,13 @@ test "a common spelling that's equally close to two categories is still a tie" {
   expect coverage_key(tab) == "0 by hand, 0 automatic, 5 tied, 0 to name"
   expect tab.texts(css(".choices button")) == ["Waiter", "Writer"]
 }
+
+test "only the open wave says how common a spelling is" {
+  tab = start_with(times(6, "waiter") + times(5, "writer"))
+  name_it(tab, "Waiter")
+  expect queue(tab) == ["writer 5"]
+  add_wave(tab, times(4, "writer"))
+  tab.click(css("[role=tab] span", text: "Check matches"))
+  expect table_rows(tab) == ["writer Waiter 4"]
+  expect counts(tab) == ["Waiter 4 100.0%"]
+}

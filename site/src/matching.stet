@@ -17,11 +17,14 @@ pub fn Verdict.category(self) -> Text? {
   }
 }
 
+// One thing that a respondent named, as it was typed and as the steps leave it.
+pub data Mention { phrase: Text, spelling: Text, verdict: Verdict }
+
 // Only a person's decisions are examples, so one automatic match can't lead to another.
 pub type Matcher {
   pub readonly decisions: Map<Text, Text>,
   held: Set<Text>,
-  tidier: Tidier,
+  pub readonly tidier: Tidier,
   max_typos: Int,
   examples: List<Example>,
 }
@@ -39,6 +42,7 @@ fn example_for(phrase: Str, category: Str, tidier: Tidier) -> Example {
 
 pub fn Matcher.new(book: Codebook) -> Matcher {
   claim identical(result.decisions, book.decisions)
+  claim identical(result.tidier, Tidier(book.recipe))
 
   (decisions, tidier) = (book.decisions, Tidier(book.recipe))
   var examples = List<Example>()
@@ -51,6 +55,19 @@ pub fn Matcher.new(book: Codebook) -> Matcher {
   }
 
   Matcher { decisions, held: book.held, tidier, max_typos: book.recipe.allowed_typos(), examples }
+}
+
+// Tidying is slow, and has been done already for the decided phrases.
+pub fn Matcher.spelling(self, phrase: Str) -> Text {
+  claim result == @tidier.spelling(phrase)
+
+  at = @decisions.position(phrase) else return @tidier.spelling(phrase)
+  @examples[at].spelling.text
+}
+
+// The spelling of each decided phrase, with its category.
+pub fn Matcher.decided_spellings(self) -> Set<(Text, Text)> {
+  Set.of(@examples.map(example => (example.spelling.text, example.label)))
 }
 
 // How many typos it takes to reach a decided phrase, or none if that's more than are forgiven.
@@ -81,11 +98,16 @@ pub spec fn Matcher.allows(self, phrase: Str, verdict: Verdict) -> Bool {
   }
 }
 
-pub fn Matcher.verdict(self, phrase: Str) -> Verdict {
+pub fn Matcher.mention(self, phrase: Str) -> Mention {
+  spelling = @spelling(phrase)
+  Mention { phrase, spelling, verdict: @verdict(phrase, Spelling(spelling)) }
+}
+
+fn Matcher.verdict(self, phrase: Str, spelling: Spelling) -> Verdict {
+  proved require identical(spelling, Spelling(@tidier.spelling(phrase)))
   claim @allows(phrase, result)
 
   if @decisions.get(phrase) is some(category) { return :matched(category) }
-  spelling = Spelling(@tidier.spelling(phrase))
   nearest = nearest_labels(spelling, @examples, spelling.allowance(@max_typos))
   if nearest.size > 1 { return :tied(nearest.keys().sorted()) }
   if nearest.is_empty() or @held.has(phrase) { :open } else { :matched(nearest.key_at(0)) }

@@ -1,7 +1,7 @@
 // The page's state: the waves and the codebook, which are saved, and all that follows from them.
 import storage
 import extra/undo { History }
-import ./clusters { common_words_at_risk, count_wordings, propose }
+import ./clusters { count_wordings, propose }
 import ./codebook { Codebook, all_as, category_named }
 import ./coding { code_wave }
 import ./recipe { Recipe }
@@ -79,11 +79,9 @@ pub fn assign(phrases: Set<Text>, name: Str, held: Set<Text> = Set()) {
 
 pub fn decide(choices: Map<Text, Text>, held: Set<Text> = Set()) {
   answers = @wave?.distinct_answers() else Set()
-  proposed = @clusters
   change(book => {
     book.assign(choices, answers)
     book.held.add_all(held)
-    book.held.add_all(common_words_at_risk(proposed, book))
   })
 }
 

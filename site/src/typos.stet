@@ -3,7 +3,7 @@
 const letters_per_typo = 4
 
 // `letter_bits` has a bit for each letter that's used, which rules out most pairs at a glance.
-pub type Spelling { letters: List<Char>, letter_bits: u32 }
+pub type Spelling { pub readonly text: Text, letters: List<Char>, letter_bits: u32 }
 
 pub fn Spelling.new(text: Str) -> Spelling {
   var letters = List<Char>(), letter_bits: u32 = 0
@@ -12,7 +12,7 @@ pub fn Spelling.new(text: Str) -> Spelling {
     letter_bits |= u32(1) << (Int(letter) % 32)
   }
 
-  Spelling { letters, letter_bits }
+  Spelling { text, letters, letter_bits }
 }
 
 pub fn Spelling.allowance(self, max_typos: Int) -> Int { allowance_for(@letters, max_typos) }
