@@ -1,6 +1,6 @@
 // Applies a codebook to a wave.
 import ./codebook { Codebook }
-import ./matching { Matcher, Mention }
+import ./matching { Matcher, Mention, Verdict }
 import ./splitting { Splitter }
 import ./tidying { Tidier }
 import ./wave { Wave }
@@ -33,8 +33,8 @@ spec fn are_sound(mentions: [Mention], matcher: Matcher) -> Bool {
   }
 }
 
-spec fn mentions_spelled(spelling: Str, coded: [Respondent], tidier: Tidier) -> Int {
-  coded.sum(it => it.mentions.count(mention => tidier.spelling(mention.phrase) == spelling))
+spec fn mentions_spelled(spelling: Str, coded: [Respondent]) -> Int {
+  coded.sum(it => it.mentions.count(mention => mention.spelling == spelling))
 }
 
 // Whether a person gave this category to a phrase with this very spelling.
@@ -59,13 +59,18 @@ pub fn code_wave(wave: Wave, book: Codebook) -> List<Respondent> {
     }
   }
 
+  claim every respondent in result {
+    every mention in respondent.mentions {
+      mention.spelling == Tidier(book.recipe).spelling(mention.phrase)
+    }
+  }
+
   // No spelling with five or more mentions gets its category by way of a typo.
   claim every respondent in result {
     every mention in respondent.mentions {
-      tidier = Tidier(book.recipe)
-      spelling = tidier.spelling(mention.phrase)
       if mention.verdict.category() is some(category) {
-        mentions_spelled(spelling, result, tidier) < 5 or was_given(book, spelling, category)
+        mentions_spelled(mention.spelling, result) < 5
+          or was_given(book, mention.spelling, category)
       }
     }
   }
@@ -87,31 +92,103 @@ pub fn code_wave(wave: Wave, book: Codebook) -> List<Respondent> {
     coded.push(Respondent { id: wave.respondents.key_at(at), answers, mentions })
   }
 
-  without_common_typos(coded, matcher)
+  reviewed = without_common_typos(coded, matcher)
+  prove every pair in matcher.decided_spellings() { was_given(book, pair.0, pair.1) }
+  prove every respondent in reviewed {
+    every mention in respondent.mentions {
+      if mention.verdict is :by_hand(category) { was_given(book, mention.spelling, category) }
+    }
+  }
+
+  reviewed
 }
 
 // Reopens each match that took a common spelling for a typo. It comes last, since the mentions can
 // only be counted once every answer is split.
 fn without_common_typos(take coded: List<Respondent>, matcher: Matcher) -> List<Respondent> {
-  (counts, decided) = (count_spellings(coded), matcher.decided_spellings())
-  for edit respondent in coded {
-    for edit mention in respondent.mentions {
-      :matched(category) = mention.verdict else continue
-      if counts[mention.spelling] < common_count { continue }
-      if not decided.has((mention.spelling, category)) { mention.verdict = :open }
+  claim result.size == (old coded).size and every i in 0..result.size {
+    is_reviewed(result[i], (old coded)[i], count_spellings(old coded), matcher.decided_spellings())
+  }
+
+  claim every spelling: Text {
+    mentions_spelled(spelling, result) == mentions_spelled(spelling, old coded)
+  }
+
+  claim every respondent in result {
+    every mention in respondent.mentions {
+      if mention.verdict is :matched(category) {
+        mentions_spelled(mention.spelling, result) < common_count
+          or matcher.decided_spellings().has((mention.spelling, category))
+      }
     }
   }
 
+  (counts, decided) = (count_spellings(coded), matcher.decided_spellings())
+  for edit respondent in coded { respondent.reopen_common_typos(counts, decided) }
   coded
 }
 
+fn Respondent.reopen_common_typos(edit self, counts: Map<Text, Int>, decided: Set<(Text, Text)>) {
+  claim is_reviewed(self, old self, counts, decided)
+
+  for edit mention in @mentions {
+    if is_common_typo(mention, counts, decided) { mention.verdict = :open }
+  }
+}
+
+fn is_common_typo(mention: Mention, counts: Map<Text, Int>, decided: Set<(Text, Text)>) -> Bool {
+  :matched(category) = mention.verdict else return false
+  (counts.get(mention.spelling) else 0) >= common_count
+    and not decided.has((mention.spelling, category))
+}
+
+// Whether the common typos have been reopened, and nothing else has changed.
+spec fn is_reviewed(
+  now: Respondent,
+  was: Respondent,
+  counts: Map<Text, Int>,
+  decided: Set<(Text, Text)>,
+) -> Bool {
+  now.id == was.id
+    and identical(now.answers, was.answers)
+    and now.mentions.size == was.mentions.size
+    and every at in 0..was.mentions.size {
+      mention = was.mentions[at]
+      verdict = if is_common_typo(mention, counts, decided) {
+        Verdict.open
+      } else {
+        mention.verdict
+      }
+
+      identical(now.mentions[at], Mention { ..mention, verdict })
+    }
+}
+
 fn count_spellings(coded: [Respondent]) -> Map<Text, Int> {
+  claim every spelling: Text {
+    (result.get(spelling) else 0) == mentions_spelled(spelling, coded)
+  }
+
   var counts = Map<Text, Int>()
-  for respondent in coded {
-    for mention in respondent.mentions { counts.increment(mention.spelling) }
+  for at, respondent in coded {
+    invariant every spelling: Text {
+      (counts.get(spelling) else 0) == mentions_spelled(spelling, coded[..at])
+    }
+
+    add_spellings(edit counts, respondent.mentions)
   }
 
   counts
+}
+
+fn add_spellings(edit counts: Map<Text, Int>, mentions: [Mention]) {
+  claim every spelling: Text {
+    (counts.get(spelling) else 0)
+      == ((old counts).get(spelling) else 0)
+        + mentions.count(mention => mention.spelling == spelling)
+  }
+
+  for mention in mentions { counts.get_or_insert(mention.spelling, 0) += 1 }
 }
 
 spec fn lists_everyone(coded: [Respondent], wave: Wave, count: Int) -> Bool {

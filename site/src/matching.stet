@@ -32,8 +32,14 @@ pub type Matcher {
 
 spec fn are_examples_of(examples: [Example], decisions: Map<Text, Text>, tidier: Tidier) -> Bool {
   examples.size == decisions.size and every i in 0..examples.size {
-    identical(examples[i], example_for(decisions.key_at(i), decisions.value_at(i), tidier))
+    is_example_of(examples[i], decisions.key_at(i), decisions.value_at(i), tidier)
   }
+}
+
+spec fn is_example_of(example: Example, phrase: Str, category: Str, tidier: Tidier) -> Bool {
+  identical(example, example_for(phrase, category, tidier))
+    and example.spelling.text == tidier.spelling(phrase)
+    and example.label == category
 }
 
 fn example_for(phrase: Str, category: Str, tidier: Tidier) -> Example {
@@ -48,7 +54,7 @@ pub fn Matcher.new(book: Codebook) -> Matcher {
   var examples = List<Example>()
   for at in 0..decisions.size {
     invariant examples.size == at and every i in 0..at {
-      identical(examples[i], example_for(decisions.key_at(i), decisions.value_at(i), tidier))
+      is_example_of(examples[i], decisions.key_at(i), decisions.value_at(i), tidier)
     }
 
     examples.push(example_for(decisions.key_at(at), decisions.value_at(at), tidier))
@@ -67,7 +73,18 @@ pub fn Matcher.spelling(self, phrase: Str) -> Text {
 
 // The spelling of each decided phrase, with its category.
 pub fn Matcher.decided_spellings(self) -> Set<(Text, Text)> {
-  Set.of(@examples.map(example => (example.spelling.text, example.label)))
+  claim every pair in result {
+    any phrase, category in @decisions { pair == (@tidier.spelling(phrase), category) }
+  }
+
+  claim every phrase, category in @decisions { result.has((@tidier.spelling(phrase), category)) }
+
+  pairs = @examples.map(example => (example.spelling.text, example.label))
+  prove every i in 0..pairs.size {
+    pairs[i] == (@tidier.spelling(@decisions.key_at(i)), @decisions.value_at(i))
+  }
+
+  Set.of(pairs)
 }
 
 // How many typos it takes to reach a decided phrase, or none if that's more than are forgiven.

@@ -6,6 +6,8 @@ const letters_per_typo = 4
 pub type Spelling { pub readonly text: Text, letters: List<Char>, letter_bits: u32 }
 
 pub fn Spelling.new(text: Str) -> Spelling {
+  claim result.text == text
+
   var letters = List<Char>(), letter_bits: u32 = 0
   for letter in text.chars {
     letters.push(letter)
