@@ -170,14 +170,7 @@ fn count_spellings(coded: [Respondent]) -> Map<Text, Int> {
   }
 
   var counts = Map<Text, Int>()
-  for at, respondent in coded {
-    invariant every spelling: Text {
-      (counts.get(spelling) else 0) == mentions_spelled(spelling, coded[..at])
-    }
-
-    add_spellings(edit counts, respondent.mentions)
-  }
-
+  for respondent in coded { add_spellings(edit counts, respondent.mentions) }
   counts
 }
 

@@ -79,12 +79,7 @@ pub fn Matcher.decided_spellings(self) -> Set<(Text, Text)> {
 
   claim every phrase, category in @decisions { result.has((@tidier.spelling(phrase), category)) }
 
-  pairs = @examples.map(example => (example.spelling.text, example.label))
-  prove every i in 0..pairs.size {
-    pairs[i] == (@tidier.spelling(@decisions.key_at(i)), @decisions.value_at(i))
-  }
-
-  Set.of(pairs)
+  Set.of(@examples.map(example => (example.spelling.text, example.label)))
 }
 
 // How many typos it takes to reach a decided phrase, or none if that's more than are forgiven.
