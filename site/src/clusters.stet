@@ -1,7 +1,8 @@
 // Gathers the phrases that have no category yet into clusters for a person to name. A cluster is
 // only a proposal, and codes nothing.
 import text_search
-import ./coding { Respondent, common_count }
+import ./coding { Respondent }
+import ./common_spellings { common_count }
 import ./matching { Verdict }
 import ./nearest { Example, nearest_labels }
 import ./recipe { Recipe }

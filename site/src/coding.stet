@@ -1,13 +1,10 @@
 // Applies a codebook to a wave.
 import ./codebook { Codebook }
-import ./matching { Matcher, Mention, Verdict }
+import ./common_spellings { mentions_spelled, without_common_typos }
+import ./matching { Matcher, Mention }
 import ./splitting { Splitter }
 import ./tidying { Tidier }
 import ./wave { Wave }
-
-// A spelling with this many mentions in a wave may be a word in its own right, as "employed" is
-// beside "unemployed".
-pub const common_count = 5
 
 pub data Respondent { key id: Text, answers: List<Text>, mentions: List<Mention> }
 
@@ -31,10 +28,6 @@ spec fn are_sound(mentions: [Mention], matcher: Matcher) -> Bool {
       else => matcher.allows(mention.phrase, mention.verdict)
     }
   }
-}
-
-spec fn mentions_spelled(spelling: Str, coded: [Respondent]) -> Int {
-  coded.sum(it => it.mentions.count(mention => mention.spelling == spelling))
 }
 
 // Whether a person gave this category to a phrase with this very spelling.
@@ -101,87 +94,6 @@ pub fn code_wave(wave: Wave, book: Codebook) -> List<Respondent> {
   }
 
   reviewed
-}
-
-// Reopens each match that took a common spelling for a typo. It comes last, since the mentions can
-// only be counted once every answer is split.
-fn without_common_typos(take coded: List<Respondent>, matcher: Matcher) -> List<Respondent> {
-  claim result.size == (old coded).size and every i in 0..result.size {
-    is_reviewed(result[i], (old coded)[i], count_spellings(old coded), matcher.decided_spellings())
-  }
-
-  claim every spelling: Text {
-    mentions_spelled(spelling, result) == mentions_spelled(spelling, old coded)
-  }
-
-  claim every respondent in result {
-    every mention in respondent.mentions {
-      if mention.verdict is :matched(category) {
-        mentions_spelled(mention.spelling, result) < common_count
-          or matcher.decided_spellings().has((mention.spelling, category))
-      }
-    }
-  }
-
-  (counts, decided) = (count_spellings(coded), matcher.decided_spellings())
-  for edit respondent in coded { respondent.reopen_common_typos(counts, decided) }
-  coded
-}
-
-fn Respondent.reopen_common_typos(edit self, counts: Map<Text, Int>, decided: Set<(Text, Text)>) {
-  claim is_reviewed(self, old self, counts, decided)
-
-  for edit mention in @mentions {
-    if is_common_typo(mention, counts, decided) { mention.verdict = :open }
-  }
-}
-
-fn is_common_typo(mention: Mention, counts: Map<Text, Int>, decided: Set<(Text, Text)>) -> Bool {
-  :matched(category) = mention.verdict else return false
-  (counts.get(mention.spelling) else 0) >= common_count
-    and not decided.has((mention.spelling, category))
-}
-
-// Whether the common typos have been reopened, and nothing else has changed.
-spec fn is_reviewed(
-  now: Respondent,
-  was: Respondent,
-  counts: Map<Text, Int>,
-  decided: Set<(Text, Text)>,
-) -> Bool {
-  now.id == was.id
-    and identical(now.answers, was.answers)
-    and now.mentions.size == was.mentions.size
-    and every at in 0..was.mentions.size {
-      mention = was.mentions[at]
-      verdict = if is_common_typo(mention, counts, decided) {
-        Verdict.open
-      } else {
-        mention.verdict
-      }
-
-      identical(now.mentions[at], Mention { ..mention, verdict })
-    }
-}
-
-fn count_spellings(coded: [Respondent]) -> Map<Text, Int> {
-  claim every spelling: Text {
-    (result.get(spelling) else 0) == mentions_spelled(spelling, coded)
-  }
-
-  var counts = Map<Text, Int>()
-  for respondent in coded { add_spellings(edit counts, respondent.mentions) }
-  counts
-}
-
-fn add_spellings(edit counts: Map<Text, Int>, mentions: [Mention]) {
-  claim every spelling: Text {
-    (counts.get(spelling) else 0)
-      == ((old counts).get(spelling) else 0)
-        + mentions.count(mention => mention.spelling == spelling)
-  }
-
-  for mention in mentions { counts.get_or_insert(mention.spelling, 0) += 1 }
 }
 
 spec fn lists_everyone(coded: [Respondent], wave: Wave, count: Int) -> Bool {
