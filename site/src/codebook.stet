@@ -45,6 +45,12 @@ pub fn Codebook.assign(edit self, choices: Map<Text, Text>, answers: Set<Text>) 
 
   claim every answer: Text { (old self).keeps_hand_work(answer, @parts(answer)) }
 
+  // An answer that has none of the phrases is left alone, and so is one that wasn't given.
+  claim every answer: Text {
+    (answers.has(answer) and (old self).would_cut(Set.of(choices.keys()), answer))
+      or @parts(answer) == (old self).parts(answer)
+  }
+
   phrases = Set.of(choices.keys())
   @cuts = @cuts_around(phrases, answers)
   @held.remove_all(phrases)
@@ -61,6 +67,13 @@ pub spec fn Codebook.is_cut_around(self, phrases: Set<Text>, answer: Str, parts:
     @decisions.has(part) or every phrase in @splitter().split(part) {
       if phrases.has(phrase) { parts.has(phrase) }
     }
+  }
+}
+
+// Whether the steps would split one of the phrases out of this answer.
+pub spec fn Codebook.would_cut(self, phrases: Set<Text>, answer: Str) -> Bool {
+  any part in @parts(answer) {
+    not @decisions.has(part) and @splitter().finds_any(phrases, part)
   }
 }
 
@@ -82,6 +95,10 @@ fn set_all(edit decisions: Map<Text, Text>, choices: Map<Text, Text>) {
 fn Codebook.cuts_around(self, phrases: Set<Text>, answers: Set<Text>) -> Map<Text, List<Text>> {
   claim every answer in answers { @is_cut_around(phrases, answer, parts_in(result, answer)) }
   claim every answer: Text { @keeps_hand_work(answer, parts_in(result, answer)) }
+  claim every answer: Text {
+    (answers.has(answer) and @would_cut(phrases, answer))
+      or parts_in(result, answer) == @parts(answer)
+  }
 
   splitter = @splitter()
   var cuts = @cuts
@@ -100,6 +117,7 @@ fn Codebook.cuts_around(self, phrases: Set<Text>, answers: Set<Text>) -> Map<Tex
 fn Codebook.parts_around(self, phrases: Set<Text>, answer: Str, splitter: Splitter) -> List<Text> {
   proved require identical(splitter, @splitter())
   claim @is_cut_around(phrases, answer, result) and @keeps_hand_work(answer, result)
+  claim @would_cut(phrases, answer) or result == @parts(answer)
 
   var parts = List<Text>()
   for part in @parts(answer) {

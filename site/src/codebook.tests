@@ -8,6 +8,12 @@ test "a decision cuts its phrase out of an answer, and leaves the rest whole" {
   expect book.cuts.keys() == [answer]
 }
 
+test "an answer with none of the phrases isn't cut, even if it has a stray separator" {
+  var book = Codebook()
+  book.assign(all_as("Cook", ["cook"]), set(["nurse,", "and vet", "/ baker, vet;", "cook,"]))
+  expect book.cuts.into_list() == [("cook,", ["cook"])]
+}
+
 test "a phrase that's sent back is held, until it's assigned again" {
   var book = Codebook()
   book.assign(all_as("Nurse", ["nurse", "RN"]), set(["nurse, cook"]))

@@ -17,3 +17,12 @@ test "each part of the bar is as wide as its share of the mentions" with test_ta
   expect tab.is_visible("2 clusters to name")
   expect tab.attribute(css("#queue button:has(.badge) .share"), "style") == "width: 75%;"
 }
+
+test "coding one phrase doesn't turn another answer's match into hand work" with test_tabs {
+  tab = start_with(["nurse"])
+  name_it(tab, "Nurse")
+  add_wave(tab, ["nurse,", "cook"])
+  expect coverage_key(tab) == "0 by hand, 1 automatic, 0 tied, 1 to name"
+  name_it(tab, "Cook")
+  expect coverage_key(tab) == "1 by hand, 1 automatic, 0 tied, 0 to name"
+}

@@ -21,13 +21,20 @@ pub fn Splitter.split(self, answer: Str) -> List<Text> {
   @pieces(answer).map(piece => piece.phrase)
 }
 
+pub spec fn Splitter.finds_any(self, phrases: Set<Text>, answer: Str) -> Bool {
+  any phrase in @split(answer) { phrases.has(phrase) }
+}
+
 // Cuts out just the chosen phrases, and leaves each stretch between them as it was typed.
 pub fn Splitter.cut_around(self, answer: Str, chosen: Set<Text>) -> List<Text> {
   claim every phrase in @split(answer) {
     if chosen.has(phrase) { result.has(phrase) }
   }
 
+  claim if not @finds_any(chosen, answer) { result == [Text(answer)] }
+
   pieces = @pieces(answer)
+  if not pieces.any(piece => chosen.has(piece.phrase)) { return [answer] }
   var parts = List<Text>(), first = 0
   for at, piece in pieces {
     if chosen.has(piece.phrase) {
