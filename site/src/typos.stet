@@ -1,21 +1,33 @@
 // Measures how far apart two spellings are. A typo adds, drops or changes a letter, or swaps two.
+import ./nearness { distance }
+
+part proofs/typos
 
 const letters_per_typo = 4
 
 // `letter_bits` has a bit for each letter that's used, which rules out most pairs at a glance.
 pub type Spelling { pub readonly text: Text, letters: List<Char>, letter_bits: u32 }
+  claim @letter_bits == bits_of(@letters)
 
 pub fn Spelling.new(text: Str) -> Spelling {
   claim result.text == text
 
   var letters = List<Char>(), letter_bits: u32 = 0
   for letter in text.chars {
+    invariant letter_bits == bits_of(letters)
+
+    proof bits_grow(letters, letter)
     letters.push(letter)
-    letter_bits |= u32(1) << (Int(letter) % 32)
+    letter_bits |= bit_of(letter)
   }
 
   Spelling { text, letters, letter_bits }
 }
+
+fn bit_of(letter: Char) -> u32 { u32(1) << (Int(letter) % 32) }
+
+// How many of the first bits the others lack.
+fn missing(bits: u32, others: u32) -> Int { (bits & ~others).count_ones() }
 
 pub fn Spelling.allowance(self, max_typos: Int) -> Int { allowance_for(@letters, max_typos) }
 
@@ -53,9 +65,13 @@ fn Spelling.without_spaces(self) -> List<Char> { @letters.filter(letter => lette
 
 // Returns none if it takes more than `limit` typos.
 fn typos_between(a: Spelling, b: Spelling, limit: Int) -> Int? {
+  spec fewest = distance(a.letters, b.letters)
+  claim if result is some(typos) { typos == fewest and typos <= limit } else { fewest > limit }
+
+  proof missing_letters_are_typos(a.letters, b.letters)
   if (a.letters.size - b.letters.size).abs() > limit { return none }
-  if (a.letter_bits & ~b.letter_bits).count_ones() > limit { return none }
-  if (b.letter_bits & ~a.letter_bits).count_ones() > limit { return none }
+  if missing(a.letter_bits, b.letter_bits) > limit { return none }
+  if missing(b.letter_bits, a.letter_bits) > limit { return none }
   for typos in 0..=limit {
     if is_within(a.letters, b.letters, typos) { return typos }
   }
@@ -67,10 +83,17 @@ fn typos_between(a: Spelling, b: Spelling, limit: Int) -> Int? {
 // quicker than filling the usual table, above all for long answers.
 fn is_within(first: [Char], second: [Char], typos: Int) -> Bool {
   decreases first.size + second.size
+  claim result == (distance(first, second) <= typos)
 
   if (first.size - second.size).abs() > typos { return false }
   var at = 0
-  while at < first.size and at < second.size and first[at] == second[at] { at += 1 }
+  while at < first.size and at < second.size and first[at] == second[at] {
+    invariant distance(first[at..], second[at..]) == distance(first, second)
+
+    proof shared_letter_is_free(first[at..], second[at..])
+    at += 1
+  }
+
   if at == first.size or at == second.size { return true }
   if typos == 0 { return false }
 
