@@ -96,7 +96,7 @@ fn group_by_spelling(wordings: [Wording], tidier: Tidier) -> List<Group> {
 
 // Each spelling joins its nearest leader, so a chain of typos can't link two different words. One
 // that's equally close to two leaders, or to two categories, stands alone.
-fn gather(groups: [Group], max_typos: Int) -> List<Cluster> {
+fn gather(groups: [Group], max_typos: Size) -> List<Cluster> {
   leaders = choose_leaders(groups, max_typos)
   leading = Set.of(leaders.map(leader => leader.label))
   var clusters = Map<Text, Cluster>()
@@ -112,7 +112,7 @@ fn gather(groups: [Group], max_typos: Int) -> List<Cluster> {
   clusters.values().sorted_by(cluster => -cluster.count)
 }
 
-fn choose_leaders(groups: [Group], max_typos: Int) -> List<Example> {
+fn choose_leaders(groups: [Group], max_typos: Size) -> List<Example> {
   var leaders = List<Example>(), counts = Map<Text, Int>()
   for group in groups {
     if not group.rivals().is_empty() { continue }
@@ -129,7 +129,6 @@ fn may_be_typo(count: Int, leader_count: Int) -> Bool {
   count < common_count or count * typo_rarity < leader_count
 }
 
-fn nearest_leaders(group: Group, leaders: [Example], max_typos: Int) -> Set<Text> {
-  spelling = Spelling(group.spelling)
-  nearest_labels(spelling, leaders, spelling.allowance(max_typos))
+fn nearest_leaders(group: Group, leaders: [Example], max_typos: Size) -> Set<Text> {
+  nearest_labels(Spelling(group.spelling), leaders, max_typos)
 }

@@ -25,7 +25,7 @@ pub type Matcher {
   pub readonly decisions: Map<Text, Text>,
   held: Set<Text>,
   pub readonly tidier: Tidier,
-  max_typos: Int,
+  max_typos: Size,
   examples: List<Example>,
 }
   claim are_examples_of(@examples, @decisions, @tidier)
@@ -85,7 +85,7 @@ pub fn Matcher.decided_spellings(self) -> Set<(Text, Text)> {
 // How many typos it takes to reach a decided phrase, or none if that's more than are forgiven.
 spec fn Matcher.distance(self, phrase: Str, example: Example) -> Int? {
   spelling = Spelling(@tidier.spelling(phrase))
-  typos_if_near(spelling, example.spelling, spelling.allowance(@max_typos))
+  typos_if_near(spelling, example.spelling, @max_typos)
 }
 
 // Whether the phrase is near this category, and strictly nearer to it than to any other.
@@ -120,7 +120,7 @@ fn Matcher.verdict(self, phrase: Str, spelling: Spelling) -> Verdict {
   claim @allows(phrase, result)
 
   if @decisions.get(phrase) is some(category) { return :matched(category) }
-  nearest = nearest_labels(spelling, @examples, spelling.allowance(@max_typos))
+  nearest = nearest_labels(spelling, @examples, @max_typos)
   if nearest.size > 1 { return :tied(nearest.keys().sorted()) }
   if nearest.is_empty() or @held.has(phrase) { :open } else { :matched(nearest.key_at(0)) }
 }

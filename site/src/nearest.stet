@@ -8,47 +8,47 @@ pub spec fn is_nearest(
   example: Example,
   spelling: Spelling,
   examples: [Example],
-  limit: Int,
+  max_typos: Size,
 ) -> Bool {
-  distance = typos_if_near(spelling, example.spelling, limit) else return false
+  distance = typos_if_near(spelling, example.spelling, max_typos) else return false
   every other in examples {
-    (typos_if_near(spelling, other.spelling, limit) else distance) >= distance
+    (typos_if_near(spelling, other.spelling, max_typos) else distance) >= distance
   }
 }
 
 // Returns the label of every nearest example, once each.
-pub fn nearest_labels(spelling: Spelling, examples: [Example], limit: Int) -> Set<Text> {
+pub fn nearest_labels(spelling: Spelling, examples: [Example], max_typos: Size) -> Set<Text> {
   claim every example in examples {
-    if is_nearest(example, spelling, examples, limit) { result.has(example.label) }
+    if is_nearest(example, spelling, examples, max_typos) { result.has(example.label) }
   }
 
   claim every label in result {
     any example in examples {
-      example.label == label and is_nearest(example, spelling, examples, limit)
+      example.label == label and is_nearest(example, spelling, examples, max_typos)
     }
   }
 
   var labels = Set<Text>(), least: Int? = none
   for at, example in examples {
     invariant every seen in examples[..at] {
-      if typos_if_near(spelling, seen.spelling, limit) is some(typos) {
+      if typos_if_near(spelling, seen.spelling, max_typos) is some(typos) {
         least is some(fewest) and typos >= fewest and (typos > fewest or labels.has(seen.label))
       }
     }
 
     invariant every label in labels {
       any seen in examples[..at] {
-        seen.label == label and typos_if_near(spelling, seen.spelling, limit) == least
+        seen.label == label and typos_if_near(spelling, seen.spelling, max_typos) == least
       }
     }
 
     invariant if least is none {
       labels.is_empty()
     } else {
-      any seen in examples[..at] { typos_if_near(spelling, seen.spelling, limit) == least }
+      any seen in examples[..at] { typos_if_near(spelling, seen.spelling, max_typos) == least }
     }
 
-    distance = typos_if_near(spelling, example.spelling, limit) else continue
+    distance = typos_if_near(spelling, example.spelling, max_typos) else continue
     if least is some(fewest) and distance > fewest { continue }
     if least != distance { labels.clear() }
     least = distance

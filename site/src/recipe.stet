@@ -29,6 +29,6 @@ pub data Recipe {
 
 pub Recipe is Json
 
-pub fn Recipe.allowed_typos(self) -> Int {
+pub fn Recipe.allowed_typos(self) -> Size {
   if @gathers { @max_typos } else { 0 }
 }

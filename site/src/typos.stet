@@ -1,13 +1,19 @@
 // Measures how far apart two spellings are. A typo adds, drops or changes a letter, or swaps two.
-import ./nearness { distance }
+import ./nearness { distance, distance_if_near, is_forgiven, is_forgiven_word_by_word, letters_of }
 
 part proofs/typos
 
 const letters_per_typo = 4
 
 // `letter_bits` has a bit for each letter that's used, which rules out most pairs at a glance.
-pub type Spelling { pub readonly text: Text, letters: List<Char>, letter_bits: u32 }
-  claim @letter_bits == bits_of(@letters)
+pub type Spelling {
+  pub readonly text: Text,
+  letters: List<Char>,
+  letter_bits: u32,
+  most_typos: Int,
+}
+  claim @most_typos == most_typos_in(@letters)
+  claim @letters == letters_of(@text) and @letter_bits == bits_of(@letters)
 
 pub fn Spelling.new(text: Str) -> Spelling {
   claim result.text == text
@@ -21,7 +27,8 @@ pub fn Spelling.new(text: Str) -> Spelling {
     letter_bits |= bit_of(letter)
   }
 
-  Spelling { text, letters, letter_bits }
+  most_typos = most_typos_in(letters)
+  Spelling { text, letters, letter_bits, most_typos }
 }
 
 fn bit_of(letter: Char) -> u32 { u32(1) << (Int(letter) % 32) }
@@ -29,31 +36,36 @@ fn bit_of(letter: Char) -> u32 { u32(1) << (Int(letter) % 32) }
 // How many of the first bits the others lack.
 fn missing(bits: u32, others: u32) -> Int { (bits & ~others).count_ones() }
 
-pub fn Spelling.allowance(self, max_typos: Int) -> Int { allowance_for(@letters, max_typos) }
+fn Spelling.allowance(self, max_typos: Int) -> Int { min(max_typos, @most_typos) }
 
 // Short spellings are forgiven less, since "CEO" isn't a slip for "CFO". Nor is one number a slip
 // for another, as in "grade 3" and "grade 4".
-fn allowance_for(letters: [Char], max_typos: Int) -> Int {
+fn most_typos_in(letters: [Char]) -> Int {
   if letters.any(letter => letter.is_digit()) { return 0 }
-  min(max_typos, letters.size / letters_per_typo)
+  letters.size / letters_per_typo
 }
 
-// The typos between two spellings, if the one that's being placed is near the known one. `limit` is
-// for the whole phrase. Each word has its own too, or "HR manager" would be a slip for "IT
+// The typos between two spellings, if the one that's being placed is near the known one. The whole
+// phrase has an allowance. Each word has its own too, or "HR manager" would be a slip for "IT
 // manager".
-pub fn typos_if_near(placed: Spelling, known: Spelling, limit: Int) -> Int? {
-  typos = try typos_between(placed, known, limit)
+pub fn typos_if_near(placed: Spelling, known: Spelling, max_typos: Size) -> Int? {
+  claim result == distance_if_near(placed.text, known.text, max_typos)
+
+  proof no_typos_means_the_same(placed.letters, known.letters)
+  typos = try typos_between(placed, known, placed.allowance(max_typos))
   is_near = typos == 0
-    or is_each_word_forgiven(placed, known, limit)
+    or is_each_word_forgiven(placed, known, max_typos)
     or placed.without_spaces() == known.without_spaces()
   if is_near { typos } else { none }
 }
 
-fn is_each_word_forgiven(placed: Spelling, known: Spelling, limit: Int) -> Bool {
+fn is_each_word_forgiven(placed: Spelling, known: Spelling, max_typos: Size) -> Bool {
+  claim result == is_forgiven_word_by_word(placed.letters, known.letters, max_typos)
+
   (words, others) = (placed.words(), known.words())
   if words.size != others.size { return false }
   for at, word in words {
-    if not is_within(word, others[at], allowance_for(word, limit)) { return false }
+    if not is_within(word, others[at], min(max_typos, most_typos_in(word))) { return false }
   }
 
   true

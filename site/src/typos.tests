@@ -13,8 +13,8 @@ test "longer spellings are forgiven more, and numbers nothing" {
   expect Spelling("grade 3 teacher").allowance(2) == 0
 }
 
-fn near(placed: Str, known: Str, max_typos: Int) -> Int? {
-  typos_if_near(Spelling(placed), Spelling(known), Spelling(placed).allowance(max_typos))
+fn near(placed: Str, known: Str, max_typos: Size) -> Int? {
+  typos_if_near(Spelling(placed), Spelling(known), max_typos)
 }
 
 test "a word's allowance is that of the word being placed" {

@@ -77,3 +77,9 @@ proof fn missing_letters_are_typos(a: [Char], b: [Char]) {
     one_more_letter(bits_of(b[1..]), bits_of(a[2..]), a[1])
   }
 }
+
+proof fn no_typos_means_the_same(a: [Char], b: [Char]) {
+  claim (distance(a, b) == 0) == (a == b)
+
+  if a.size > 0 and b.size > 0 { no_typos_means_the_same(a[1..], b[1..]) }
+}
