@@ -1,6 +1,6 @@
 // Applies a codebook to a wave.
 import ./codebook { Codebook }
-import ./common_spellings { mentions_spelled, without_common_typos }
+import ./common_spellings { is_reopened, mentions_spelled, without_common_typos }
 import ./matching { Matcher, Mention }
 import ./splitting { Splitter }
 import ./tidying { Tidier }
@@ -21,13 +21,15 @@ spec fn has_assignment(book: Codebook, part: Str, mentions: [Mention]) -> Bool {
   }
 }
 
-spec fn are_sound(mentions: [Mention], matcher: Matcher) -> Bool {
-  every mention in mentions {
-    mention.spelling == matcher.tidier.spelling(mention.phrase) and match mention.verdict {
-      :by_hand(category) => matcher.decisions.get(mention.phrase) == category
-      else => matcher.allows(mention.phrase, mention.verdict)
-    }
+pub spec fn is_sound(mention: Mention, matcher: Matcher) -> Bool {
+  mention.spelling == matcher.tidier.spelling(mention.phrase) and match mention.verdict {
+    :by_hand(category) => matcher.decisions.get(mention.phrase) == category
+    else => matcher.allows(mention.phrase, mention.spelling, mention.verdict)
   }
+}
+
+pub spec fn are_sound(mentions: [Mention], matcher: Matcher) -> Bool {
+  every mention in mentions { is_sound(mention, matcher) }
 }
 
 // Whether a person gave this category to a phrase with this very spelling.
@@ -43,7 +45,13 @@ pub fn code_wave(wave: Wave, book: Codebook) -> List<Respondent> {
     every answer in respondent.answers { keeps_assignments(book, answer, respondent.mentions) }
   }
 
-  claim every respondent in result { are_sound(respondent.mentions, Matcher(book)) }
+  // Each mention has the one verdict that the rules give it, unless it's too common to be a typo.
+  claim every respondent in result {
+    every mention in respondent.mentions {
+      is_sound(mention, Matcher(book))
+        or (is_reopened(mention, Matcher(book)) and mentions_spelled(mention.spelling, result) >= 5)
+    }
+  }
 
   // Nothing ever overrules a person, or leaves uncoded a phrase that she has decided on.
   claim every respondent in result {
@@ -55,6 +63,13 @@ pub fn code_wave(wave: Wave, book: Codebook) -> List<Respondent> {
   claim every respondent in result {
     every mention in respondent.mentions {
       mention.spelling == Tidier(book.recipe).spelling(mention.phrase)
+    }
+  }
+
+  // A phrase that's equally close to two categories waits for a person, and is shown as a tie.
+  claim every respondent in result {
+    every mention in respondent.mentions {
+      (mention.verdict is :tied(_)) == Matcher(book).is_tie(mention.phrase, mention.spelling)
     }
   }
 
@@ -86,7 +101,12 @@ pub fn code_wave(wave: Wave, book: Codebook) -> List<Respondent> {
   }
 
   reviewed = without_common_typos(coded, matcher)
-  prove every pair in matcher.decided_spellings() { was_given(book, pair.0, pair.1) }
+  prove every spelling: Text {
+    every category: Text {
+      if matcher.has_example(spelling, category) { was_given(book, spelling, category) }
+    }
+  }
+
   prove every respondent in reviewed {
     every mention in respondent.mentions {
       if mention.verdict is :by_hand(category) { was_given(book, mention.spelling, category) }

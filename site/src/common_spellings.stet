@@ -1,5 +1,5 @@
 // Keeps a spelling that many people typed from being taken for a slip.
-import ./coding { Respondent }
+import ./coding { Respondent, are_sound, is_sound }
 import ./matching { Matcher, Mention, Verdict }
 
 // A spelling with this many mentions in a wave may be a word in its own right, as "employed" is
@@ -10,9 +10,18 @@ pub spec fn mentions_spelled(spelling: Str, coded: [Respondent]) -> Int {
   coded.sum(it => it.mentions.count(mention => mention.spelling == spelling))
 }
 
+// Whether this mention was left open, where it would have been matched by way of a typo.
+pub spec fn is_reopened(mention: Mention, matcher: Matcher) -> Bool {
+  mention.verdict == :open and any category: Text {
+    matcher.allows(mention.phrase, mention.spelling, :matched(category))
+      and not matcher.has_example(mention.spelling, category)
+  }
+}
+
 // Reopens each match that took a common spelling for a typo. It comes last, since the mentions can
 // only be counted once every answer is split.
 pub fn without_common_typos(take coded: List<Respondent>, matcher: Matcher) -> List<Respondent> {
+  proved require every respondent in coded { are_sound(respondent.mentions, matcher) }
   claim result.size == (old coded).size and every i in 0..result.size {
     is_reviewed(result[i], (old coded)[i], count_spellings(old coded), matcher.decided_spellings())
   }
@@ -25,8 +34,16 @@ pub fn without_common_typos(take coded: List<Respondent>, matcher: Matcher) -> L
     every mention in respondent.mentions {
       if mention.verdict is :matched(category) {
         mentions_spelled(mention.spelling, result) < common_count
-          or matcher.decided_spellings().has((mention.spelling, category))
+          or matcher.has_example(mention.spelling, category)
       }
+    }
+  }
+
+  claim every respondent in result {
+    every mention in respondent.mentions {
+      is_sound(mention, matcher)
+        or (is_reopened(mention, matcher)
+          and mentions_spelled(mention.spelling, result) >= common_count)
     }
   }
 

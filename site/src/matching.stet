@@ -1,8 +1,9 @@
 // Codes a phrase automatically, by the decisions that a person made about others like it.
 import ./codebook { Codebook }
 import ./nearest { Example, nearest_labels }
+import ./nearness { distance_if_near }
 import ./tidying { Tidier }
-import ./typos { Spelling, typos_if_near }
+import ./typos { Spelling }
 
 pub type Verdict =
   | by_hand(category: Text)
@@ -23,9 +24,9 @@ pub data Mention { phrase: Text, spelling: Text, verdict: Verdict }
 // Only a person's decisions are examples, so one automatic match can't lead to another.
 pub type Matcher {
   pub readonly decisions: Map<Text, Text>,
-  held: Set<Text>,
+  pub readonly held: Set<Text>,
   pub readonly tidier: Tidier,
-  max_typos: Size,
+  pub readonly max_typos: Size,
   examples: List<Example>,
 }
   claim are_examples_of(@examples, @decisions, @tidier)
@@ -49,6 +50,8 @@ fn example_for(phrase: Str, category: Str, tidier: Tidier) -> Example {
 pub fn Matcher.new(book: Codebook) -> Matcher {
   claim identical(result.decisions, book.decisions)
   claim identical(result.tidier, Tidier(book.recipe))
+  claim identical(result.held, book.held)
+  claim result.max_typos == (if book.recipe.gathers { book.recipe.max_typos } else { 0 })
 
   (decisions, tidier) = (book.decisions, Tidier(book.recipe))
   var examples = List<Example>()
@@ -73,54 +76,86 @@ pub fn Matcher.spelling(self, phrase: Str) -> Text {
 
 // The spelling of each decided phrase, with its category.
 pub fn Matcher.decided_spellings(self) -> Set<(Text, Text)> {
-  claim every pair in result {
-    any phrase, category in @decisions { pair == (@tidier.spelling(phrase), category) }
+  claim every spelling: Text {
+    every category: Text {
+      result.has((spelling, category)) == @has_example(spelling, category)
+    }
   }
-
-  claim every phrase, category in @decisions { result.has((@tidier.spelling(phrase), category)) }
 
   Set.of(@examples.map(example => (example.spelling.text, example.label)))
 }
 
-// How many typos it takes to reach a decided phrase, or none if that's more than are forgiven.
-spec fn Matcher.distance(self, phrase: Str, example: Example) -> Int? {
-  spelling = Spelling(@tidier.spelling(phrase))
-  typos_if_near(spelling, example.spelling, @max_typos)
+// Whether a decided phrase has this very spelling and this category.
+pub spec fn Matcher.has_example(self, spelling: Str, category: Str) -> Bool {
+  any example in @examples {
+    example.spelling.text == spelling and example.label == category
+  }
 }
 
-// Whether the phrase is near this category, and strictly nearer to it than to any other.
-pub spec fn Matcher.is_clearly(self, phrase: Str, category: Str) -> Bool {
+// How many typos it takes to reach a decided phrase, or none if that's more than are forgiven.
+spec fn Matcher.distance(self, spelling: Str, example: Example) -> Int? {
+  distance_if_near(spelling, example.spelling.text, @max_typos)
+}
+
+// Whether the spelling is near this category, and no nearer to any other.
+spec fn Matcher.is_closest(self, spelling: Str, category: Str) -> Bool {
   any example in @examples {
     example.label == category
-      and @distance(phrase, example) is some(typos)
+      and @distance(spelling, example) is some(typos)
+      and every other in @examples { (@distance(spelling, other) else typos) >= typos }
+  }
+}
+
+// Whether the spelling is near this category, and strictly nearer to it than to any other.
+spec fn Matcher.is_clearly(self, spelling: Str, category: Str) -> Bool {
+  any example in @examples {
+    example.label == category
+      and @distance(spelling, example) is some(typos)
       and every other in @examples {
-        other.label == category or (@distance(phrase, other) else typos + 1) > typos
+        other.label == category or (@distance(spelling, other) else typos + 1) > typos
       }
   }
 }
 
-// What an automatic verdict may be. The very wording that a person decided on gets her category.
-// Any other gets a category only if no other is as close, and she hasn't held it back.
-pub spec fn Matcher.allows(self, phrase: Str, verdict: Verdict) -> Bool {
+// Whether nobody has decided on the phrase, and it's equally close to two categories.
+pub spec fn Matcher.is_tie(self, phrase: Str, spelling: Str) -> Bool {
+  not @decisions.has(phrase) and any one: Text {
+    any other: Text {
+      one != other and @is_closest(spelling, one) and @is_closest(spelling, other)
+    }
+  }
+}
+
+// What an automatic verdict has to be. The very wording that a person decided on gets her category.
+// Any other gets a category just if no other is as close, and she hasn't held it back.
+pub spec fn Matcher.allows(self, phrase: Str, spelling: Str, verdict: Verdict) -> Bool {
+  claim if result { (verdict is :tied(_)) == @is_tie(phrase, spelling) }
+
   if @decisions.get(phrase) is some(decided) { return verdict == :matched(decided) }
   match verdict {
     :by_hand(_) => false
-    :matched(category) => @is_clearly(phrase, category) and not @held.has(phrase)
-    :tied(_) | :open => true
+    :matched(category) => @is_clearly(spelling, category) and not @held.has(phrase)
+    :tied(rivals) => rivals.size > 1
+      and rivals[0] != rivals[1]
+      and every category: Text { rivals.has(category) == @is_closest(spelling, category) }
+    :open => (every example in @examples { @distance(spelling, example) is none })
+      or (@held.has(phrase) and any category: Text { @is_clearly(spelling, category) })
   }
 }
 
 pub fn Matcher.mention(self, phrase: Str) -> Mention {
   spelling = @spelling(phrase)
-  Mention { phrase, spelling, verdict: @verdict(phrase, Spelling(spelling)) }
+  Mention { phrase, spelling, verdict: @verdict(phrase, spelling) }
 }
 
-fn Matcher.verdict(self, phrase: Str, spelling: Spelling) -> Verdict {
-  proved require identical(spelling, Spelling(@tidier.spelling(phrase)))
-  claim @allows(phrase, result)
+fn Matcher.verdict(self, phrase: Str, spelling: Str) -> Verdict {
+  claim @allows(phrase, spelling, result)
 
   if @decisions.get(phrase) is some(category) { return :matched(category) }
-  nearest = nearest_labels(spelling, @examples, @max_typos)
+  nearest = nearest_labels(Spelling(spelling), @examples, @max_typos)
+  prove every category: Text { nearest.has(category) == @is_closest(spelling, category) }
   if nearest.size > 1 { return :tied(nearest.keys().sorted()) }
-  if nearest.is_empty() or @held.has(phrase) { :open } else { :matched(nearest.key_at(0)) }
+  if nearest.is_empty() { return :open }
+  prove @is_clearly(spelling, nearest.key_at(0))
+  if @held.has(phrase) { :open } else { :matched(nearest.key_at(0)) }
 }

@@ -1,4 +1,5 @@
 // Finds what a spelling is closest to, without ever breaking a tie.
+import ./nearness { distance_if_near }
 import ./typos { Spelling, typos_if_near }
 
 pub data Example { spelling: Spelling, label: Text }
@@ -10,9 +11,9 @@ pub spec fn is_nearest(
   examples: [Example],
   max_typos: Size,
 ) -> Bool {
-  distance = typos_if_near(spelling, example.spelling, max_typos) else return false
+  distance = distance_if_near(spelling.text, example.spelling.text, max_typos) else return false
   every other in examples {
-    (typos_if_near(spelling, other.spelling, max_typos) else distance) >= distance
+    (distance_if_near(spelling.text, other.spelling.text, max_typos) else distance) >= distance
   }
 }
 
@@ -28,24 +29,33 @@ pub fn nearest_labels(spelling: Spelling, examples: [Example], max_typos: Size) 
     }
   }
 
+  claim every example in examples {
+    if distance_if_near(spelling.text, example.spelling.text, max_typos) is not none {
+      not result.is_empty()
+    }
+  }
+
   var labels = Set<Text>(), least: Int? = none
   for at, example in examples {
     invariant every seen in examples[..at] {
-      if typos_if_near(spelling, seen.spelling, max_typos) is some(typos) {
+      if distance_if_near(spelling.text, seen.spelling.text, max_typos) is some(typos) {
         least is some(fewest) and typos >= fewest and (typos > fewest or labels.has(seen.label))
       }
     }
 
     invariant every label in labels {
       any seen in examples[..at] {
-        seen.label == label and typos_if_near(spelling, seen.spelling, max_typos) == least
+        seen.label == label
+          and distance_if_near(spelling.text, seen.spelling.text, max_typos) == least
       }
     }
 
     invariant if least is none {
       labels.is_empty()
     } else {
-      any seen in examples[..at] { typos_if_near(spelling, seen.spelling, max_typos) == least }
+      any seen in examples[..at] {
+        distance_if_near(spelling.text, seen.spelling.text, max_typos) == least
+      }
     }
 
     distance = typos_if_near(spelling, example.spelling, max_typos) else continue
