@@ -29,7 +29,7 @@ pub view ClusterCard(cluster: Cluster, can_skip: Bool, on.skip, on.coded) {
   fn code_as(category: Str) {
     if category.is_empty() or @ticked.is_empty() { return }
     left_out = cluster.groups.filter(group => @unticked.has(group.spelling))
-    project.assign(phrases_of(@ticked), category, held: phrases_of(left_out))
+    project.assign(phrases_of(@ticked), category, unticked: phrases_of(left_out))
     (@typed, @unticked) = ("", Set())
     on.coded()
   }

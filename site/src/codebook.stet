@@ -31,8 +31,19 @@ fn parts_in(cuts: Map<Text, List<Text>>, answer: Str) -> List<Text> {
   cuts.get(answer) else [answer]
 }
 
-// Gives each phrase its category, wherever the present steps find it in these answers.
-pub fn Codebook.assign(edit self, choices: Map<Text, Text>, answers: Set<Text>) {
+// Whether a person has unticked this phrase or sent it back, and hasn't coded it since.
+pub spec fn Codebook.holds_back(self, phrase: Str) -> Bool {
+  @held.has(phrase) and not @decisions.has(phrase)
+}
+
+// Gives each phrase its category, wherever the present steps find it in these answers. Those that
+// were unticked mustn't follow the others in as near spellings.
+pub fn Codebook.assign(
+  edit self,
+  choices: Map<Text, Text>,
+  answers: Set<Text>,
+  unticked: Set<Text> = Set(),
+) {
   claim every phrase, category in choices { @decisions.get(phrase) == category }
   claim every answer in answers {
     (old self).is_cut_around(Set.of(choices.keys()), answer, @parts(answer))
@@ -51,8 +62,17 @@ pub fn Codebook.assign(edit self, choices: Map<Text, Text>, answers: Set<Text>) 
       or @parts(answer) == (old self).parts(answer)
   }
 
+  // A hold ends only when its own phrase is coded.
+  claim every phrase: Text {
+    @holds_back(phrase)
+      == (((old self).holds_back(phrase) or unticked.has(phrase)) and not @decisions.has(phrase))
+  }
+
+  claim identical(@recipe, old @recipe)
+
   phrases = Set.of(choices.keys())
   @cuts = @cuts_around(phrases, answers)
+  @held.add_all(unticked)
   @held.remove_all(phrases)
   set_all(edit @decisions, choices)
 }
@@ -138,6 +158,11 @@ pub fn Codebook.send_back(edit self, phrases: Set<Text>) {
   }
 
   claim every answer: Text { @has_cut_out(answer, (old self).parts(answer)) }
+  claim every phrase: Text {
+    @holds_back(phrase) == ((old self).holds_back(phrase) or phrases.has(phrase))
+  }
+
+  claim identical(@recipe, old @recipe)
 
   @decisions.retain((phrase, _) => not phrases.has(phrase))
   @held.add_all(phrases)
@@ -150,7 +175,8 @@ pub fn Codebook.rename(edit self, category: Str, new_name: Str) {
     @decisions.get(phrase) == (if was == category { new_name } else { was })
   }
 
-  claim identical(@cuts, old @cuts)
+  claim every phrase: Text { @decisions.has(phrase) == old @decisions.has(phrase) }
+  claim identical(self, Codebook { ..old self, decisions: @decisions })
 
   for _, edit name in @decisions {
     if name == category { name = new_name }
@@ -163,6 +189,8 @@ pub fn Codebook.delete(edit self, category: Str) {
   }
 
   claim every answer: Text { @has_cut_out(answer, (old self).parts(answer)) }
+  claim every phrase, _ in @decisions { old @decisions.has(phrase) }
+  claim identical(@held, old @held) and identical(@recipe, old @recipe)
 
   @decisions.retain((_, name) => name != category)
   @drop_unused_cuts()

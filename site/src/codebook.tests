@@ -23,6 +23,15 @@ test "a phrase that's sent back is held, until it's assigned again" {
   expect book.held.is_empty()
 }
 
+test "an unticked phrase stays held while others are coded, renamed and deleted" {
+  var book = Codebook()
+  book.assign(all_as("Baker", ["baker"]), Set(), unticked: set(["banker"]))
+  book.assign(all_as("Cook", ["cook"]), Set())
+  book.rename("Cook", "Baker")
+  book.delete("Baker")
+  expect book.held == set(["banker"])
+}
+
 test "renaming onto another category merges them, and deleting one spares the others" {
   var book = Codebook()
   for name in ["chef", "Cook", "Baker"] { book.assign(all_as(name, [name]), Set()) }

@@ -66,6 +66,13 @@ pub fn code_wave(wave: Wave, book: Codebook) -> List<Respondent> {
     }
   }
 
+  // A phrase that was unticked or sent back has no category.
+  claim every respondent in result {
+    every mention in respondent.mentions {
+      if book.holds_back(mention.phrase) { mention.verdict.category() is none }
+    }
+  }
+
   // A phrase that's equally close to two categories waits for a person, and is shown as a tie.
   claim every respondent in result {
     every mention in respondent.mentions {

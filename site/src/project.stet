@@ -68,21 +68,17 @@ fn forget_history() {
 
 pub fn change_recipe(make_change: fn(edit Recipe)) { change(book => make_change(edit book.recipe)) }
 
-// Gives the phrases a category by hand. Those in `held` were left out on purpose, so they mustn't
-// follow the others in as near spellings.
-pub fn assign(phrases: Set<Text>, name: Str, held: Set<Text> = Set()) {
+// Gives the phrases a category by hand.
+pub fn assign(phrases: Set<Text>, name: Str, unticked: Set<Text> = Set()) {
   category = category_named(name, @categories)
   mentions = @wordings.filter(wording => phrases.has(wording.phrase)).sum(wording => wording.count)
-  decide(all_as(category, phrases.keys()), held: held)
+  decide(all_as(category, phrases.keys()), unticked: unticked)
   @news = "Coded {mentions.with_noun("mention", "mentions")} as {category}."
 }
 
-pub fn decide(choices: Map<Text, Text>, held: Set<Text> = Set()) {
+pub fn decide(choices: Map<Text, Text>, unticked: Set<Text> = Set()) {
   answers = @wave?.distinct_answers() else Set()
-  change(book => {
-    book.assign(choices, answers)
-    book.held.add_all(held)
-  })
+  change(book => book.assign(choices, answers, unticked: unticked))
 }
 
 pub fn send_back(phrases: Set<Text>) { change(book => book.send_back(phrases)) }
