@@ -2,6 +2,7 @@
 import ./codebook { Codebook }
 import ./common_spellings { is_reopened, mentions_spelled, without_common_typos }
 import ./matching { Matcher, Mention }
+import ./pieces { are_pieces_of, pieces_in, pieces_of, pieces_of_part }
 import ./splitting { Splitter }
 import ./tidying { Tidier }
 import ./wave { Wave }
@@ -43,6 +44,11 @@ pub fn code_wave(wave: Wave, book: Codebook) -> List<Respondent> {
   claim lists_everyone(result, wave, wave.respondents.size)
   claim every respondent in result {
     every answer in respondent.answers { keeps_assignments(book, answer, respondent.mentions) }
+  }
+
+  // Her mentions are the pieces of her own answers, with none added, dropped or repeated.
+  claim every respondent in result {
+    are_pieces_of(respondent.mentions, respondent.answers, book, book.splitter())
   }
 
   // Each mention has the one verdict that the rules give it, unless it's too common to be a typo.
@@ -95,11 +101,15 @@ pub fn code_wave(wave: Wave, book: Codebook) -> List<Respondent> {
   // Most answers are given many times, so each is coded just once.
   var known = Map<Text, List<Mention>>(), coded = List<Respondent>()
   for at in 0..wave.respondents.size {
-    invariant is_well_coded(known, book, matcher) and lists_everyone(coded, wave, at)
+    invariant is_well_coded(known, book, matcher, splitter) and lists_everyone(coded, wave, at)
     invariant every respondent in coded {
       are_sound(respondent.mentions, matcher) and every answer in respondent.answers {
         keeps_assignments(book, answer, respondent.mentions)
       }
+    }
+
+    invariant every respondent in coded {
+      are_pieces_of(respondent.mentions, respondent.answers, book, splitter)
     }
 
     answers = wave.respondents.value_at(at)
@@ -129,9 +139,16 @@ spec fn lists_everyone(coded: [Respondent], wave: Wave, count: Int) -> Bool {
   }
 }
 
-spec fn is_well_coded(known: Map<Text, List<Mention>>, book: Codebook, matcher: Matcher) -> Bool {
+spec fn is_well_coded(
+  known: Map<Text, List<Mention>>,
+  book: Codebook,
+  matcher: Matcher,
+  splitter: Splitter,
+) -> Bool {
   every answer, mentions in known {
-    keeps_assignments(book, answer, mentions) and are_sound(mentions, matcher)
+    keeps_assignments(book, answer, mentions)
+      and are_sound(mentions, matcher)
+      and pieces_in(mentions) == pieces_of(answer, book, splitter)
   }
 }
 
@@ -143,14 +160,16 @@ fn code_answers(
   edit known: Map<Text, List<Mention>>,
 ) -> List<Mention> {
   proved require identical(matcher.decisions, book.decisions)
-    and is_well_coded(known, book, matcher)
-  claim is_well_coded(known, book, matcher) and are_sound(result, matcher)
+    and is_well_coded(known, book, matcher, splitter)
+  claim is_well_coded(known, book, matcher, splitter) and are_sound(result, matcher)
   claim every answer in answers { keeps_assignments(book, answer, result) }
+  claim are_pieces_of(result, answers, book, splitter)
 
   var mentions = List<Mention>()
   for at, answer in answers {
-    invariant is_well_coded(known, book, matcher) and are_sound(mentions, matcher)
+    invariant is_well_coded(known, book, matcher, splitter) and are_sound(mentions, matcher)
     invariant every done in answers[..at] { keeps_assignments(book, done, mentions) }
+    invariant are_pieces_of(mentions, answers[..at], book, splitter)
 
     if not known.has(answer) { known[answer] = code_answer(answer, book, matcher, splitter) }
     mentions.extend(known[answer])
@@ -162,9 +181,14 @@ fn code_answers(
 fn code_answer(answer: Str, book: Codebook, matcher: Matcher, splitter: Splitter) -> List<Mention> {
   proved require identical(matcher.decisions, book.decisions)
   claim keeps_assignments(book, answer, result) and are_sound(result, matcher)
+  claim pieces_in(result) == pieces_of(answer, book, splitter)
 
   var mentions = List<Mention>()
-  for part in book.parts(answer) {
+  parts = book.parts(answer)
+  for at, part in parts {
+    invariant pieces_in(mentions)
+      == parts[..at].flat_map(done => pieces_of_part(done, book, splitter))
+
     if book.decisions.get(part) is some(category) {
       spelling = matcher.spelling(part)
       mentions.push(Mention { phrase: part, spelling, verdict: :by_hand(category) })
@@ -178,6 +202,7 @@ fn code_answer(answer: Str, book: Codebook, matcher: Matcher, splitter: Splitter
 
 fn match_each(phrases: [Text], matcher: Matcher) -> List<Mention> {
   claim are_sound(result, matcher)
+  claim pieces_in(result) == phrases.map(phrase => (phrase, false))
 
   phrases.map(phrase => matcher.mention(phrase))
 }

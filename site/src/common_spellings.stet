@@ -1,6 +1,7 @@
 // Keeps a spelling that many people typed from being taken for a slip.
 import ./coding { Respondent, are_sound, is_sound }
 import ./matching { Matcher, Mention, Verdict }
+import ./pieces { pieces_in }
 
 // A spelling with this many mentions in a wave may be a word in its own right, as "employed" is
 // beside "unemployed".
@@ -77,6 +78,8 @@ spec fn is_reviewed(
   counts: Map<Text, Int>,
   decided: Set<(Text, Text)>,
 ) -> Bool {
+  claim if result { pieces_in(now.mentions) == pieces_in(was.mentions) }
+
   now.id == was.id
     and identical(now.answers, was.answers)
     and now.mentions.size == was.mentions.size
