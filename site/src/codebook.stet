@@ -208,6 +208,12 @@ fn Codebook.drop_unused_cuts(edit self) {
 }
 
 pub fn Codebook.categories(self) -> List<Text> {
+  claim every name: Text {
+    result.has(name) == any _, category in @decisions { category == name }
+  }
+
+  claim every name: Text { result.count_of(name) <= 1 }
+
   Set.of(@decisions.values()).into_list().sorted_by(name => unicode.name_key(name))
 }
 

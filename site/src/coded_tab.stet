@@ -1,11 +1,11 @@
 import extra/data_table { DataTable, column }
 import ./download { DownloadButton, Summary, download }
 import ./project
-import ./report { CodedRow, coded_csv, coded_row }
+import ./report { CodedRow, coded_csv, coded_rows }
 import ./wave { Wave }
 
 pub view CodedTab(wave: Wave) {
-  live rows = project.respondents.map(coded_row)
+  live rows = coded_rows(project.respondents)
   live columns = [
     column("id", "Respondent"),
     column("answer", "Answer", cell_class: "wrap"),

@@ -5,7 +5,7 @@ import unicode
 import ./clusters { Wording }
 import ./codebook { Codebook }
 import ./coding { Respondent }
-import ./tally { Coverage, categories_of, count_respondents, percent_of, status }
+import ./tally { Coverage, categories_of, count_respondents, is_in, percent_of, status }
 
 // `percent` is of those who answered. It can add up to over 100, since people name several things.
 pub data CountRow { category: Text, respondents: Int, percent: F64 }
@@ -14,6 +14,20 @@ pub CountRow is fields.Fields
 
 // A row for each category, even one that this wave never mentions, with the largest first.
 pub fn count_rows(respondents: [Respondent], categories: [Text]) -> List<CountRow> {
+  claim is_permutation(result.map(row => row.category), categories)
+  claim every row in result {
+    row.respondents == respondents.count(respondent => is_in(respondent, row.category))
+  }
+
+  claim every row in result {
+    identical(
+      row.percent,
+      percent_of(row.respondents, respondents.count(it => not it.mentions.is_empty())),
+    )
+  }
+
+  claim every at in 1..result.size { result[at - 1].respondents >= result[at].respondents }
+
   counts = count_respondents(respondents)
   answered = Coverage.of(respondents).answered
   rows = categories.map(category => {
@@ -41,7 +55,30 @@ pub data CodedRow {
 
 pub CodedRow is fields.Fields
 
-pub fn coded_row(respondent: Respondent) -> CodedRow {
+// A row for each respondent, in the order pasted.
+pub fn coded_rows(respondents: [Respondent]) -> List<CodedRow> {
+  claim result.size == respondents.size and every at, row in result {
+    row.id == respondents[at].id and every category: Text {
+      row.categories.has(category) == is_in(respondents[at], category)
+    }
+  }
+
+  respondents.map(coded_row)
+}
+
+fn coded_row(respondent: Respondent) -> CodedRow {
+  claim result.id == respondent.id and result.answer == respondent.answers.join(" | ")
+  claim every category: Text {
+    result.categories.has(category) == is_in(respondent, category)
+  }
+
+  claim every category: Text { result.categories.count_of(category) <= 1 }
+  claim every phrase: Text {
+    result.waiting.has(phrase) == any mention in respondent.mentions {
+      mention.phrase == phrase and mention.verdict.category() is none
+    }
+  }
+
   uncoded = respondent.mentions.filter(mention => mention.verdict.category() is none)
   CodedRow {
     id: respondent.id,
@@ -65,7 +102,9 @@ pub fn coded_csv(rows: [CodedRow], categories: [Text]) -> Text {
 }
 
 fn indicator(row: CodedRow, category: Str) -> Text {
-  if row.answer.is_empty() { "" } else if row.categories.has(category) { "1" } else { "0" }
+  claim (result == "1") == row.categories.has(category)
+
+  if row.categories.has(category) { "1" } else if row.answer.is_empty() { "" } else { "0" }
 }
 
 pub data PhraseRow { phrase: Text, category: Text, mentions: Int }

@@ -9,6 +9,11 @@ pub table Status | label: Str {
 }
 
 pub fn status(respondent: Respondent) -> Status {
+  spec has_coded = any mention in respondent.mentions { mention.verdict.category() is not none }
+  spec has_uncoded = any mention in respondent.mentions { mention.verdict.category() is none }
+  claim has_coded == (result is :coded | :partly_coded)
+  claim has_uncoded == (result is :uncoded | :partly_coded)
+
   if respondent.mentions.is_empty() { return :blank }
   coded = respondent.mentions.count(mention => mention.verdict.category() is not none)
   if coded == respondent.mentions.size {
@@ -20,7 +25,7 @@ pub fn status(respondent: Respondent) -> Status {
   }
 }
 
-spec fn is_in(respondent: Respondent, category: Str) -> Bool {
+pub spec fn is_in(respondent: Respondent, category: Str) -> Bool {
   any mention in respondent.mentions { mention.verdict.category() == category }
 }
 
@@ -68,6 +73,16 @@ pub data Coverage {
 }
 
 pub fn Coverage.of(respondents: [Respondent]) -> Coverage {
+  claim result.by_hand
+    == respondents.sum(it => it.mentions.count(mention => mention.verdict is :by_hand(_)))
+  claim result.matched
+    == respondents.sum(it => it.mentions.count(mention => mention.verdict is :matched(_)))
+  claim result.tied
+    == respondents.sum(it => it.mentions.count(mention => mention.verdict is :tied(_)))
+  claim result.open == respondents.sum(it => it.mentions.count(mention => mention.verdict is :open))
+  claim result.answered == respondents.count(it => not it.mentions.is_empty())
+  claim result.finished == respondents.count(it => status(it) == :coded)
+
   var coverage = Coverage {}
   for respondent in respondents {
     if status(respondent) != :blank { coverage.answered += 1 }
