@@ -72,6 +72,15 @@ pub fn code_wave(wave: Wave, book: Codebook) -> List<Respondent> {
     }
   }
 
+  // Each category is one of the codebook's, so the counts have a row for it.
+  claim every respondent in result {
+    every mention in respondent.mentions {
+      if mention.verdict.category() is some(category) {
+        any _, hers in book.decisions { hers == category }
+      }
+    }
+  }
+
   // A phrase that was unticked or sent back has no category.
   claim every respondent in result {
     every mention in respondent.mentions {

@@ -39,6 +39,13 @@ pub fn count_rows(respondents: [Respondent], categories: [Text]) -> List<CountRo
 }
 
 pub fn counts_csv(rows: [CountRow]) -> Text {
+  claim last spreadsheet(_, lines) returned text
+    and result == text
+    and lines.size == rows.size
+    and every at, row in rows {
+      lines[at] == [row.category, "{row.respondents}", row.percent.to_fixed(1)]
+    }
+
   body: List<List<Text>> =
     rows.map(row => [row.category, "{row.respondents}", row.percent.to_fixed(1)])
   spreadsheet(["Category", "Respondents", "Percent of those who answered"], body)
@@ -92,13 +99,33 @@ fn coded_row(respondent: Respondent) -> CodedRow {
 // Each category also gets a column of ones and zeros, which is what statistics packages expect.
 // Those are empty for a blank answer, so that a column's mean is the category's share.
 pub fn coded_csv(rows: [CodedRow], categories: [Text]) -> Text {
-  body = rows.map(row => {
-    described: List<Text> = [row.id, row.answer, row.categories.join("; "), row.status]
-    described + categories.map(category => indicator(row, category))
-  })
+  claim last spreadsheet(titles, lines) returned text
+    and result == text
+    and titles.size == 4 + categories.size
+    and titles[4..] == categories
+    and lines.size == rows.size
+    and every at, row in rows { is_line_for(lines[at], row, categories) }
 
+  body = rows.map(row => coded_line(row, categories))
   header: List<Text> = ["Respondent", "Answer", "Categories", "Status"]
   spreadsheet(header + categories, body)
+}
+
+// Whether the line describes this row, and then has a 1 under just her categories.
+spec fn is_line_for(line: [Text], row: CodedRow, categories: [Text]) -> Bool {
+  line.size == 4 + categories.size
+    and line[0] == row.id
+    and line[1] == row.answer
+    and line[2] == row.categories.join("; ")
+    and line[3] == row.status
+    and every at, category in categories { (line[4 + at] == "1") == row.categories.has(category) }
+}
+
+fn coded_line(row: CodedRow, categories: [Text]) -> List<Text> {
+  claim is_line_for(result, row, categories)
+
+  described: List<Text> = [row.id, row.answer, row.categories.join("; "), row.status]
+  described + categories.map(category => indicator(row, category))
 }
 
 fn indicator(row: CodedRow, category: Str) -> Text {
