@@ -2,10 +2,50 @@ import widgets/dialog
 import widgets/shortcuts { Command }
 import widgets/toasts
 import widgets/tooltips
+import ./cluster_card
+import ./codebook_tab
+import ./counts_tab
+import ./phrase_table
 import ./project
 import ./top_bar { TopBar }
 import ./welcome { Welcome }
 import ./workspace { Workspace }
+
+// What can't be undone is only done after a yes.
+claim before project.erase_everything() { dialog.confirm returned true }
+claim before project.remove_wave(_) { dialog.confirm returned true }
+
+// These are all the ways to change the codebook.
+claim never uses project.save except [
+  project.change,
+  project.save_recipe,
+  project.undo,
+  project.redo,
+  project.erase_everything,
+]
+
+claim never uses project.change except [
+  project.decide,
+  project.send_back,
+  project.rename_category,
+  project.delete_category,
+  project.replace_codebook,
+]
+
+claim never uses Storage.set except [
+  project.save,
+  project.add_wave,
+  project.open_wave,
+  project.remove_wave,
+  project.erase_everything,
+]
+
+// Each way to change a decision belongs to its own controls, so no step's control can take one.
+claim never uses project.decide except [cluster_card.ClusterCard, phrase_table.PhraseTable]
+claim never uses project.send_back except [phrase_table.PhraseTable]
+claim never uses project.rename_category except [counts_tab.CountsTab]
+claim never uses project.delete_category except [counts_tab.CountsTab]
+claim never uses project.replace_codebook except [codebook_tab.OpenCodebookButton]
 
 type Shortcut = undo | redo
 

@@ -40,10 +40,15 @@ pub var news = ""
 
 // Makes a change to the codebook, as one step to undo.
 fn change(make_change: fn(edit Codebook)) {
-  @saved_book.read_again()
-  var changed = copy @book
+  var changed = newest_book()
   @history.change(edit changed, make_change)
   save(changed)
+}
+
+// Another tab may have saved since this one last heard.
+fn newest_book() -> Codebook {
+  @saved_book.read_again()
+  @book
 }
 
 pub fn undo() {
@@ -66,7 +71,20 @@ fn forget_history() {
   @news = ""
 }
 
-pub fn change_recipe(make_change: fn(edit Recipe)) { change(book => make_change(edit book.recipe)) }
+pub fn change_recipe(make_change: fn(edit Recipe)) {
+  was = newest_book()
+  var now = copy was
+  make_change(edit now.recipe)
+  save_recipe(was, now)
+}
+
+fn save_recipe(take was: Codebook, now: Codebook) {
+  // Changing a step leaves every decision, cut and hold as it was.
+  proved require identical(now, Codebook { ..was, recipe: now.recipe })
+
+  if now.recipe != was.recipe { @history.record(was) }
+  save(now)
+}
 
 // Gives the phrases a category by hand.
 pub fn assign(phrases: Set<Text>, name: Str, unticked: Set<Text> = Set()) {

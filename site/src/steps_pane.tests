@@ -1,5 +1,7 @@
-import test_tabs { BrowserTab, css, role }
-import ./page_helpers { coverage_key, name_it, queue, start_with }
+import test_tabs { BrowserTab, css, open_tab, role }
+import ./codebook { Codebook }
+import ./codebook_file
+import ./page_helpers { coverage_key, downloaded, name_it, queue, start_with }
 
 with test_tabs
 
@@ -57,4 +59,29 @@ test "steps can be put in another order" {
   tab.press_in(css(".tidying li:nth-child(5) button"), "space")
   for key in ["up", "up", "space"] { tab.press(key) }
   expect queue(tab) == ["manager 1", "mgr. 1"]
+}
+
+fn saved_codebook(tab: BrowserTab) -> Codebook {
+  tab.click("Codebook")
+  tab.click("Save codebook")
+  codebook_file.decode(downloaded(tab).join("\n")) else panic("the page wrote it")
+}
+
+test "changing the steps keeps the decisions, cuts and holds, even another tab's" {
+  tab = start_with(["baker", "baker / cook", "banker"])
+  other = open_tab("/")
+  other.click("Include banker")
+  name_it(other, "Baker")
+  was = saved_codebook(other)
+  expect was.decisions.keys() == ["baker"] and was.held.keys() == ["banker"]
+  expect was.cuts.keys() == ["baker / cook"]
+
+  for title in ["Split multiple answers", "Fold case"] { tab.click(title) }
+  open_settings(tab, "nusre ≈ nurse")
+  tab.click("3 typos")
+  tab.reload()
+  now = saved_codebook(tab)
+  expect now == Codebook { ..was, recipe: now.recipe }
+  expect not now.recipe.splits and now.recipe.max_typos == 3
+  expect coverage_key(tab) == "2 by hand, 0 automatic, 0 tied, 2 to name"
 }
