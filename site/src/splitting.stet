@@ -49,14 +49,41 @@ pub fn Splitter.cut_around(self, answer: Str, chosen: Set<Text>) -> List<Text> {
 }
 
 fn Splitter.pieces(self, answer: Str) -> List<Piece> {
-  letters = lowered(answer)
   offsets = char_offsets(answer)
-  var pieces = List<Piece>(), start = 0, at = 0
+  var pieces = List<Piece>()
+  for (start, end) in @stretches(lowered(answer)) {
+    add_piece(edit pieces, answer, offsets[start], offsets[end])
+  }
+
+  // An answer such as "/" is all separators, but it's still something that a person typed.
+  if pieces.is_empty() { add_piece(edit pieces, answer, 0, answer.size) }
+  pieces
+}
+
+// Where each stretch between two separators starts and ends.
+fn Splitter.stretches(self, letters: [Char]) -> List<(Int, Int)> {
+  // They run from the first letter to the last, and leave out nothing but separators.
+  claim result.size > 0 and result[0].0 == 0 and result[result.size - 1].1 == letters.size
+  claim every stretch in result { stretch.0 <= stretch.1 }
+  claim every i in 1..result.size { @is_separator(letters, result[i - 1].1, result[i].0) }
+
+  var stretches = List<(Int, Int)>(), start = 0, at = 0
   while at < letters.size {
+    invariant 0 <= start <= at <= letters.size
+    invariant every i in 1..stretches.size {
+      @is_separator(letters, stretches[i - 1].1, stretches[i].0)
+    }
+
+    invariant if stretches.last() is some(latest) {
+      stretches[0].0 == 0 and @is_separator(letters, latest.1, start)
+    } else {
+      start == 0
+    }
+
     if longest_match(letters, at, @protected) is some(length) {
       at += length
     } else if longest_match(letters, at, @separators) is some(length) {
-      add_piece(edit pieces, answer, offsets[start], offsets[at])
+      stretches.push((start, at))
       at += length
       start = at
     } else {
@@ -64,11 +91,16 @@ fn Splitter.pieces(self, answer: Str) -> List<Piece> {
     }
   }
 
-  add_piece(edit pieces, answer, offsets[start], answer.size)
+  stretches.push((start, letters.size))
+  stretches
+}
 
-  // An answer such as "/" is all separators, but it's still something that a person typed.
-  if pieces.is_empty() { add_piece(edit pieces, answer, 0, answer.size) }
-  pieces
+// Whether these letters are one of the separators, and no part of a longer word.
+spec fn Splitter.is_separator(self, letters: [Char], start: Int, end: Int) -> Bool {
+  0 <= start < end <= letters.size <= Size.max_items()
+    and (any separator in @separators { separator == letters[start..end] })
+    and not is_inside_word(letters, start)
+    and not is_inside_word(letters, end)
 }
 
 fn add_piece(edit pieces: List<Piece>, answer: Str, start: Int, end: Int) {
@@ -91,6 +123,11 @@ fn char_offsets(text: Str) -> List<Int> {
 }
 
 fn longest_match(letters: [Char], at: Int, patterns: [List<Char>]) -> Int? {
+  claim if result is some(length) {
+    length > 0
+      and any pattern in patterns { pattern.size == length and matches_at(letters, at, pattern) }
+  }
+
   var longest = 0
   for pattern in patterns {
     if pattern.size > longest and matches_at(letters, at, pattern) { longest = pattern.size }

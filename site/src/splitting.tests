@@ -1,6 +1,6 @@
-fn split(answer: Str) -> List<Text> {
-  Splitter(", / & and and/or", "n/a\n\n Health and Safety ").split(answer)
-}
+fn splitter() -> Splitter { Splitter(", / & and and/or", "n/a\n\n Health and Safety ") }
+
+fn split(answer: Str) -> List<Text> { splitter().split(answer) }
 
 test "an answer is cut at each separator, and keeps its spelling" {
   expect split("Nurse / TEACHER,cook") == ["Nurse", "TEACHER", "cook"]
@@ -29,4 +29,33 @@ test "only a blank answer has no phrases, and each phrase is part of it" (answer
   phrases = split(answer)
   expect phrases.is_empty() == unicode.trim(answer).is_empty()
   expect phrases.all(phrase => answer.contains(phrase))
+}
+
+// Some of the words change their size in bytes when they're lowered.
+table Token | text: Str           | separates: Bool {
+  nurse     | "nurse"             | false
+  turkish   | "İşçi"              | false
+  handyman  | "handyman"          | false
+  protected | "health AND safety" | false
+  comma     | ","                 | true
+  word      | "And"               | true
+  longest   | "and/or"            | true
+}
+
+fn joined(tokens: [Token]) -> Text { tokens.map(token => token.text).join(" ") }
+
+test "the phrases are all that lies between the separators" (tokens: List<Token>) {
+  if tokens.all(token => token.separates) { return }
+  runs = tokens.split_where(token => token.separates).filter(run => not run.is_empty())
+  expect split(joined(tokens)) == runs.map(run => joined(run))
+}
+
+test "cutting around some phrases loses and changes none" (
+  tokens: List<Token>,
+  chosen: List<Token>,
+) {
+  answer = joined(tokens)
+  parts = splitter().cut_around(answer, Set.of(chosen.map(token => Text(token.text))))
+  expect parts.flat_map(part => split(part)) == split(answer)
+  expect parts.all(part => answer.contains(part))
 }
