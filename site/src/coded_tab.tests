@@ -1,5 +1,5 @@
 import test_tabs { css }
-import ./page_helpers { downloaded, name_it, start_with, table_rows }
+import ./page_helpers { add_wave, downloaded, name_it, start_with, table_rows }
 
 with test_tabs
 
@@ -24,5 +24,29 @@ test "the coded table has each respondent's categories, on the page and in its f
     "2,,,Blank,,",
     "5,cook / vet,Food,Partly coded,1,0",
     `"1","'=1+1","","Not coded","0","0"`,
+  ]
+}
+
+test "the tables and their files follow the open wave and the steps, and count no tie" {
+  tab = start_with(["waiter", "writer", "cook"])
+  tab.click("Include writer")
+  for category in ["Waiter", "Writer", "Cook"] { name_it(tab, category) }
+  add_wave(tab, ["waitor, waiter", "witer", "", "writter"])
+  tab.click("Counts")
+  expect table_rows(tab) == ["Waiter 1 33.3%", "Writer 1 33.3%", "Cook 0 0.0%"]
+  tab.click("Gather near spellings")
+  tab.click("Download counts")
+  expect downloaded(tab)[1..] == ["Waiter,1,33.3", "Cook,0,0.0", "Writer,0,0.0"]
+
+  tab.click("Coded table")
+  expect table_rows(tab)[3] == "4 writter writter? Not coded"
+  tab.click("Undo")
+  tab.click("Download table")
+  expect downloaded(tab).map(line => line.replace("\"", "")) == [
+    "Respondent,Answer,Categories,Status,Cook,Waiter,Writer",
+    "1,waitor, waiter,Waiter,Coded,0,1,0",
+    "2,witer,,Not coded,0,0,0",
+    "3,,,Blank,,,",
+    "4,writter,Writer,Coded,0,0,1",
   ]
 }

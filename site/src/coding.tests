@@ -33,6 +33,13 @@ test "a known phrase that's split out of a new answer is an automatic match" {
     == [("cook", :open), ("nurse", :matched("Nurse"))]
 }
 
+test "a known phrase counts as by hand once the rest of its answer is cut away" {
+  var book = book_of([("nurse", "Nurse")])
+  book.assign(all_as("Cook", ["cook"]), Set.of(["cook/nurse"]))
+  expect mentions_of("cook/nurse", book)
+    == [("cook", :by_hand("Cook")), ("nurse", :by_hand("Nurse"))]
+}
+
 fn first_verdict(answers: [Text], book: Codebook) -> Verdict {
   code_wave(wave_of(answers), book)[0].mentions[0].verdict
 }
