@@ -40,6 +40,12 @@ pub fn Cluster.has_text(self, words: Str) -> Bool {
 // Several clusters as one, or none if there aren't several. Ties are left out, to be settled one
 // at a time.
 pub fn combine(clusters: [Cluster]) -> Cluster? {
+  claim if result is some(combined) {
+    every group in combined.groups {
+      any cluster in clusters { not cluster.is_tied() and cluster.groups.has(group) }
+    }
+  }
+
   untied = clusters.filter(cluster => not cluster.is_tied())
   if untied.size < 2 { return none }
   Cluster {

@@ -75,11 +75,26 @@ fn variety(rows: [List<Text>], column: Int) -> Int {
   texts.count(text => not unicode.split_prefix_where(text, unicode.is_letter).0.is_empty())
 }
 
+// Whether each of the row's answers belongs to the respondent with its id, if it has one.
+spec fn is_under_its_id(row: [Text], columns: Columns, respondents: Map<Text, List<Text>>) -> Bool {
+  id_column = columns.id else return true
+  id = cell(row, id_column)
+  id.is_empty() or every column in columns.answers {
+    cell(row, column).is_empty()
+      or (respondents.get(id) is some(hers) and hers.has(cell(row, column)))
+  }
+}
+
 // Rows that share an id are one respondent, who would otherwise be counted twice.
 pub fn read_respondents(rows: [List<Text>], columns: Columns) -> Map<Text, List<Text>> {
+  spec first = if columns.has_header { 1 } else { 0 }
+  claim every at in first..rows.size { is_under_its_id(rows[at], columns, result) }
+
   body = if columns.has_header and not rows.is_empty() { rows[1..] } else { rows }
   var respondents = Map<Text, List<Text>>()
   for at, row in body {
+    invariant every done in body[..at] { is_under_its_id(done, columns, respondents) }
+
     var id = "{at + 1}"
     if columns.id is some(column) {
       if is_blank(row) { continue }

@@ -38,3 +38,24 @@ test "several columns can hold answers, and a short row is fine" {
 test "a quote that's never closed is refused in a table" {
   expect read_rows("id,job\n1,\"nurse\n2,cook", :commas) fails csv.ParseError { .. }
 }
+
+table Cell | text: Str {
+  blank    | ""
+  seven    | "7"
+  padded   | " 7 "
+  nurse    | "nurse"
+}
+
+test "each id has just the answers of its own rows" (drawn: List<(Cell, Cell, Cell)>) {
+  rows: List<List<Text>> = drawn.map(row => [row.0.text, row.1.text, row.2.text])
+  respondents = read_respondents(rows, Columns { has_header: false, id: 1, answers: [0, 2] })
+  for id in ["7", "nurse"] {
+    hers = rows.filter(row => row[1].trim() == id)
+    answers: List<Text> = hers.flat_map(row => [Text(row[0].trim()), Text(row[2].trim())])
+    expect respondents.has(id) == not hers.is_empty()
+    expect (respondents.get(id) else []) == answers.filter(answer => not answer.is_empty())
+  }
+
+  expect respondents.values().sum(answers => answers.size)
+    == drawn.count(row => row.0 != :blank) + drawn.count(row => row.2 != :blank)
+}
