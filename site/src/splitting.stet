@@ -70,6 +70,8 @@ fn Splitter.stretches(self, letters: [Char]) -> List<(Int, Int)> {
   var stretches = List<(Int, Int)>(), start = 0, at = 0
   while at < letters.size {
     invariant 0 <= start <= at <= letters.size
+
+    // A separator follows each stretch so far, and the latest one ends at `start`.
     invariant every i in 1..stretches.size {
       @is_separator(letters, stretches[i - 1].1, stretches[i].0)
     }

@@ -9,12 +9,6 @@ proof fn dropping_costs_one(a: [Char], b: [Char]) {
   if a.size > 0 and b.size > 0 {
     dropping_costs_one(a[1..], b)
     dropping_costs_one(a, b[1..])
-    prove distance(a[1..], b) <= distance(a[1..], b[1..]) + 1
-    prove distance(a, b[1..]) <= distance(a[1..], b[1..]) + 1
-    if a.size > 1 and b.size > 1 and a[0] == b[1] and a[1] == b[0] {
-      prove distance(a[1..], b) <= distance(a[2..], b[1..]) <= distance(a[2..], b[2..]) + 1
-      prove distance(a, b[1..]) <= distance(a[1..], b[2..]) <= distance(a[2..], b[2..]) + 1
-    }
   }
 }
 
@@ -24,9 +18,6 @@ proof fn shared_letter_is_free(a: [Char], b: [Char]) {
 
   dropping_costs_one(a[1..], b)
   dropping_costs_one(a, b[1..])
-  prove if a.size > 1 and b.size > 1 and a[1] == b[1] {
-    distance(a[1..], b[1..]) <= distance(a[2..], b[2..])
-  }
 }
 
 spec fn bits_of(letters: [Char]) -> u32 {
@@ -71,6 +62,8 @@ proof fn missing_letters_are_typos(a: [Char], b: [Char]) {
 
   if a.size > 1 and b.size > 1 and a[0] == b[1] and a[1] == b[0] {
     missing_letters_are_typos(a[2..], b[2..])
+
+    // Both spellings have both of the swapped letters.
     one_more_letter(bits_of(a[2..]), bits_of(b[2..]), a[0])
     one_more_letter(bits_of(b[2..]), bits_of(a[2..]), a[0])
     one_more_letter(bits_of(a[2..]), bits_of(b[1..]), a[1])
