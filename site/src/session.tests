@@ -1,6 +1,7 @@
 // Plays drawn sessions over two waves, and checks after each move what must and mustn't have
 // changed. The claims cover one call at a time, and this covers what they add up to.
 import random { Rng }
+import unicode
 import ./clusters { count_wordings, phrases_of, propose }
 import ./codebook { Codebook, all_as }
 import ./codebook_file
@@ -107,6 +108,19 @@ fn Session.change_steps(edit self, recipe: Recipe) {
   for answer in @answers { expect hand_work(answer, @book) == hand_work(answer, was) }
 }
 
+// However an answer has been cut, its mentions still have each job that it names.
+fn Session.check_nothing_is_lost(self) {
+  for answer in @answers {
+    expect mentions_of(answer, @book).flat_map(mention => jobs_in(mention.phrase))
+      == jobs_in(answer)
+  }
+}
+
+fn jobs_in(text: Str) -> List<Text> {
+  plain = text.replace(",", " ")
+  unicode.words(plain).filter(word => word != "and").map(word => Text(word))
+}
+
 // All that has no category is in the queue, where a tie stands alone.
 fn Session.check_queue(self, wave: Wave) {
   respondents = code_wave(wave, @book)
@@ -137,6 +151,7 @@ test "each move changes just the hand work that it's about, and the rest waits" 
     }
 
     session.check_queue(wave)
+    session.check_nothing_is_lost()
     expect codebook_file.decode(codebook_file.encode(session.book)) == session.book
   }
 }
