@@ -1,5 +1,5 @@
 import test_tabs { css }
-import ./page_helpers { coverage_key, name_it, queue, start_with }
+import ./page_helpers { add_wave, coverage_key, name_it, queue, start_with }
 
 with test_tabs
 
@@ -27,6 +27,17 @@ test "an unticked spelling isn't coded, not even automatically" {
   expect tab.texts(css(".mentions")) == ["2 mentions"]
   tab.click("Create Baker")
   expect queue(tab) == ["banker 1"] and tab.is_checked("Include banker")
+}
+
+test "an unticked spelling still waits when a step is changed, or it's typed another way" {
+  tab = start_with(["baker", "baker", "banker,"])
+  tab.click("Include banker")
+  tab.click("Create Baker")
+  tab.click("Split multiple answers")
+  expect queue(tab) == ["banker, 1"]
+  add_wave(tab, ["Banker", "a BANKER!", "bakr"])
+  expect queue(tab) == ["Banker 2"]
+  expect coverage_key(tab) == "0 by hand, 1 automatic, 0 tied, 2 to name"
 }
 
 test "the name follows what's ticked, and nothing can be coded with no ticks" {
