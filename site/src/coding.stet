@@ -40,6 +40,10 @@ spec fn was_given(book: Codebook, spelling: Str, category: Str) -> Bool {
   }
 }
 
+spec fn is_spelled_like_held(book: Codebook, spelling: Str) -> Bool {
+  any phrase in book.held { Tidier(book.recipe).spelling(phrase) == spelling }
+}
+
 pub fn code_wave(wave: Wave, book: Codebook) -> List<Respondent> {
   claim lists_everyone(result, wave, wave.respondents.size)
   claim every respondent in result {
@@ -85,6 +89,16 @@ pub fn code_wave(wave: Wave, book: Codebook) -> List<Respondent> {
   claim every respondent in result {
     every mention in respondent.mentions {
       if book.holds_back(mention.phrase) { mention.verdict.category() is none }
+    }
+  }
+
+  // Nor does a phrase that's spelled like it get one by way of a typo.
+  claim every respondent in result {
+    every mention in respondent.mentions {
+      if mention.verdict.category() is some(category) {
+        not is_spelled_like_held(book, mention.spelling)
+          or was_given(book, mention.spelling, category)
+      }
     }
   }
 
