@@ -46,8 +46,9 @@ fn first_verdict(answers: [Text], book: Codebook) -> Verdict {
 
 test "a spelling's mentions are counted after the steps, held ones and repeats too" {
   var book = book_of([("unemployed", "Unemployed")])
-  book.held.add("Employed")
   answers: List<Text> = ["employed", "employed / employed", "cook, employed", "Employed"]
+  expect first_verdict(answers, book) == :open
+  book.held.add("Employed")
   expect first_verdict(answers, book) == :open
   book.recipe.tidying.retain(step => step.kind != :fold_case)
   expect first_verdict(answers, book) == :matched("Unemployed")

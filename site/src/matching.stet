@@ -25,11 +25,15 @@ pub data Mention { phrase: Text, spelling: Text, verdict: Verdict }
 pub type Matcher {
   pub readonly decisions: Map<Text, Text>,
   pub readonly held: Set<Text>,
+  pub readonly held_spellings: Set<Text>,
   pub readonly tidier: Tidier,
   pub readonly max_typos: Size,
   examples: List<Example>,
 }
   claim are_examples_of(@examples, @decisions, @tidier)
+  claim every spelling: Text {
+    @held_spellings.has(spelling) == any phrase in @held { @tidier.spelling(phrase) == spelling }
+  }
 
 spec fn are_examples_of(examples: [Example], decisions: Map<Text, Text>, tidier: Tidier) -> Bool {
   examples.size == decisions.size and every i in 0..examples.size {
@@ -63,7 +67,9 @@ pub fn Matcher.new(book: Codebook) -> Matcher {
     examples.push(example_for(decisions.key_at(at), decisions.value_at(at), tidier))
   }
 
-  Matcher { decisions, held: book.held, tidier, max_typos: book.recipe.allowed_typos(), examples }
+  (held, max_typos) = (book.held, book.recipe.allowed_typos())
+  held_spellings = Set.of(held.map(phrase => tidier.spelling(phrase)))
+  Matcher { decisions, held, held_spellings, tidier, max_typos, examples }
 }
 
 // Tidying is slow, and has been done already for the decided phrases.
@@ -86,10 +92,14 @@ pub fn Matcher.decided_spellings(self) -> Set<(Text, Text)> {
 }
 
 // Whether a decided phrase has this very spelling and this category.
-pub spec fn Matcher.has_example(self, spelling: Str, category: Str) -> Bool {
-  any example in @examples {
-    example.spelling.text == spelling and example.label == category
-  }
+pub fn Matcher.has_example(self, spelling: Str, category: Str) -> Bool {
+  @examples.any(example => example.spelling.text == spelling and example.label == category)
+}
+
+// Whether a hold keeps the phrase out of this category. Someone who says that "banker" isn't a slip
+// for "baker" has said the same of "Banker".
+fn Matcher.is_held_from(self, category: Str, phrase: Str, spelling: Str) -> Bool {
+  @held.has(phrase) or (@held_spellings.has(spelling) and not @has_example(spelling, category))
 }
 
 // How many typos it takes to reach a decided phrase, or none if that's more than are forgiven.
@@ -130,16 +140,22 @@ pub spec fn Matcher.is_tie(self, phrase: Str, spelling: Str) -> Bool {
 // Any other gets a category just if no other is as close, and she hasn't held it back.
 pub spec fn Matcher.allows(self, phrase: Str, spelling: Str, verdict: Verdict) -> Bool {
   claim if result { (verdict is :tied(_)) == @is_tie(phrase, spelling) }
+  claim if result and verdict is :matched(category) and @held_spellings.has(spelling) {
+    @decisions.get(phrase) == category or @has_example(spelling, category)
+  }
 
   if @decisions.get(phrase) is some(decided) { return verdict == :matched(decided) }
   match verdict {
     :by_hand(_) => false
-    :matched(category) => @is_clearly(spelling, category) and not @held.has(phrase)
+    :matched(category) =>
+      @is_clearly(spelling, category) and not @is_held_from(category, phrase, spelling)
     :tied(rivals) => rivals.size > 1
       and rivals[0] != rivals[1]
       and every category: Text { rivals.has(category) == @is_closest(spelling, category) }
     :open => (every example in @examples { @distance(spelling, example) is none })
-      or (@held.has(phrase) and any category: Text { @is_clearly(spelling, category) })
+      or any category: Text {
+        @is_clearly(spelling, category) and @is_held_from(category, phrase, spelling)
+      }
   }
 }
 
@@ -156,6 +172,7 @@ fn Matcher.verdict(self, phrase: Str, spelling: Str) -> Verdict {
   prove every category: Text { nearest.has(category) == @is_closest(spelling, category) }
   if nearest.size > 1 { return :tied(nearest.keys().sorted()) }
   if nearest.is_empty() { return :open }
-  prove @is_clearly(spelling, nearest.key_at(0))
-  if @held.has(phrase) { :open } else { :matched(nearest.key_at(0)) }
+  closest = nearest.key_at(0)
+  prove @is_clearly(spelling, closest)
+  if @is_held_from(closest, phrase, spelling) { :open } else { :matched(closest) }
 }

@@ -45,3 +45,11 @@ test "a held phrase isn't matched" {
   book.held.add("Writter")
   expect Matcher(book).mention("Writter").verdict == :open
 }
+
+test "a hold stops typos for its whole spelling, but not a match to that very spelling" {
+  var book = jobs()
+  book.held.add_all(Set.of(["Writter", "Waiter"]))
+  expect Matcher(book).mention("writter!").verdict == :open
+  expect Matcher(book).mention("Waiter").verdict == :open
+  expect Matcher(book).mention("WAITER").verdict == :matched("Waiter")
+}
