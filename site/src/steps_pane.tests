@@ -45,6 +45,18 @@ test "a step's settings apply when their field is left" {
   expect tab.has_text(role(:alert), "“oops” is skipped")
 }
 
+test "a phrase that was coded by mistake stops cutting its answer once it's taken back" {
+  tab = start_with(["bed and breakfast, nurse", "bed and breakfast", "nurse", "nurse"])
+  name_it(tab, "Nurse")
+  name_it(tab, "Mistake")
+  tab.click("Counts")
+  tab.click("Delete Mistake")
+  open_settings(tab, "cook / vet → cook + vet")
+  tab.type("Never split", "bed and breakfast")
+  tab.click("Name clusters")
+  expect queue(tab) == ["bed and breakfast 2"]
+}
+
 test "fewer typos can be forgiven" {
   tab = start_with(["electrician", "elektrican"])
   expect queue(tab) == ["electrician 2"]
