@@ -23,6 +23,32 @@ test "a phrase that's sent back is held, until it's assigned again" {
   expect book.held.is_empty()
 }
 
+// "an" is also the start of a separator.
+table Token   | text: Str {
+  nurse       | "nurse"
+  cafe        | "café"
+  an          | "an"
+  comma       | ","
+  conjunction | "and"
+}
+
+test "taking back a mistake leaves each answer cut as if it had never been made" (
+  drawn: List<List<Token>>,
+  is_mistake_first: Bool,
+  is_deleted: Bool,
+) {
+  answers = set(drawn.map(tokens => tokens.map(token => token.text).join(" ")))
+  mistake: Text = each("nurse", "an")
+  (right, wrong) = (all_as("Right", ["café"]), all_as("Wrong", [mistake]))
+  var clean = Codebook(), mended = Codebook()
+  clean.assign(right, answers)
+  if is_mistake_first { mended.assign(wrong, answers) }
+  mended.assign(right, answers)
+  mended.assign(wrong, answers)
+  if is_deleted { mended.delete("Wrong") } else { mended.send_back(set([mistake])) }
+  for answer in answers { expect mended.parts(answer) == clean.parts(answer) }
+}
+
 test "an unticked phrase stays held while others are coded, renamed and deleted" {
   var book = Codebook()
   book.assign(all_as("Baker", ["baker"]), Set(), unticked: set(["banker"]))
