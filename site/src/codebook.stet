@@ -3,7 +3,7 @@
 import json { Json }
 import unicode
 import ./recipe { Recipe }
-import ./splitting { Splitter }
+import ./splitting { Splitter, rejoin_around }
 import ./tidying { single_spaced }
 
 pub data Codebook {
@@ -203,8 +203,15 @@ pub spec fn Codebook.has_cut_out(self, answer: Str, earlier: [Text]) -> Bool {
   }
 }
 
+// An answer stays cut only around the parts that still have a decision, and the rest of it follows
+// the steps again.
 fn Codebook.drop_unused_cuts(edit self) {
-  @cuts.retain((_, parts) => parts.any(part => @decisions.has(part)))
+  claim every answer: Text { @has_cut_out(answer, (old self).parts(answer)) }
+  claim identical(self, Codebook { ..old self, cuts: @cuts })
+
+  decided = Set.of(@decisions.keys())
+  @cuts.retain((_, parts) => parts.any(part => decided.has(part)))
+  for answer, edit parts in @cuts { parts = rejoin_around(answer, parts, decided) }
 }
 
 pub fn Codebook.categories(self) -> List<Text> {

@@ -40,6 +40,15 @@ test "a known phrase counts as by hand once the rest of its answer is cut away" 
     == [("cook", :by_hand("Cook")), ("nurse", :by_hand("Nurse"))]
 }
 
+test "pieces that are rejoined into a text that was coded by hand get its category" {
+  answer = "bed and breakfast, nurse"
+  var book = book_of([("bed and breakfast", "Host")])
+  book.assign(Map.of_pairs([("bed", "Mistake"), ("nurse", "Nurse")]), Set.of([Text(answer)]))
+  book.delete("Mistake")
+  expect mentions_of(answer, book)
+    == [("bed and breakfast", :by_hand("Host")), ("nurse", :by_hand("Nurse"))]
+}
+
 fn first_verdict(answers: [Text], book: Codebook) -> Verdict {
   code_wave(wave_of(answers), book)[0].mentions[0].verdict
 }

@@ -81,8 +81,18 @@ fn Session.send_back(edit self, phrase: Str) {
   @book.send_back(Set.of([Text(phrase)]))
   @waiting.add(phrase)
   for answer in @answers {
-    expect hand_work(answer, @book) == hand_work(answer, was).filter(it => it.0 != phrase)
+    @check_kept(answer, was, hand_work(answer, was).filter(it => it.0 != phrase))
   }
+}
+
+// An answer that loses a decision may be rejoined into a text that has one of its own. All the rest
+// of its hand work has to be just what was kept.
+fn Session.check_kept(self, answer: Str, was: Codebook, kept: [(Text, Text)]) {
+  (parts, earlier) = (@book.parts(answer), was.parts(answer))
+  rejoined = parts.filter(part => parts.count(it => it == part) > earlier.count(it => it == part))
+  if kept == hand_work(answer, was) { expect parts == earlier }
+  expect hand_work(answer, @book).filter(it => not rejoined.has(it.0))
+    == kept.filter(it => not rejoined.has(it.0))
 }
 
 fn Session.rename(edit self, category: Str, new_name: Str) {
@@ -98,7 +108,7 @@ fn Session.delete(edit self, category: Str) {
   was = copy @book
   @book.delete(category)
   for answer in @answers {
-    expect hand_work(answer, @book) == hand_work(answer, was).filter(it => it.1 != category)
+    @check_kept(answer, was, hand_work(answer, was).filter(it => it.1 != category))
   }
 }
 

@@ -48,6 +48,47 @@ pub fn Splitter.cut_around(self, answer: Str, chosen: Set<Text>) -> List<Text> {
   parts
 }
 
+// Undoes each cut that isn't beside a chosen part, and so brings back the separators that it took
+// out. Parts that aren't in the answer in this order, as in an edited file, are left as they are.
+pub fn rejoin_around(answer: Str, parts: [Text], chosen: Set<Text>) -> List<Text> {
+  claim every part in parts {
+    if chosen.has(part) { result.has(part) }
+  }
+
+  spans = find_in_order(answer, parts) else return parts
+  var joined = List<Text>(), first = 0
+  for at, part in parts {
+    if chosen.has(part) {
+      joined.push(part)
+      first = at + 1
+    } else if at + 1 == parts.size or chosen.has(parts[at + 1]) {
+      joined.push(answer[spans[first].0..spans[at].1])
+    }
+  }
+
+  joined
+}
+
+// The bytes at which each part starts and ends. The separators may have changed since the cut, so
+// this can't ask the splitter.
+fn find_in_order(answer: Str, parts: [Text]) -> List<(Int, Int)>? {
+  (letters, offsets) = (answer.chars.list(), char_offsets(answer))
+  var spans = List<(Int, Int)>(), at = 0
+  for part in parts {
+    pattern = part.chars.list()
+    if pattern.is_empty() { return none }
+    while not matches_at(letters, at, pattern) {
+      if at == letters.size { return none }
+      at += 1
+    }
+
+    spans.push((offsets[at], offsets[at + pattern.size]))
+    at += pattern.size
+  }
+
+  spans
+}
+
 fn Splitter.pieces(self, answer: Str) -> List<Piece> {
   offsets = char_offsets(answer)
   var pieces = List<Piece>()

@@ -59,3 +59,10 @@ test "cutting around some phrases loses and changes none" (
   expect parts.flat_map(part => split(part)) == split(answer)
   expect parts.all(part => answer.contains(part))
 }
+
+test "parts are joined as they were typed, unless they aren't in the answer in that order" {
+  (answer, chosen) = ("vet AND an / cook", Set.of([Text("cook")]))
+  expect rejoin_around(answer, ["vet", "an", "cook"], chosen) == ["vet AND an", "cook"]
+  expect rejoin_around(answer, ["an", "vet", "cook"], chosen) == ["an", "vet", "cook"]
+  expect rejoin_around(answer, ["vet", "", "cook"], chosen) == ["vet", "", "cook"]
+}
