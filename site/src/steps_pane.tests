@@ -45,6 +45,23 @@ test "a step's settings apply when their field is left" {
   expect tab.has_text(role(:alert), "“oops” is skipped")
 }
 
+test "short forms and fillers work as they're typed, with capitals, points and accents" {
+  tab = start_with([
+    "HR manager",
+    "human resources manager",
+    "Sr. cook",
+    "senior cook",
+    "très vet",
+    "vet",
+  ])
+  open_settings(tab, Tidy.drop_fillers.example)
+  tab.type("Filler words", "très")
+  open_settings(tab, Tidy.expand.example)
+  tab.type("Short forms", "HR = Human Resources\nsr. = senior")
+  tab.press("tab")
+  expect queue(tab) == ["HR manager 2", "Sr. cook 2", "très vet 2"]
+}
+
 test "a phrase that was coded by mistake stops cutting its answer once it's taken back" {
   tab = start_with(["bed and breakfast, nurse", "bed and breakfast", "nurse", "nurse"])
   name_it(tab, "Nurse")
