@@ -1,3 +1,4 @@
+import random
 import ./recipe { TidyStep }
 
 fn spelled(phrase: Str, steps: [Tidy]) -> Text {
@@ -23,6 +24,34 @@ test "steps run in their order, and only if they're on" {
   expect spelled("mgr.", [:expand, :drop_punctuation]) == "mgr"
   expect Tidier(Recipe { tidying: [TidyStep { kind: :fold_case, is_on: false }] }).spelling("RN")
     == "RN"
+}
+
+const words: List<Text> = ["hr", "HR", "Sr.", "très", "I’m", "Straße"]
+const meanings: List<Text> = ["senior", "Human Resources", "Vice-Président", "head of IT"]
+
+// Some of the steps in a drawn order, always with this one.
+fn draw_steps(seed: Int, needed: Tidy) -> List<TidyStep> {
+  var rng = random.new(seed)
+  var steps = Tidy.all.map(kind => TidyStep { kind, is_on: kind == needed or rng.chance(0.7) })
+  rng.shuffle(edit steps)
+  steps
+}
+
+test "a filler is dropped wherever its step stands" (seed: Int) {
+  for word in words {
+    tidier = Tidier(Recipe { tidying: draw_steps(seed, :drop_fillers), fillers: word })
+    expect tidier.spelling("{word} cook") == "cook"
+  }
+}
+
+test "a short form is spelled like its meaning wherever its step stands" (seed: Int) {
+  tidying = draw_steps(seed, :expand)
+  for word in words {
+    for meaning in meanings {
+      tidier = Tidier(Recipe { tidying, fillers: "of", short_forms: "{word} = {meaning}" })
+      expect tidier.spelling(word) == tidier.spelling(meaning)
+    }
+  }
 }
 
 test "no step erases a whole phrase" {
