@@ -4,12 +4,47 @@ import ./recipe { Recipe, Tidy }
 
 pub type Tidier { steps: List<Tidy>, fillers: Set<Text>, long_forms: Map<Text, Text> }
 
+// A step only sees what the earlier ones leave, so its settings have to go through those too.
 pub fn Tidier.new(recipe: Recipe) -> Tidier {
-  Tidier {
-    steps: recipe.tidying.filter(step => step.is_on).map(step => step.kind),
-    fillers: Set.of(unicode.words(recipe.fillers.replace(",", " ")).map(w => unicode.lower(w))),
-    long_forms: Map.of_pairs(recipe.short_forms.lines().filter_map(line => read_short_form(line))),
+  var tidier = Tidier { steps: [], fillers: Set(), long_forms: Map() }
+  for step in recipe.tidying {
+    if not step.is_on { continue }
+    if step.kind == :drop_fillers { tidier.fillers = tidier.read_fillers(recipe.fillers) }
+    if step.kind == :expand {
+      tidier.long_forms = tidier.read_long_forms(recipe.short_forms)
+    }
+
+    tidier.steps.push(step.kind)
   }
+
+  tidier
+}
+
+fn Tidier.read_fillers(self, typed: Str) -> Set<Text> {
+  Set.of(unicode.words(typed.replace(",", " ")).map(word => @word_key(word)))
+}
+
+// If "pa" and "p.a." both have a meaning, and the steps make them one word, it's that of "pa".
+fn Tidier.read_long_forms(self, typed: Str) -> Map<Text, Text> {
+  var long_forms = Map<Text, Text>()
+  for line in typed.lines() {
+    (short, long) = read_short_form(line) else continue
+    word = @word_key(short)
+    if word == short or not long_forms.has(word) { long_forms[word] = @spelling(long) }
+  }
+
+  long_forms
+}
+
+// A word as it's looked up after these steps. It isn't expanded, or a filler that's also a short
+// form would take its meaning out of every answer.
+fn Tidier.word_key(self, word: Str) -> Text {
+  var tidied: Text = word
+  for step in @steps {
+    if step != :expand { tidied = @apply(step, tidied) }
+  }
+
+  unicode.lower(tidied)
 }
 
 // Reads a line such as "mgr = manager". The short form has to be a single word.

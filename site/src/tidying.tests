@@ -54,6 +54,18 @@ test "a short form is spelled like its meaning wherever its step stands" (seed: 
   }
 }
 
+test "a short form that needs no tidying keeps its meaning beside one that does" {
+  for short_forms in ["pa = aide\np.a. = yearly", "p.a. = yearly\npa = aide"] {
+    expect Tidier(Recipe { short_forms }).spelling("PA") == "aide"
+  }
+}
+
+test "a filler that's also a short form doesn't drop its meaning" {
+  tidying = [Tidy.expand, Tidy.drop_fillers].map(kind => TidyStep { kind })
+  tidier = Tidier(Recipe { tidying, fillers: "as", short_forms: "as = assistant" })
+  expect tidier.spelling("shop assistant") == "shop assistant"
+}
+
 test "no step erases a whole phrase" {
   expect Tidier(Recipe {}).spelling("???") == "???"
   expect Tidier(Recipe {}).spelling("I work") == "i work"
