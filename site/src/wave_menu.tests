@@ -1,4 +1,4 @@
-import test_tabs
+import test_tabs { BrowserTab }
 import ./page_helpers { add_wave, coverage_key, name_it, queue, start_with, table_rows }
 
 with test_tabs
@@ -53,4 +53,25 @@ test "coding goes on when the browser's storage is full" {
   name_it(tab, "Cook")
   expect queue(tab) == ["baker 1"]
   expect tab.screen().contains("save")
+}
+
+// Removes a wave, which gives the browser room again.
+fn make_room(tab: BrowserTab, open_name: Str, removed: Str) {
+  tab.click("Waves: {open_name}")
+  tab.click(removed)
+  tab.click("Waves: {removed}")
+  tab.click("Remove this wave…")
+  tab.set_storage_full(false)
+  tab.click("Remove")
+}
+
+test "decisions that couldn't be saved are saved once a wave is removed to make room" {
+  tab = start_with(["nurse"])
+  add_wave(tab, ["vet", "cook", "baker"])
+  tab.set_storage_full(true)
+  name_it(tab, "Vet")
+  name_it(tab, "Cook")
+  make_room(tab, "Wave 2", "Wave 1")
+  tab.reload()
+  expect queue(tab) == ["baker 1"]
 }
