@@ -75,3 +75,25 @@ test "decisions that couldn't be saved are saved once a wave is removed to make 
   tab.reload()
   expect queue(tab) == ["baker 1"]
 }
+
+type Work = naming | changing_a_step | undoing | adding_a_wave
+
+test "whatever was done while the storage was full outlasts a reload once there's room" {
+  set_time_limit(120s)
+  tab = start_with(["nurse"])
+  add_wave(tab, ["vet", "cook", "Cook", "baker"])
+  name_it(tab, "Cook")
+  tab.set_storage_full(true)
+  work = each(Work.all)
+  match work {
+    :naming => name_it(tab, "Vet")
+    :changing_a_step => tab.click("Fold case")
+    :undoing => tab.click("Undo")
+    :adding_a_wave => add_wave(tab, ["pilot"])
+  }
+
+  make_room(tab, if work == :adding_a_wave { "Wave 3" } else { "Wave 2" }, "Wave 1")
+  shown = (queue(tab), coverage_key(tab), tab.is_checked("Fold case"))
+  tab.reload()
+  expect (queue(tab), coverage_key(tab), tab.is_checked("Fold case")) == shown
+}
