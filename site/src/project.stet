@@ -132,6 +132,10 @@ pub fn open_wave(name: Str) {
 
 pub fn remove_wave(name: Str) {
   @saved_waves.change(waves => waves.retain(wave => wave.name != name))
+
+  // This is how a person makes room, so what didn't fit before may fit now.
+  if @saved_book.has_failed { @saved_book.set(newest_book()) }
+  if @saved_choice.has_failed { @saved_choice.set(copy @saved_choice.value) }
 }
 
 pub fn erase_everything() {
