@@ -36,6 +36,15 @@ test "a broken table says so" {
   expect tab.has_text(role(:alert), "can't be read as a table") and tab.is_disabled("Start coding")
 }
 
+test "lines that quotes join into one row are pointed out" {
+  tab = open_tab("/")
+  tab.type("Answers", "nurse\n\"\ncook\nvet\n\"\nbaker")
+  expect tab.is_visible("3 respondents, 0 blank")
+  expect tab.has_text(css(".alert"), "Lines 2 to 5 are read as one row")
+  tab.type("Read as", "One answer on each line")
+  expect tab.is_visible("6 respondents, 0 blank") and tab.count(css(".alert")) == 0
+}
+
 test "a dropped file is read, unless it isn't text" {
   tab = open_tab("/")
   tab.add_file("jobs.xlsx", "application/zip", [0xff, 0xfe, 0x80])
