@@ -45,6 +45,26 @@ test "lines that quotes join into one row are pointed out" {
   expect tab.is_visible("6 respondents, 0 blank") and tab.count(css(".alert")) == 0
 }
 
+table Line | text: Str {
+  plain    | `nurse`
+  ditto    | `"`
+  opening  | `"retired`
+  closing  | `sells 7"`
+  quoted   | `"boss"`
+}
+
+test "each line is a respondent, or else the form says why not" (drawn: List<Line>, has_ids: Bool) {
+  var lines: List<Text> = if has_ids { ["id\tjob"] } else { [] }
+  for at, line in [Line.plain] + drawn + [Line.plain] {
+    lines.push(if has_ids { "{at}\t{line.text}" } else { line.text })
+  }
+
+  tab = open_tab("/")
+  tab.type("Answers", lines.join("\n"))
+  has_everyone = tab.texts(css(".preview strong"))[0].starts_with("{drawn.size + 2} respondents")
+  expect has_everyone == (tab.count(css(".alert")) == 0)
+}
+
 test "a dropped file is read, unless it isn't text" {
   tab = open_tab("/")
   tab.add_file("jobs.xlsx", "application/zip", [0xff, 0xfe, 0x80])
