@@ -61,6 +61,7 @@ pub view PasteForm(takes_focus: Bool = false, on.done) {
     for problem in [@file_problem, @sheet.problem].filter(it => not it.is_empty()) {
       <p class="alert danger" role="alert">{problem}</p>
     }
+    <JoinedLines rows={@sheet.rows}/>
     if not @text.is_blank() {
       <div class="paste-options">
         <label>
@@ -98,6 +99,23 @@ fn read_sheet(text: Str, layout: Layout) -> Sheet {
   }
 
   Sheet { rows }
+}
+
+// Two stray quotes look just like a cell of several lines, so only a person can tell which it is.
+view JoinedLines(rows: [List<Text>]) {
+  live joined = pasting.joined_lines(rows)
+
+  (first, last) = @joined.max_by(lines => lines.1 - lines.0) else return
+
+  <p class="alert warning" role="status">
+    <span>
+      "Lines {first} to {last} are read as one row, since they're inside quotes. "
+      if @joined.size > 1 {
+        "That's the longest of {@joined.size.with_commas()} such rows. "
+      }
+      "If they're different people's answers, take the quotes out."
+    </span>
+  </p>
 }
 
 view ColumnChoices(rows: [List<Text>], columns: Columns, on.choose: Columns) {

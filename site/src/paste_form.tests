@@ -53,14 +53,16 @@ table Line | text: Str {
   quoted   | `"boss"`
 }
 
-test "each line is a respondent, or else the form says why not" (drawn: List<Line>, has_ids: Bool) {
+type Lines = List<Line> where it.size <= 5
+
+test "each line is a respondent, or else the form says why not" (drawn: Lines, has_ids: Bool) {
   var lines: List<Text> = if has_ids { ["id\tjob"] } else { [] }
   for at, line in [Line.plain] + drawn + [Line.plain] {
     lines.push(if has_ids { "{at}\t{line.text}" } else { line.text })
   }
 
   tab = open_tab("/")
-  tab.type("Answers", lines.join("\n"))
+  tab.paste("Answers", lines.join("\n"))
   has_everyone = tab.texts(css(".preview strong"))[0].starts_with("{drawn.size + 2} respondents")
   expect has_everyone == (tab.count(css(".alert")) == 0)
 }

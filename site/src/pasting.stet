@@ -48,6 +48,18 @@ pub fn read_rows(text: Str, layout: Layout) -> List<List<Text>> fails csv.ParseE
   rows
 }
 
+// The first and last line of each row that runs over several, because a cell is in quotes.
+pub fn joined_lines(rows: [List<Text>]) -> List<(Int, Int)> {
+  var joined = List<(Int, Int)>(), line = 1
+  for row in rows {
+    breaks = row.sum(text => text.bytes.count(byte => byte == '\n'))
+    if breaks > 0 { joined.push((line, line + breaks)) }
+    line += breaks + 1
+  }
+
+  joined
+}
+
 pub fn width(rows: [List<Text>]) -> Int { rows.map(row => row.size).max() else 0 }
 
 pub fn cell(row: [Text], column: Int) -> Text { unicode.trim(row.get(column) else return "") }

@@ -39,6 +39,11 @@ test "a quote that's never closed is refused in a table" {
   expect read_rows("id,job\n1,\"nurse\n2,cook", :commas) fails csv.ParseError { .. }
 }
 
+test "rows that run over several lines are found by their lines, in any column" {
+  rows = read_rows("1\t\"a\r\nb\"\r\n\r\n2\tc\r\n\"3\n\"\t\"d\ne\"", :tabs)
+  expect joined_lines(rows) == [(1, 2), (5, 7)]
+}
+
 table Cell | text: Str {
   blank    | ""
   seven    | "7"
