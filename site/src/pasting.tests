@@ -24,6 +24,10 @@ test "a table's id and answer columns are found" {
   expect guessed("\u{feff}job,age\n\"nurse, cook\",31\nvet,45") == ["1:nurse, cook", "2:vet"]
 }
 
+test "columns that are pasted without their headings keep their first respondent" {
+  expect guessed("1\tnurse\n2\tcook\n3\tvet") == ["1:nurse", "2:cook", "3:vet"]
+}
+
 test "rows with the same id are one respondent, and rows with none are each their own" {
   expect guessed("ID;job\n7;nurse\n;cook\n\n7;RN\n;vet")
     == ["7:nurse|RN", "(row 2):cook", "(row 5):vet"]
