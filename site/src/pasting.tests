@@ -28,6 +28,18 @@ test "columns that are pasted without their headings keep their first respondent
   expect guessed("1\tnurse\n2\tcook\n3\tvet") == ["1:nurse", "2:cook", "3:vet"]
 }
 
+test "a table with ids has the same respondents with its headings or without" (
+  first_id: u16,
+  more_rows: u8,
+) {
+  prefix = each("", "R", "2026-")
+  ids = List.filled_by(Int(more_rows) + 2, at => "{prefix}{Int(first_id) + at}")
+  body = ids.map(id => "{id}\tnurse").join("\n")
+  for heading in ["", "id\tjob\n", "Q1\tQ2\n", "\tjob\n"] {
+    expect guessed("{heading}{body}") == ids.map(id => "{id}:nurse")
+  }
+}
+
 test "rows with the same id are one respondent, and rows with none are each their own" {
   expect guessed("ID;job\n7;nurse\n;cook\n\n7;RN\n;vet")
     == ["7:nurse|RN", "(row 2):cook", "(row 5):vet"]
