@@ -69,7 +69,8 @@ fn is_blank(row: [Text]) -> Bool { row.all(text => unicode.trim(text).is_empty()
 const id_headings: List<Text> = ["id", "respondent", "respondent id", "respondent_id", "responseid"]
 
 // The first column is the id if it's named like one, or has digits and never repeats. The answers
-// are in the other column that has the most different texts that start with a letter.
+// are in the other column that has the most different texts that start with a letter. The first row
+// is a heading, unless it's numbered like all the others.
 pub fn guess_columns(rows: [List<Text>]) -> Columns {
   if width(rows) < 2 { return Columns { has_header: false, id: none, answers: [0] } }
   body = rows[1..].filter(row => not is_blank(row))
@@ -79,7 +80,14 @@ pub fn guess_columns(rows: [List<Text>]) -> Columns {
   others =
     List.filled_by(width(rows), column => Int(column)).filter(column => column > 0 or not has_id)
   answers = others.max_by(column => variety(body, column)) else panic("there's a second column")
-  Columns { has_header: true, id: if has_id { 0 } else { none }, answers: [answers] }
+  has_header = ids.is_empty() or not ids.all(id => are_numbered_alike(cell(rows[0], 0), id))
+  Columns { has_header, id: if has_id { 0 } else { none }, answers: [answers] }
+}
+
+// "R9" and "R10" are, and neither is like the heading "Q1".
+fn are_numbered_alike(a: Str, b: Str) -> Bool {
+  [a, b].all(text => text.bytes.any(byte => byte.is_digit()))
+    and a.bytes.filter(byte => not byte.is_digit()) == b.bytes.filter(byte => not byte.is_digit())
 }
 
 fn variety(rows: [List<Text>], column: Int) -> Int {

@@ -28,6 +28,10 @@ test "columns that are pasted without their headings keep their first respondent
   expect guessed("1\tnurse\n2\tcook\n3\tvet") == ["1:nurse", "2:cook", "3:vet"]
 }
 
+test "a heading that's a number stays one above answers, even if one of those is a number" {
+  expect guessed("1\t2\nnurse\t31\n5\t40") == ["1:nurse", "2:5"]
+}
+
 test "a table with ids has the same respondents with its headings or without" (
   first_id: u16,
   more_rows: u8,
