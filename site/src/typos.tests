@@ -23,6 +23,11 @@ test "a word's allowance is that of the word being placed" {
   expect near("thé seller", "the seller", 2) is none
 }
 
+test "one number isn't a slip for another in any script" {
+  expect near("小学校４年担任", "小学校３年担任", 2) is none
+  expect near("٢٠١٩", "٢٠١٨", 2) is none
+}
+
 test "the limit is for the whole phrase" {
   expect near("ofice manger", "office manager", 2) == 2
   expect near("ofice manger", "office manager", 1) is none
