@@ -1,5 +1,6 @@
 // What it means for one spelling to be near another, as README.md says it. Only proofs use these
 // definitions, and they call none of the code that they judge.
+import unicode
 
 // The fewest typos that turn one text into the other. A typo adds, drops or changes a letter, or
 // swaps two.
@@ -22,7 +23,7 @@ pub spec fn is_forgiven(placed: [Char], known: [Char], max_typos: Int) -> Bool {
   typos == 0
     or (typos <= max_typos
       and typos * 4 <= placed.size
-      and not placed.any(letter => letter.is_digit()))
+      and not placed.any(letter => unicode.is_digit(letter)))
 }
 
 pub spec fn words_of(letters: [Char]) -> List<[Char]> {

@@ -1,4 +1,5 @@
 // Measures how far apart two spellings are. A typo adds, drops or changes a letter, or swaps two.
+import unicode
 import ./nearness { distance, distance_if_near, is_forgiven, is_forgiven_word_by_word, letters_of }
 
 part proofs/typos
@@ -41,7 +42,7 @@ fn Spelling.allowance(self, max_typos: Int) -> Int { min(max_typos, @most_typos)
 // Short spellings are forgiven less, since "CEO" isn't a slip for "CFO". Nor is one number a slip
 // for another, as in "grade 3" and "grade 4".
 fn most_typos_in(letters: [Char]) -> Int {
-  if letters.any(letter => letter.is_digit()) { return 0 }
+  if letters.any(letter => unicode.is_digit(letter)) { return 0 }
   letters.size / letters_per_typo
 }
 
