@@ -1,4 +1,6 @@
-import test_tabs { css, open_tab }
+import test_tabs { BrowserTab, css, open_tab }
+import ./codebook_file
+import ./helpers { book_of }
 import ./page_helpers { name_it, queue, start_with }
 
 with test_tabs
@@ -26,6 +28,21 @@ test "two tabs share their decisions, and neither can undo the other's" {
   name_it(second, "Cook")
   expect queue(first) == ["vet 1"] and queue(second) == ["vet 1"]
   expect first.is_disabled("Undo")
+}
+
+// Another tab codes "nurse" and "vet", and the news hasn't reached this one yet.
+fn code_elsewhere(tab: BrowserTab) {
+  book = book_of([("nurse", "Nurse"), ("vet", "Vet")])
+  tab.store(:unsent, "codebook", codebook_file.encode(book), is_heard: false)
+}
+
+test "Undo spares a decision that this tab hasn't yet heard of" {
+  tab = start_with(["nurse", "cook", "vet"])
+  name_it(tab, "Nurse")
+  code_elsewhere(tab)
+  tab.click("Undo")
+  tab.reload()
+  expect queue(tab) == ["cook 1"]
 }
 
 test "every section fits a phone, with the whole sample loaded" {
