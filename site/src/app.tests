@@ -45,6 +45,18 @@ test "Undo spares a decision that this tab hasn't yet heard of" {
   expect queue(tab) == ["cook 1"]
 }
 
+test "no way of saving the codebook erases a decision that this tab hasn't yet heard of" {
+  set_time_limit(120s)
+  tab = start_with(["nurse", "cook", "baker", "vet"])
+  name_it(tab, "Nurse")
+  name_it(tab, "Cook")
+  tab.click("Undo")
+  code_elsewhere(tab)
+  tab.click(each("Redo", "Undo", "Create Cook", "Fold case"))
+  tab.reload()
+  expect queue(tab).has("baker 1") and not queue(tab).has("vet 1")
+}
+
 test "every section fits a phone, with the whole sample loaded" {
   set_time_limit(120s)
   tab = open_tab("/")
