@@ -52,12 +52,12 @@ fn newest_book() -> Codebook {
 }
 
 pub fn undo() {
-  var earlier = copy @book
+  var earlier = newest_book()
   if @history.undo(edit earlier) { save(earlier) }
 }
 
 pub fn redo() {
-  var later = copy @book
+  var later = newest_book()
   if @history.redo(edit later) { save(later) }
 }
 
