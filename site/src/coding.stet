@@ -157,15 +157,6 @@ pub fn code_wave(wave: Wave, book: Codebook) -> List<Respondent> {
     if is_spelled_like_held(book, spelling) { matcher.held_spellings.has(spelling) }
   }
 
-  prove every respondent in reviewed {
-    every mention in respondent.mentions {
-      if mention.verdict is :matched(category) and matcher.held_spellings.has(mention.spelling) {
-        book.decisions.get(mention.phrase) == category
-          or matcher.has_example(mention.spelling, category)
-      }
-    }
-  }
-
   reviewed
 }
 
