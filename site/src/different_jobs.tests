@@ -1,7 +1,7 @@
 // What the page shows when an answer is spelled nearly like another job.
 import test_tabs { BrowserTab, css }
 import ./helpers { times }
-import ./page_helpers { add_wave, coverage_key, name_it, queue, start_with, table_rows }
+import ./page_helpers { add_wave, counts, coverage_key, name_it, queue, start_with, table_rows }
 
 with test_tabs
 
@@ -10,11 +10,6 @@ fn start_coded(decisions: List<(Text, Text)>) -> BrowserTab {
   tab = start_with(decisions.map(decision => decision.0))
   for (_, category) in decisions { name_it(tab, category) }
   tab
-}
-
-fn counts(tab: BrowserTab) -> List<Text> {
-  tab.click("Counts")
-  table_rows(tab)
 }
 
 test "a short word isn't taken for another inside a phrase" {

@@ -23,6 +23,12 @@ pub fn table_rows(tab: BrowserTab) -> List<Text> {
   tab.texts(css("tbody tr")).filter(row => not row.is_empty())
 }
 
+// Opens Counts, and reads its rows.
+pub fn counts(tab: BrowserTab) -> List<Text> {
+  tab.click("Counts")
+  table_rows(tab)
+}
+
 // The lines of the latest download.
 pub fn downloaded(tab: BrowserTab) -> List<Text> {
   files = tab.downloads()
