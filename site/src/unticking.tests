@@ -1,5 +1,6 @@
 // How long an untick lasts, and what it keeps out of the counts.
-import test_tabs { BrowserTab }
+import random
+import test_tabs { BrowserTab, css, open_tab }
 import ./helpers { times }
 import ./page_helpers { counts, name_it, queue, start_with }
 
@@ -34,4 +35,105 @@ test "a spelling that's ticked again is coded with its cluster" {
   tab.click("Include banker")
   name_it(tab, "Baker")
   expect counts(tab) == ["Baker 11 78.6%"]
+}
+
+type Detour =
+  | skip
+  | choose_another
+  | name_another
+  | name_a_neighbor
+  | name_in_another_tab
+  | search
+  | combine
+  | visit_sections
+  | choose_the_same_wave
+  | name_and_undo
+
+fn choose(tab: BrowserTab, title: Str) { tab.click(css("#queue .title", text: title)) }
+
+fn combine(tab: BrowserTab) {
+  tab.type("Find clusters", "ba")
+  tab.click("Name these together")
+}
+
+// Leaves the card of "baker", and comes back to it.
+fn take_detour(tab: BrowserTab, detour: Detour) {
+  match detour {
+    :skip => tab.click("Skip")
+    :choose_another => choose(tab, "barista")
+    :name_another => {
+      choose(tab, "nurse")
+      name_it(tab, "Nurse")
+    }
+    :name_a_neighbor => {
+      choose(tab, "tankers")
+      name_it(tab, "Tanker")
+    }
+    :name_in_another_tab => {
+      other = open_tab("/")
+      choose(other, "bakeryst")
+      name_it(other, "Other")
+      other.close()
+    }
+    :search => tab.type("Find clusters", "zebra")
+    :combine => combine(tab)
+    :visit_sections => for at in [2, 3, 4, 5, 1] { tab.click(css("[role=tab]:nth-child({at})")) }
+    :choose_the_same_wave => {
+      tab.click("Waves: Wave 1")
+      tab.click(css("[role=menuitemradio]"))
+    }
+    :name_and_undo => {
+      name_it(tab, "Mistake")
+      tab.click("Undo")
+    }
+  }
+
+  tab.type("Find clusters", "")
+  choose(tab, "baker")
+}
+
+test "whatever is done in between, a cluster is named without what was unticked in it" {
+  set_time_limit(120s)
+  seed = each(0..4)
+  var rng = random.new(seed), detours = Detour.all.map(detour => detour)
+  rng.shuffle(edit detours)
+
+  // "banker" is one typo from "tanker", and "bakery" from "bakerys", which are in other clusters.
+  bakers = times(9, "baker") + times(2, "banker") + ["bakery"]
+  others = times(3, "tankers") + times(3, "bakeryst") + ["tanker", "bakerys", "nurse", "barista"]
+  tab = start_with(bakers + others)
+  tab.click("Include banker")
+  tab.click("Include bakery")
+  for detour in detours {
+    take_detour(tab, detour)
+    expect (detour, tab.texts(css(".unticked .typed"))) == (detour, ["banker ×2", "bakery"])
+  }
+
+  is_combined = seed % 2 == 1
+  if is_combined { combine(tab) }
+  name_it(tab, "Baker")
+  tab.reload()
+  expect counts(tab)[0] == (if is_combined { "Baker 10 45.5%" } else { "Baker 9 40.9%" })
+}
+
+test "an untick on the card of several clusters is there on its own cluster's" {
+  tab = start_with(times(9, "baker") + times(2, "banker") + ["barista"])
+  combine(tab)
+  tab.click("Include banker")
+  choose(tab, "barista")
+  name_it(tab, "Barista")
+  name_it(tab, "Baker")
+  expect counts(tab) == ["Baker 9 75.0%", "Barista 1 8.3%"]
+}
+
+test "Redo doesn't code what was unticked after the Undo" {
+  tab = start_with(times(9, "baker") + times(2, "banker") + times(3, "nurse"))
+  name_it(tab, "Baker")
+  name_it(tab, "Nurse")
+  tab.click("Undo")
+  tab.click("Undo")
+  tab.click("Include banker")
+  tab.click("Redo")
+  tab.click("Redo")
+  expect counts(tab) == ["Baker 9 64.3%", "Nurse 3 21.4%"]
 }
