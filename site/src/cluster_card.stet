@@ -12,9 +12,8 @@ const not_codable = "Not codable"
 
 pub view ClusterCard(cluster: Cluster, can_skip: Bool, on.skip, on.coded) {
   var typed = ""
-  var unticked = Set<Text>()
 
-  live ticked = cluster.groups.filter(group => not @unticked.has(group.spelling))
+  live ticked = cluster.groups.filter(group => project.is_ticked(group))
 
   // A tie gets no default, so that a run of Enters can't settle it unseen.
   live default_name = if @ticked.first() is some(group) and not cluster.is_tied() {
@@ -28,9 +27,9 @@ pub view ClusterCard(cluster: Cluster, can_skip: Bool, on.skip, on.coded) {
 
   fn code_as(category: Str) {
     if category.is_empty() or @ticked.is_empty() { return }
-    left_out = cluster.groups.filter(group => @unticked.has(group.spelling))
+    left_out = cluster.groups.filter(group => not project.is_ticked(group))
     project.assign(phrases_of(@ticked), category, unticked: phrases_of(left_out))
-    (@typed, @unticked) = ("", Set())
+    @typed = ""
     on.coded()
   }
 
@@ -74,14 +73,8 @@ pub view ClusterCard(cluster: Cluster, can_skip: Bool, on.skip, on.coded) {
       for group in cluster.groups {
         <GroupRow
           group={group}
-          is_ticked={not @unticked.has(group.spelling)}
-          on.tick={
-            if value {
-              @unticked.swap_remove(group.spelling)
-            } else {
-              @unticked.add(group.spelling)
-            }
-          }
+          is_ticked={project.is_ticked(group)}
+          on.tick={project.set_ticked(group, value)}
         />
       }
     </ul>

@@ -36,6 +36,16 @@ pub spec fn Codebook.holds_back(self, phrase: Str) -> Bool {
   @held.has(phrase) and not @decisions.has(phrase)
 }
 
+// The same decisions, with these phrases held too.
+pub fn Codebook.with_held(self, phrases: Set<Text>) -> Codebook {
+  claim every phrase: Text { result.held.has(phrase) == (@held.has(phrase) or phrases.has(phrase)) }
+  claim identical(result, Codebook { ..self, held: result.held })
+
+  var book = self
+  book.held.add_all(phrases)
+  book
+}
+
 // Gives each phrase its category, wherever the present steps find it in these answers. Those that
 // were unticked mustn't follow the others in as near spellings.
 pub fn Codebook.assign(

@@ -1,7 +1,7 @@
 // The page's state: the waves and the codebook, which are saved, and all that follows from them.
 import storage
 import extra/undo { History }
-import ./clusters { count_wordings, propose }
+import ./clusters { Group, count_wordings, phrases_of, propose }
 import ./codebook { Codebook, all_as, category_named }
 import ./coding { code_wave }
 import ./recipe { Recipe }
@@ -19,7 +19,18 @@ live saved_choice = storage.slot("open wave", Text(""))
 live saved_book =
   storage.slot("codebook", Codebook(), area: :unsent, on.outside_change: forget_history())
 
-pub var history = History<Codebook>.new(max_steps: undo_steps)
+// A codebook, and the unticks that ended with the change that made it.
+pub data Version { book: Codebook, ended_unticks: Set<Text> }
+
+pub var history = History<Version>.new(max_steps: undo_steps)
+var ended_unticks = Set<Text>()
+
+// The phrases that are unticked in clusters that haven't been named. They aren't saved.
+var unticked = Set<Text>()
+
+// What was unticked when the codebook last changed. It's kept from being matched to what was coded
+// then, which would take it off its card. This lags, so that a tick alone never codes anything.
+var kept_waiting = Set<Text>()
 
 pub live waves = @saved_waves.value
 pub live book = @saved_book.value
@@ -28,7 +39,8 @@ pub live recipe = @book.recipe
 pub live wave: Wave? =
   @waves.first_where(wave => wave.name == @saved_choice.value) else @waves.last()
 
-pub live respondents = if @wave is some(wave) { code_wave(wave, @book) } else { [] }
+pub live respondents =
+  if @wave is some(wave) { code_wave(wave, @book.with_held(@kept_waiting)) } else { [] }
 pub live coverage = Coverage.of(@respondents)
 pub live wordings = count_wordings(@respondents)
 pub live clusters = propose(@wordings, @book.recipe)
@@ -38,11 +50,35 @@ pub live categories = @book.categories()
 // What the latest change did, if it was an assignment.
 pub var news = ""
 
+pub fn is_ticked(group: Group) -> Bool {
+  not group.wordings.any(wording => @unticked.has(wording.phrase))
+}
+
+pub fn set_ticked(group: Group, is_wanted: Bool) {
+  phrases = phrases_of([group])
+  if is_wanted { @unticked.remove_all(phrases) } else { @unticked.add_all(phrases) }
+}
+
+task forget_unticks {
+  restart on @wave?.name
+
+  @unticked.clear()
+  if not @kept_waiting.is_empty() { @kept_waiting.clear() }
+}
+
 // Makes a change to the codebook, as one step to undo.
-fn change(make_change: fn(edit Codebook)) {
-  var changed = newest_book()
-  @history.change(edit changed, make_change)
-  save(changed)
+fn change(make_change: fn(edit Codebook), ending_unticks: Set<Text> = Set()) {
+  was = newest_book()
+  var now = copy was
+  make_change(edit now)
+  if now != was { record(was, ending_unticks) }
+  @unticked.remove_all(ending_unticks)
+  save(now)
+}
+
+fn record(take was: Codebook, take ending_unticks: Set<Text>) {
+  @history.record(Version { book: was, ended_unticks: @ended_unticks })
+  @ended_unticks = ending_unticks
 }
 
 // Another tab may have saved since this one last heard.
@@ -51,24 +87,34 @@ fn newest_book() -> Codebook {
   @book
 }
 
+// A cluster whose naming is undone comes back with the ticks that it had.
 pub fn undo() {
-  var earlier = newest_book()
-  if @history.undo(edit earlier) { save(earlier) }
+  var earlier = Version { book: newest_book(), ended_unticks: @ended_unticks }
+  if not @history.undo(edit earlier) { return }
+  @unticked.add_all(@ended_unticks)
+  @ended_unticks = earlier.ended_unticks
+  save(earlier.book)
 }
 
+// What has been unticked since the Undo is left out, as it would be if its cluster were named now.
 pub fn redo() {
-  var later = newest_book()
-  if @history.redo(edit later) { save(later) }
+  var later = Version { book: newest_book(), ended_unticks: @ended_unticks }
+  if not @history.redo(edit later) { return }
+  @ended_unticks = later.ended_unticks
+  @unticked.remove_all(@ended_unticks)
+  left_out = @unticked.filter(it => later.book.decisions.has(it) and not @book.decisions.has(it))
+  if not left_out.is_empty() { later.book.send_back(left_out) }
+  save(later.book)
 }
 
 fn save(changed: Codebook) {
   @saved_book.set(changed)
-  @news = ""
+  (@news, @kept_waiting) = ("", @unticked)
 }
 
 fn forget_history() {
   @history.clear()
-  @news = ""
+  (@news, @kept_waiting) = ("", @unticked)
 }
 
 pub fn change_recipe(make_change: fn(edit Recipe)) {
@@ -82,7 +128,7 @@ fn save_recipe(take was: Codebook, now: Codebook) {
   // Changing a step leaves every decision, cut and hold as it was.
   proved require identical(now, Codebook { ..was, recipe: now.recipe })
 
-  if now.recipe != was.recipe { @history.record(was) }
+  if now.recipe != was.recipe { record(was, Set()) }
   save(now)
 }
 
@@ -96,7 +142,7 @@ pub fn assign(phrases: Set<Text>, name: Str, unticked: Set<Text> = Set()) {
 
 pub fn decide(choices: Map<Text, Text>, unticked: Set<Text> = Set()) {
   answers = @wave?.distinct_answers() else Set()
-  change(book => book.assign(choices, answers, unticked: unticked))
+  change(book => book.assign(choices, answers, unticked: unticked), ending_unticks: unticked)
 }
 
 pub fn send_back(phrases: Set<Text>) { change(book => book.send_back(phrases)) }
@@ -108,7 +154,9 @@ pub fn rename_category(category: Str, typed: Str) {
 
 pub fn delete_category(category: Str) { change(book => book.delete(category)) }
 
-pub fn replace_codebook(opened: Codebook) { change(book => book = opened) }
+pub fn replace_codebook(opened: Codebook) {
+  change(book => book = opened, ending_unticks: copy @unticked)
+}
 
 pub fn add_wave(name: Str, respondents: Map<Text, List<Text>>) {
   added = @saved_waves.change(waves => {

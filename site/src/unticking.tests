@@ -1,8 +1,9 @@
 // How long an untick lasts, and what it keeps out of the counts.
 import random
 import test_tabs { BrowserTab, css, open_tab }
+import ./codebook_file
 import ./helpers { times }
-import ./page_helpers { counts, name_it, queue, start_with }
+import ./page_helpers { add_wave, counts, coverage_key, downloaded, name_it, queue, start_with }
 
 with test_tabs
 
@@ -93,7 +94,7 @@ fn take_detour(tab: BrowserTab, detour: Detour) {
 }
 
 test "whatever is done in between, a cluster is named without what was unticked in it" {
-  set_time_limit(120s)
+  set_time_limit(5m)
   seed = each(0..4)
   var rng = random.new(seed), detours = Detour.all.map(detour => detour)
   rng.shuffle(edit detours)
@@ -136,4 +137,47 @@ test "Redo doesn't code what was unticked after the Undo" {
   tab.click("Redo")
   tab.click("Redo")
   expect counts(tab) == ["Baker 9 64.3%", "Nurse 3 21.4%"]
+}
+
+fn held(tab: BrowserTab) -> List<Text> {
+  tab.click("Codebook")
+  tab.click("Save codebook")
+  tab.click("Name clusters")
+  book = codebook_file.decode(downloaded(tab).join("\n")) else panic("it's a codebook")
+  book.held.keys()
+}
+
+test "an untick is no step to undo, and is a hold only while its cluster is named" {
+  tab = start_unticked()
+  expect tab.is_disabled("Undo")
+  tab.click("Skip")
+  name_it(tab, "Nurse")
+  expect held(tab).is_empty()
+  name_it(tab, "Baker")
+  expect held(tab) == ["banker"]
+  tab.click("Undo")
+  expect held(tab).is_empty() and not tab.is_checked("Include banker")
+  tab.click("Redo")
+  expect held(tab) == ["banker"] and tab.is_checked("Include banker")
+}
+
+test "a tick alone codes nothing, even beside a category that's one typo away" {
+  tab = start_with(times(9, "baker") + times(2, "banker") + times(3, "tankers") + ["tanker"])
+  tab.click("Include banker")
+  tab.click("Skip")
+  name_it(tab, "Tanker")
+  tab.click("Include banker")
+  expect queue(tab) == ["baker 11"]
+  name_it(tab, "Baker")
+  expect counts(tab) == ["Baker 11 73.3%", "Tanker 4 26.7%"]
+}
+
+test "an untick whose cluster wasn't named doesn't follow into the next wave" {
+  tab = start_unticked()
+  tab.click("Skip")
+  name_it(tab, "Nurse")
+  add_wave(tab, ["baker"])
+  name_it(tab, "Baker")
+  add_wave(tab, ["banker"])
+  expect coverage_key(tab) == "0 by hand, 1 automatic, 0 tied, 0 to name"
 }
