@@ -73,3 +73,21 @@ test "only the open wave says how common a spelling is" {
   expect table_rows(tab) == ["writer Waiter 4"]
   expect counts(tab) == ["Waiter 4 100.0%"]
 }
+
+test "jobs that differ in a + or a # are different clusters" {
+  tab = start_with(times(9, "C# developer") + times(7, "C++ developer") + times(5, "C developer"))
+  expect queue(tab) == ["C# developer 9", "C++ developer 7", "C developer 5"]
+}
+
+test "a job with a # is matched however it's typed, but not to one with a +" {
+  tab = start_coded([("C# developer", "C#")])
+  add_wave(tab, ["c# Developer!", "Developer (C#)", "C# develper", "C++ developer"])
+  expect coverage_key(tab) == "0 by hand, 3 automatic, 0 tied, 1 to name"
+  expect queue(tab) == ["C++ developer 1"]
+  expect counts(tab) == ["C# 3 75.0%"]
+}
+
+test "a + or a # that ends no word is still dropped" {
+  tab = start_with(["nurse+teacher", "nurse + teacher", "#nurse teacher"])
+  expect queue(tab) == ["nurse+teacher 3"] and tab.texts(css(".groups .count")) == ["3"]
+}
