@@ -75,6 +75,19 @@ test "a lost space is a typo, so it waits if it's common" {
   expect first_verdict(times(5, "busdriver"), book) == :open
 }
 
+test "kept signs count as letters for typos" {
+  book = book_of([("bio", "Biology"), ("c", "C")])
+  expect first_verdict(["bio+"], book) == :matched("Biology")
+  expect first_verdict(["bio++"], book) == :open and first_verdict(["c#"], book) == :open
+}
+
+test "phrases that were coded together stay so, though their signs now tell them apart" {
+  book = book_of([("C# developer", "Developer"), ("C++ developer", "Developer")])
+  for phrase, _ in book.decisions {
+    expect first_verdict([phrase], book) == :by_hand("Developer")
+  }
+}
+
 table Token   | text: Str {
   nurse       | "nurse"
   capital     | "Nurse"

@@ -15,6 +15,43 @@ test "each step does its own job" {
   expect spelled("driver bus", [:sort_words]) == "bus driver"
 }
 
+// What can stand before a run of signs or after it, and what "Drop punctuation" makes of that.
+table Neighbor | typed: Str | tidied: Str | is_letter: Bool | is_digit: Bool {
+  nothing      | ""         | ""          | false           | false
+  letter       | "c"        | "c"         | true            | false
+  cyrillic     | "С"        | "С"         | true            | false
+  accented     | "e\u{301}" | "e\u{301}"  | true            | false
+  digit        | "7"        | "7"         | false           | true
+  wide_digit   | "７"       | "７"        | false           | true
+  space        | " "        | " "         | false           | false
+  bracket      | ")"        | " "         | false           | false
+  point        | "."        | ""          | false           | false
+}
+
+test "a run of + and # is kept whole after a letter or a digit, unless a letter follows it" {
+  for before in Neighbor.all {
+    for after in Neighbor.all {
+      for signs in ["+", "#", "++", "#+", "+#+"] {
+        is_kept = (before.is_letter or before.is_digit) and not after.is_letter
+        typed = "{before.typed}{signs}{after.typed}"
+        tidied = "{before.tidied}{if is_kept { signs } else { " " }}{after.tidied}"
+        expect spelled("{typed} job {typed}", [:drop_punctuation])
+          == single_spaced("{tidied} job {tidied}")
+      }
+    }
+  }
+}
+
+test "a point that closes up doesn't move a sign next to a letter, or away from one" {
+  expect spelled("C.# C#.NET", [:drop_punctuation]) == "C C#NET"
+}
+
+test "kept signs are part of their word wherever the step stands" (seed: Int) {
+  tidier = Tidier(Recipe { tidying: draw_steps(seed, :drop_punctuation) })
+  jobs = ["a", "a+", "a++", "a#"].map(word => tidier.spelling("{word} technician"))
+  expect Set.of(jobs).size == 4
+}
+
 test "the usual steps work together" {
   expect Tidier(Recipe {}).spelling("I’m a Café Asst. MGR!") == "assistant cafe manager"
 }
