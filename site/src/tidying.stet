@@ -97,13 +97,25 @@ fn without_accents(text: Str) -> Text {
   unicode.nfc(plain)
 }
 
-// Points and apostrophes close up, as in "R.N." and "I'm", while other signs part two words.
+// Points and apostrophes close up, as in "R.N." and "I'm", while other signs part two words. But
+// a run of + and # belongs to the word before it, as in "C++", unless a letter comes next.
 fn without_punctuation(text: Str) -> Text {
-  var plain = ""
+  var plain = "", signs = "", is_in_word = false
   for letter in text.chars {
+    if is_in_word and letter is '+' | '#' {
+      signs.push_char(letter)
+      continue
+    }
+
+    if not signs.is_empty() {
+      plain.add(if unicode.is_letter(letter) { " " } else { signs })
+      signs.clear()
+    }
+
+    is_in_word = unicode.is_word_char(letter)
     if letter is '.' | '\'' | '’' { continue }
-    plain.push_char(if unicode.is_word_char(letter) { letter } else { ' ' })
+    plain.push_char(if is_in_word { letter } else { ' ' })
   }
 
-  plain
+  plain + signs
 }
