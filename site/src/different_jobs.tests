@@ -91,3 +91,17 @@ test "a + or a # that ends no word is still dropped" {
   tab = start_with(["nurse+teacher", "nurse + teacher", "#nurse teacher"])
   expect queue(tab) == ["nurse+teacher 3"] and tab.texts(css(".groups .count")) == ["3"]
 }
+
+test "a deleted category's people wait, and don't move to one that's spelled nearly like it" {
+  tab = start_with(times(8, "waiter") + times(5, "writer"))
+  name_it(tab, "Waiter")
+  name_it(tab, "Writer")
+  add_wave(tab, times(3, "waiter") + ["writer", "Writer"])
+  tab.click("Counts")
+  tab.click("Delete Writer")
+  expect table_rows(tab) == ["Waiter 3 60.0%"]
+  tab.click("Name clusters")
+  expect queue(tab) == ["writer 2"]
+  tab.click("Undo")
+  expect counts(tab) == ["Waiter 3 60.0%", "Writer 2 40.0%"]
+}
