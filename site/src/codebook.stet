@@ -200,7 +200,12 @@ pub fn Codebook.delete(edit self, category: Str) {
 
   claim every answer: Text { @has_cut_out(answer, (old self).parts(answer)) }
   claim every phrase, _ in @decisions { old @decisions.has(phrase) }
-  claim identical(@held, old @held) and identical(@recipe, old @recipe)
+  claim identical(@recipe, old @recipe)
+
+  // Its phrases are held, so none of them can be matched to another category. No other hold changes.
+  claim every phrase: Text {
+    @holds_back(phrase) == ((old self).holds_back(phrase) or old @decisions.get(phrase) == category)
+  }
 
   @decisions.retain((_, name) => name != category)
   @drop_unused_cuts()

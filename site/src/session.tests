@@ -107,6 +107,7 @@ fn Session.rename(edit self, category: Str, new_name: Str) {
 fn Session.delete(edit self, category: Str) {
   was = copy @book
   @book.delete(category)
+  @waiting.extend(was.decisions.keys().filter(phrase => was.decisions[phrase] == category))
   for answer in @answers {
     @check_kept(answer, was, hand_work(answer, was).filter(it => it.1 != category))
   }
