@@ -38,7 +38,10 @@ pub spec fn Codebook.holds_back(self, phrase: Str) -> Bool {
 
 // The same decisions, with these phrases held too.
 pub fn Codebook.with_held(self, phrases: Set<Text>) -> Codebook {
-  claim every phrase: Text { result.held.has(phrase) == (@held.has(phrase) or phrases.has(phrase)) }
+  claim every phrase: Text {
+    result.held.has(phrase) == (@held.has(phrase) or phrases.has(phrase))
+  }
+
   claim identical(result, Codebook { ..self, held: result.held })
 
   var book = self
@@ -202,13 +205,12 @@ pub fn Codebook.delete(edit self, category: Str) {
   claim every phrase, _ in @decisions { old @decisions.has(phrase) }
   claim identical(@recipe, old @recipe)
 
-  // Its phrases are held, so none of them can be matched to another category. No other hold changes.
+  // Just its own phrases become held, so none of them can be matched to another category.
   claim every phrase: Text {
     @holds_back(phrase) == ((old self).holds_back(phrase) or old @decisions.get(phrase) == category)
   }
 
-  @decisions.retain((_, name) => name != category)
-  @drop_unused_cuts()
+  @send_back(Set.of(@decisions.keys().filter(phrase => @decisions.get(phrase) == category)))
 }
 
 // Whether each of these earlier parts that still has a decision is still a part of the answer.

@@ -54,8 +54,9 @@ test "an unticked phrase stays held while others are coded, renamed and deleted"
   book.assign(all_as("Baker", ["baker"]), Set(), unticked: set(["banker"]))
   book.assign(all_as("Cook", ["cook"]), Set())
   book.rename("Cook", "Baker")
-  book.delete("Baker")
   expect book.held == set(["banker"])
+  book.delete("Baker")
+  expect book.held == set(["banker", "baker", "cook"])
 }
 
 test "renaming onto another category merges them, and deleting one spares the others" {

@@ -181,3 +181,13 @@ test "an untick whose cluster wasn't named doesn't follow into the next wave" {
   add_wave(tab, ["banker"])
   expect coverage_key(tab) == "0 by hand, 1 automatic, 0 tied, 0 to name"
 }
+
+test "undoing a deletion lifts the holds that it made, and no others" {
+  tab = start_unticked()
+  name_it(tab, "Baker")
+  tab.click("Counts")
+  tab.click("Delete Baker")
+  expect held(tab) == ["banker", "baker"] and tab.is_checked("Include banker")
+  tab.click("Undo")
+  expect held(tab) == ["banker"] and counts(tab) == ["Baker 9 64.3%"]
+}
