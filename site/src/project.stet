@@ -39,8 +39,12 @@ pub live recipe = @book.recipe
 pub live wave: Wave? =
   @waves.first_where(wave => wave.name == @saved_choice.value) else @waves.last()
 
-pub live respondents =
-  if @wave is some(wave) { code_wave(wave, @book.with_held(@kept_waiting)) } else { [] }
+pub live respondents = if @wave is some(wave) {
+  code_wave(wave, @book.with_held(@kept_waiting))
+} else {
+  []
+}
+
 pub live coverage = Coverage.of(@respondents)
 pub live wordings = count_wordings(@respondents)
 pub live clusters = propose(@wordings, @book.recipe)
@@ -76,7 +80,7 @@ fn change(make_change: fn(edit Codebook), ending_unticks: Set<Text> = Set()) {
   save(now)
 }
 
-fn record(take was: Codebook, take ending_unticks: Set<Text>) {
+fn record(take was: Codebook, ending_unticks: Set<Text>) {
   @history.record(Version { book: was, ended_unticks: @ended_unticks })
   @ended_unticks = ending_unticks
 }
