@@ -1,5 +1,5 @@
 import test_tabs { css, open_tab, role }
-import ./page_helpers { coverage_key, start_with }
+import ./page_helpers { counts, coverage_key, name_it, queue, start_with }
 
 with test_tabs
 
@@ -27,6 +27,29 @@ test "the preview follows the chosen columns" {
   tab.click("other job")
   tab.type("Respondent id", "None, so number the rows")
   expect tab.texts(css(".preview li")) == ["1 nurse | cook", "2 vet", "3 RN", "4"]
+}
+
+test "one participant's two rows count once, whatever column comes first" {
+  tab = open_tab("/")
+  tab.type("Answers", "Site ID\tParticipant ID\tJob\n1\t101\tnurse\n1\t101\tNurse\n2\t102\tcook")
+  expect tab.texts(css(".preview li")) == ["101 nurse | Nurse", "102 cook"]
+  tab.click("Start coding")
+  name_it(tab, "Nurse")
+  expect counts(tab) == ["Nurse 1 50.0%"]
+}
+
+test "a survey tool's dates aren't taken for ids, nor its ids for answers" {
+  export = """
+    Start date,Response ID,Job
+    2026-05-01 10:01,R_1a,nurse
+    2026-05-01 10:02,R_2b,nurse
+    2026-05-01 10:03,R_3c,cook
+    """
+  tab = open_tab("/")
+  tab.type("Answers", export)
+  expect tab.texts(css(".preview li")) == ["R_1a nurse", "R_2b nurse", "R_3c cook"]
+  tab.click("Start coding")
+  expect queue(tab) == ["nurse 2", "cook 1"]
 }
 
 test "a broken table says so" {
