@@ -72,6 +72,8 @@ const id_headings: List<Text> = ["id", "respondent", "respondent id", "responden
 // are in the other column that has the most different texts that start with a letter. The first row
 // is a heading, unless it's numbered like all the others.
 pub fn guess_columns(rows: [List<Text>]) -> Columns {
+  claim if result.id is some(column) { not result.answers.has(column) }
+
   if width(rows) < 2 { return Columns { has_header: false, id: none, answers: [0] } }
   body = rows[1..].filter(row => not is_blank(row))
   ids = Set.of(body.map(row => cell(row, 0)))

@@ -1,3 +1,5 @@
+import random { Rng }
+
 // Each respondent as an id and her answers, with everything guessed.
 fn guessed(text: Str) -> List<Text> {
   rows = read_rows(text, guess_layout(text))
@@ -42,6 +44,74 @@ test "a table with ids has the same respondents with its headings or without" (
   for heading in ["", "id\tjob\n", "Q1\tQ2\n", "\tjob\n"] {
     expect guessed("{heading}{body}") == ids.map(id => "{id}:nurse")
   }
+}
+
+// A heading, and the cells of three rows. The first two rows are one person's.
+type Column = List<Text>
+
+const jobs: Column = ["Job", "nurse", "nurse", "cook"]
+
+const bystanders: List<Column> = [
+  ["Site ID", "1", "1", "2"],
+  ["Start date", "2026-05-01", "2026-05-02", "2026-05-03"],
+  ["2025", "31", "32", "45"],
+  ["Participant IDs", "4", "4", "4"],
+]
+
+fn as_text(columns: [Column]) -> Text {
+  List.filled_by(jobs.size, row => columns.map(column => column[row]).join("\t")).join("\n")
+}
+
+// The heading in a drawn case, with drawn spaces, hyphens and underscores.
+fn disguised(edit rng: Rng, heading: Str) -> Text {
+  gaps = ["", "", "", " ", "\u{a0}", "-", "_"]
+  var typed = ""
+  for letter in heading.replace(" ", "").chars {
+    typed.push_char(if rng.chance(0.5) { unicode.upper_char(letter) } else { letter })
+    typed.add(gaps[rng.below(gaps.size)])
+  }
+
+  typed
+}
+
+test "the best id heading wins wherever it stands, and the jobs are the answers" (seed: Int) {
+  var rng = random.new(seed)
+  best: List<Text> = ["respondent", "respondent id", "participant", "participant id"]
+  var headings = best + ["id", "response id"]
+  rng.shuffle(edit headings)
+  headings.truncate(rng.between(1, 3))
+
+  // Each column of ids goes in at the right of the last, and has its own letter.
+  var columns = bystanders.filter(_ => rng.chance(0.5)) + [jobs], from = 0
+  rng.shuffle(edit columns)
+  for at, heading in headings {
+    letter = ["A", "B", "C"][at]
+    from = rng.between(from, columns.size)
+    columns.insert(from, [disguised(edit rng, heading), "{letter}1", "{letter}1", "{letter}2"])
+    from += 1
+  }
+
+  winner = ["A", "B", "C"][headings.find_where(heading => best.has(heading)) else 0]
+  expect guessed(as_text(columns)) == ["{winner}1:nurse|nurse", "{winner}2:cook"]
+}
+
+test "no other heading makes an id of a column that repeats" {
+  for heading in ["Site ID", "ids", "response", "participant no", "paid"] {
+    expect guessed(as_text([[heading, "1", "1", "2"], jobs])) == ["1:nurse", "2:nurse", "3:cook"]
+  }
+}
+
+test "row numbers in front of a headed id column aren't taken for the answers" {
+  expect guessed(as_text([["case", "A7", "A8", "A9"], ["ID", "1", "1", "2"], jobs]))
+    == ["1:nurse|nurse", "2:cook"]
+}
+
+test "an id column holds no answers, even if the only other one is headed like it" {
+  expect guessed("ID\tParticipant\n7\tann") == ["ann:7"]
+}
+
+test "a first respondent from Idaho isn't taken for a heading" {
+  expect guessed("1\tID\tnurse\n2\tWA\tcook\n3\tWA\tvet") == ["1:nurse", "2:cook", "3:vet"]
 }
 
 test "rows with the same id are one respondent, and rows with none are each their own" {
