@@ -66,29 +66,53 @@ pub fn cell(row: [Text], column: Int) -> Text { unicode.trim(row.get(column) els
 
 fn is_blank(row: [Text]) -> Bool { row.all(text => unicode.trim(text).is_empty()) }
 
-const id_headings: List<Text> = ["id", "respondent", "respondent id", "respondent_id", "responseid"]
+// The headings that mark the id column. Those of the first list outrank those of the second.
+const id_headings: List<List<Text>> = [
+  ["respondent", "respondentid", "participant", "participantid"],
+  ["id", "responseid"],
+]
 
-// The first column is the id if it's named like one, or has digits and never repeats. The answers
-// are in the other column that has the most different texts that start with a letter. The first row
-// is a heading, unless it's numbered like all the others.
+fn id_rank(heading: Str) -> Size? {
+  plain = unicode.words(unicode.lower(heading)).join("").replace("-", "").replace("_", "")
+  id_headings.find_where(equals => equals.has(plain))
+}
+
+// The id is the column that's headed like one, or else the first if it has digits and never
+// repeats. The answers are in the other column that has the most different texts that start with a
+// letter. The first row is a heading, unless it's numbered like all the others.
 pub fn guess_columns(rows: [List<Text>]) -> Columns {
   claim if result.id is some(column) { not result.answers.has(column) }
 
   if width(rows) < 2 { return Columns { has_header: false, id: none, answers: [0] } }
+  columns = List.filled_by(width(rows), column => Int(column))
   body = rows[1..].filter(row => not is_blank(row))
-  ids = Set.of(body.map(row => cell(row, 0)))
-  are_ids = ids.size == body.size and ids.all(id => id.bytes.any(byte => byte.is_digit()))
-  has_id = are_ids or id_headings.has(unicode.lower(cell(rows[0], 0)))
-  others =
-    List.filled_by(width(rows), column => Int(column)).filter(column => column > 0 or not has_id)
-  answers = others.max_by(column => variety(body, column)) else panic("there's a second column")
-  has_header = ids.is_empty() or not ids.all(id => are_numbered_alike(cell(rows[0], 0), id))
-  Columns { has_header, id: if has_id { 0 } else { none }, answers: [answers] }
+  firsts = Set.of(body.map(row => cell(row, 0)))
+  are_firsts_ids = firsts.size == body.size and firsts.all(first => has_digit(first))
+  is_numbered =
+    not firsts.is_empty() and firsts.all(first => are_numbered_alike(cell(rows[0], 0), first))
+
+  // In a numbered row, an "ID" is someone's answer unless it stands over numbers.
+  headed = columns.filter_map(column => {
+    rank = try id_rank(cell(rows[0], column))
+    if is_numbered and not body.all(row => has_digit(cell(row, column))) { return none }
+    some((rank, column))
+  })
+
+  // Ids vary more than any answers do, so a column of them comes last even if it isn't the id.
+  like_ids = headed.sorted().map(it => it.1) + columns.filter(it => it == 0 and are_firsts_ids)
+  id = like_ids.first()
+  others = columns.filter(column => column != id)
+  answers = others.max_by(column => (not like_ids.has(column), variety(body, column)))
+    else panic("there's a second column")
+  Columns { has_header: not is_numbered or not headed.is_empty(), id, answers: [answers] }
 }
+
+fn has_digit(text: Str) -> Bool { text.bytes.any(byte => byte.is_digit()) }
 
 // "R9" and "R10" are, and neither is like the heading "Q1".
 fn are_numbered_alike(a: Str, b: Str) -> Bool {
-  [a, b].all(text => text.bytes.any(byte => byte.is_digit()))
+  has_digit(a)
+    and has_digit(b)
     and a.bytes.filter(byte => not byte.is_digit()) == b.bytes.filter(byte => not byte.is_digit())
 }
 
