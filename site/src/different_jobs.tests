@@ -48,6 +48,12 @@ test "a word that many people typed isn't taken for a slip" {
   expect counts(tab) == ["Unemployed 30 85.7%"]
 }
 
+test "an uncoded word is offered ticked beside a far more common one, and the card shows both" {
+  tab = start_with(times(30, "unemployed") + times(5, "employed"))
+  expect queue(tab) == ["unemployed 35"] and tab.is_checked("Include employed")
+  expect tab.texts(css(".groups .typed")) == ["unemployed ×30", "employed ×5"]
+}
+
 test "the same spelling is matched however common it is, and so is a slip with four mentions" {
   tab = start_coded([("nurse", "Nurse")])
   add_wave(tab, times(6, "NURSE") + times(4, "nusre"))
