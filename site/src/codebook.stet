@@ -3,6 +3,7 @@
 import json { Json }
 import unicode
 import ./recipe { Recipe }
+import ./rule { Rule }
 import ./splitting { Splitter, rejoin_around }
 import ./tidying { single_spaced }
 
@@ -14,6 +15,7 @@ pub data Codebook {
   held: Set<Text> = Set(),
   // Answers that a person has coded a part of, cut around those parts.
   cuts: Map<Text, List<Text>> = Map(),
+  rules: List<Rule> = [],
 }
 
 pub Codebook is Json
@@ -81,7 +83,7 @@ pub fn Codebook.assign(
       == (((old self).holds_back(phrase) or unticked.has(phrase)) and not @decisions.has(phrase))
   }
 
-  claim identical(@recipe, old @recipe)
+  claim identical(@recipe, old @recipe) and identical(@rules, old @rules)
 
   phrases = Set.of(choices.keys())
   @cuts = @cuts_around(phrases, answers)
@@ -175,7 +177,7 @@ pub fn Codebook.send_back(edit self, phrases: Set<Text>) {
     @holds_back(phrase) == ((old self).holds_back(phrase) or phrases.has(phrase))
   }
 
-  claim identical(@recipe, old @recipe)
+  claim identical(@recipe, old @recipe) and identical(@rules, old @rules)
 
   @decisions.retain((phrase, _) => not phrases.has(phrase))
   @held.add_all(phrases)
@@ -189,10 +191,18 @@ pub fn Codebook.rename(edit self, category: Str, new_name: Str) {
   }
 
   claim every phrase: Text { @decisions.has(phrase) == old @decisions.has(phrase) }
-  claim identical(self, Codebook { ..old self, decisions: @decisions })
+  claim @rules.size == (old @rules).size and every at, was in old @rules {
+    @rules[at] == (if was.category == category { Rule { ..was, category: new_name } } else { was })
+  }
+
+  claim identical(self, Codebook { ..old self, decisions: @decisions, rules: @rules })
 
   for _, edit name in @decisions {
     if name == category { name = new_name }
+  }
+
+  for edit rule in @rules {
+    if rule.category == category { rule.category = new_name }
   }
 }
 
@@ -204,6 +214,7 @@ pub fn Codebook.delete(edit self, category: Str) {
   claim every answer: Text { @has_cut_out(answer, (old self).parts(answer)) }
   claim every phrase, _ in @decisions { old @decisions.has(phrase) }
   claim identical(@recipe, old @recipe)
+  claim @rules == (old @rules).filter(rule => rule.category != category)
 
   // Just its own phrases become held, so none of them can be matched to another category.
   claim every phrase: Text {
@@ -211,6 +222,39 @@ pub fn Codebook.delete(edit self, category: Str) {
   }
 
   @send_back(Set.of(@decisions.keys().filter(phrase => @decisions.get(phrase) == category)))
+  @rules.retain(rule => rule.category != category)
+}
+
+// Puts the rule in the place of the one that was edited. If there's none, it's added.
+pub fn Codebook.save_rule(edit self, rule: Rule, edited: Rule? = none) {
+  claim @rules.has(rule) and identical(self, Codebook { ..old self, rules: @rules })
+  claim every other in old @rules { other == edited or @rules.has(other) }
+
+  if @rules.find_last_where(other => other == edited) is some(at) {
+    @rules[at] = rule
+  } else {
+    @rules.push(rule)
+  }
+}
+
+// Of several that are the same, only the latest goes.
+pub fn Codebook.remove_rule(edit self, rule: Rule) {
+  claim identical(self, Codebook { ..old self, rules: @rules })
+  claim every other in old @rules { other == rule or @rules.has(other) }
+
+  if @rules.find_last_where(other => other == rule) is some(at) { @rules.remove(at) }
+}
+
+// The codebook is just as it was, and so is every result that's worked out from it.
+pub proof fn removing_a_rule_undoes_adding_it(book: Codebook, rule: Rule) {
+  claim identical(after_adding_and_removing(book, rule), book)
+}
+
+fn after_adding_and_removing(book: Codebook, rule: Rule) -> Codebook {
+  var changed = book
+  changed.save_rule(rule)
+  changed.remove_rule(rule)
+  changed
 }
 
 // Whether each of these earlier parts that still has a decision is still a part of the answer.
@@ -231,19 +275,25 @@ fn Codebook.drop_unused_cuts(edit self) {
   for answer, edit parts in @cuts { parts = rejoin_around(answer, parts, decided) }
 }
 
-pub fn Codebook.categories(self) -> List<Text> {
-  claim every name: Text {
-    result.has(name) == any _, category in @decisions { category == name }
-  }
+pub spec fn Codebook.has_category(self, name: Str) -> Bool {
+  (any _, category in @decisions { category == name })
+    or any rule in @rules { rule.category == name }
+}
 
+pub fn Codebook.categories(self) -> List<Text> {
+  claim every name: Text { result.has(name) == @has_category(name) }
   claim every name: Text { result.count_of(name) <= 1 }
 
-  Set.of(@decisions.values()).into_list().sorted_by(name => unicode.name_key(name))
+  names = @decisions.values() + @rules.map(rule => rule.category)
+  Set.of(names).into_list().sorted_by(name => unicode.name_key(name))
 }
+
+pub fn Codebook.has_work(self) -> Bool { not @decisions.is_empty() or not @rules.is_empty() }
 
 pub fn Codebook.size_in_words(self) -> Text {
   phrases = @decisions.size.with_noun("phrase", "phrases")
-  "{phrases} in {@categories().size.with_noun("category", "categories")}"
+  rules = if @rules.is_empty() { "" } else { " and {@rules.size.with_noun("rule", "rules")}" }
+  "{phrases}{rules} in {@categories().size.with_noun("category", "categories")}"
 }
 
 // The category that a typed name means, so that "nurse " doesn't start a second "Nurse".

@@ -1,3 +1,5 @@
+import ./helpers { book_of, rule_for }
+
 fn set(items: [Text]) -> Set<Text> { Set.of(items) }
 
 test "a decision cuts its phrase out of an answer, and leaves the rest whole" {
@@ -72,4 +74,27 @@ test "renaming onto another category merges them, and deleting one spares the ot
 test "a name in another case means the category that's there" {
   expect category_named(" bus  DRIVER", ["Bus driver"]) == "Bus driver"
   expect category_named(" taxi  DRIVER", ["Bus driver"]) == "taxi DRIVER"
+}
+
+test "a category's rules follow it when it's merged, and go when it's deleted" {
+  var book = book_of([("RN", "Nurse")])
+  book.rules = [rule_for("Nurse", "nurse"), rule_for("Carer", "care"), rule_for("Vet", "vet")]
+  expect book.categories() == ["Carer", "Nurse", "Vet"]
+  expect book.size_in_words() == "1 phrase and 3 rules in 3 categories"
+  book.rename("Carer", "Nurse")
+  expect book.rules.map(rule => rule.category) == ["Nurse", "Nurse", "Vet"]
+  book.delete("Nurse")
+  expect book.rules == [rule_for("Vet", "vet")] and book.held == set(["RN"])
+}
+
+test "editing or removing a rule spares its twin, and a rule that has gone is saved anew" {
+  (nurse, vet, cook) = (rule_for("N", "nurse"), rule_for("V", "vet"), rule_for("C", "cook"))
+  var book = Codebook { ..Codebook(), rules: [nurse, nurse, vet, nurse] }
+  book.remove_rule(nurse)
+  book.save_rule(cook, edited: nurse)
+  expect book.rules == [nurse, cook, vet]
+  book.remove_rule(vet)
+  book.remove_rule(vet)
+  book.save_rule(nurse, edited: vet)
+  expect book.rules == [nurse, cook, nurse]
 }

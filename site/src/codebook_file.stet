@@ -17,5 +17,6 @@ pub fn decode(text: Str) -> Codebook? {
   has_parts = book.cuts.all(
     (answer, parts) => not parts.is_empty() and parts.all(part => answer.contains(part))
   )
-  if has_each_step and has_names and has_parts { book } else { none }
+  has_whole_rules = book.rules.all(rule => rule.refusal() is none)
+  if has_each_step and has_names and has_parts and has_whole_rules { book } else { none }
 }

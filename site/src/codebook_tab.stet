@@ -48,7 +48,7 @@ action open_codebook(file: File) {
     return
   }
 
-  if not project.book.decisions.is_empty() {
+  if project.book.has_work() {
     detail = "Yours has {project.book.size_in_words()}, and this one has {opened.size_in_words()}."
     if not await dialog.confirm("Replace your codebook?", detail: detail, accept: "Replace") {
       return

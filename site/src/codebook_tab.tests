@@ -39,3 +39,11 @@ test "a wrong file changes nothing, and a right one asks before it replaces any 
   tab.click("Undo")
   expect queue(tab) == ["vet 1"]
 }
+
+test "a codebook that has only rules is work too, and isn't replaced without a yes" {
+  tab = open_tab("/")
+  open_file(tab, `{"recipe": {}, "decisions": {}, "rules": [{"words": "vet", "category": "Vet"}]}`)
+  expect tab.screen().contains("Your codebook of 0 phrases and 1 rule in 1 category will be")
+  open_file(tab, `{"recipe": {}, "decisions": {"vet": "Vet"}}`)
+  expect tab.is_visible("Replace your codebook?")
+}

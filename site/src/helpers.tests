@@ -1,9 +1,14 @@
 import ./codebook { Codebook }
+import ./rule { Rule }
 import ./wave { Wave }
 
 // A codebook with the usual steps, and these phrases and their categories.
 pub fn book_of(decisions: List<(Text, Text)>) -> Codebook {
   Codebook { ..Codebook(), decisions: Map.of_pairs(decisions) }
+}
+
+pub fn rule_for(category: Text, words: Text, exceptions: Text = "") -> Rule {
+  Rule { words, exceptions, category }
 }
 
 // A wave with a respondent for each answer, numbered from 1.

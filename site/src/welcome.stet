@@ -36,7 +36,7 @@ pub view Welcome() {
     </div>
     <div class="card stack">
       <h3>"Code your own answers"</h3>
-      if not project.book.decisions.is_empty() {
+      if project.book.has_work() {
         <p class="alert primary">
           <span>
             "Your codebook of {project.book.size_in_words()} will be applied. "
