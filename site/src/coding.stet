@@ -3,6 +3,7 @@ import ./codebook { Codebook }
 import ./common_spellings { is_reopened, mentions_spelled, without_common_typos }
 import ./matching { Matcher, Mention }
 import ./pieces { are_pieces_of, pieces_in, pieces_of, pieces_of_part }
+import ./ruling { with_rules }
 import ./splitting { Splitter }
 import ./tidying { Tidier }
 import ./wave { Wave }
@@ -119,7 +120,13 @@ pub fn code_wave(wave: Wave, book: Codebook) -> List<Respondent> {
     }
   }
 
-  (matcher, splitter) = (Matcher(book), book.splitter())
+  matcher = Matcher(book)
+  with_rules(match_wave(wave, book, matcher), book.rules, matcher)
+}
+
+// The wave as it's coded by hand and by typos, before the keyword rules have their say.
+pub fn match_wave(wave: Wave, book: Codebook, matcher: Matcher) -> List<Respondent> {
+  splitter = book.splitter()
 
   // Most answers are given many times, so each is coded just once.
   var known = Map<Text, List<Mention>>(), coded = List<Respondent>()

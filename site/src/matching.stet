@@ -8,13 +8,24 @@ import ./typos { Spelling }
 pub type Verdict =
   | by_hand(category: Text)
   | matched(category: Text)
+  // `rules` has the positions, in the codebook, of those that fit and didn't give way.
+  | by_rule(category: Text, rules: List<Int>)
   | tied(categories: List<Text>)
   | open
 
 pub fn Verdict.category(self) -> Text? {
   match self {
-    :by_hand(category) | :matched(category) => category
+    :by_hand(category) | :matched(category) | :by_rule(category, _) => category
     :tied(_) | :open => none
+  }
+}
+
+// Its one category, or all those of a tie, or none.
+pub fn Verdict.candidates(self) -> List<Text> {
+  match self {
+    :by_hand(category) | :matched(category) | :by_rule(category, _) => [category]
+    :tied(categories) => categories
+    :open => []
   }
 }
 
@@ -146,7 +157,7 @@ pub spec fn Matcher.allows(self, phrase: Str, spelling: Str, verdict: Verdict) -
 
   if @decisions.get(phrase) is some(decided) { return verdict == :matched(decided) }
   match verdict {
-    :by_hand(_) => false
+    :by_hand(_) | :by_rule(_, _) => false
     :matched(category) =>
       @is_clearly(spelling, category) and not @is_held_from(category, phrase, spelling)
     :tied(rivals) => rivals.size > 1

@@ -6,9 +6,10 @@ import ./clusters { count_wordings, propose }
 import ./codebook { Codebook }
 import ./coding { code_wave }
 import ./funnel { Funnel }
-import ./helpers { book_of, wave_of }
+import ./helpers { book_of, rule_for, wave_of }
 import ./matching { Verdict }
 import ./recipe { Recipe, Tidy, TidyStep, Typos }
+import ./rule { Rule }
 import ./tidying { Tidier, single_spaced }
 
 const surveys_per_seed = 10
@@ -130,6 +131,69 @@ test "an answer is matched, tied or left open as the rules say" (seed: Int, max_
       if survey.book.decisions.has(phrase) { continue }
       expect (phrase, mention.verdict) == (phrase, expected_verdict(phrase, survey))
     }
+  }
+}
+
+// A few words of the survey's own phrases, so that rules often fit, overlap and disagree.
+fn draw_keywords(edit rng: Rng, survey: Survey, count: Size) -> Text {
+  words = survey.phrases.flat_map(phrase => words_of(phrase) + words_of(unicode.upper(phrase)))
+  List.filled_by(count, _ => words[rng.below(words.size)]).join(" ")
+}
+
+fn draw_rule(edit rng: Rng, survey: Survey) -> Rule {
+  (words, exceptions) = (rng.between(1, 2), rng.between(0, 1) * rng.between(0, 2))
+  rule_for(
+    pick(edit rng, "WXYZ"),
+    draw_keywords(edit rng, survey, words),
+    exceptions: draw_keywords(edit rng, survey, exceptions),
+  )
+}
+
+// The categories that a phrase gets: none if it's open, and several if it's a tie.
+fn expected_with_rules(phrase: Str, by_typos: [Text], book: Codebook) -> List<Text> {
+  tidier = Tidier(book.recipe)
+  spelling = tidier.spelling(phrase)
+  for other in book.decisions.keys() + book.held.keys() {
+    if tidier.spelling(other) == spelling { return by_typos }
+  }
+
+  var fitting = List<(List<Text>, Text)>(), categories = Set.of(by_typos)
+  for rule in book.rules {
+    (words, exceptions) = (tidier.spelling(rule.words), tidier.spelling(rule.exceptions))
+    if words_of(words).all(word => " {spelling} ".contains(" {word} "))
+        and not words_of(exceptions).any(word => " {spelling} ".contains(" {word} ")) {
+      fitting.push((Set.of(words_of(words)).keys(), rule.category))
+    }
+  }
+
+  for (words, category) in fitting {
+    if not fitting.any(((more, _)) => more.size > words.size and words.all(it => more.has(it))) {
+      categories.add(category)
+    }
+  }
+
+  categories.keys().sorted()
+}
+
+test "keyword rules code, tie or leave a phrase as README.md says, in whichever order they come" (
+  seed: Int,
+  max_typos: Typos,
+) {
+  var rng = random.new(seed)
+  for survey in surveys(seed, max_typos) {
+    var book = copy survey.book
+    book.held.add(survey.phrases[0])
+    wave = wave_of(survey.answers)
+    unruled = code_wave(wave, book).flat_map(it => it.mentions)
+    book.rules = List.filled_by(rng.between(1, 6), _ => draw_rule(edit rng, survey))
+    expected = unruled.map(it => {
+      (it.phrase, expected_with_rules(it.phrase, it.verdict.candidates(), book))
+    })
+
+    rng.shuffle(edit book.rules)
+    mentions = code_wave(wave, book).flat_map(it => it.mentions)
+    expect mentions.map(it => (it.phrase, it.verdict.candidates())) == expected
+    expect mentions.all(it => (it.verdict is :tied(_)) == (it.verdict.candidates().size > 1))
   }
 }
 

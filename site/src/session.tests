@@ -6,7 +6,7 @@ import ./clusters { count_wordings, phrases_of, propose }
 import ./codebook { Codebook, all_as }
 import ./codebook_file
 import ./coding { code_wave }
-import ./helpers { wave_of }
+import ./helpers { rule_for, wave_of }
 import ./matching { Mention, Verdict }
 import ./recipe { Recipe, Tidy, TidyStep }
 import ./wave { Wave }
@@ -119,6 +119,16 @@ fn Session.change_steps(edit self, recipe: Recipe) {
   for answer in @answers { expect hand_work(answer, @book) == hand_work(answer, was) }
 }
 
+// A rule changes no hand work, and taking it out again brings back every result.
+fn Session.add_rule(edit self, words: Text, category: Text) {
+  (was, rule) = (copy @book, rule_for(category, words))
+  @book.save_rule(rule)
+  for answer in @answers { expect hand_work(answer, @book) == hand_work(answer, was) }
+  var without = copy @book
+  without.remove_rule(rule)
+  expect code_wave(wave_of(@answers), without) == code_wave(wave_of(@answers), was)
+}
+
 // However an answer has been cut, its mentions still have each job that it names.
 fn Session.check_nothing_is_lost(self) {
   for answer in @answers {
@@ -153,11 +163,12 @@ test "each move changes just the hand work that it's about, and the rest waits" 
   for _ in 0..moves_per_session {
     wave = wave_of(if rng.chance(0.5) { answers[..5] } else { answers[3..] })
     category = pick(edit rng, categories)
-    match rng.below(8) {
+    match rng.below(9) {
       0 => session.send_back(pick(edit rng, phrases + session.book.decisions.keys()))
       1 => session.rename(category, pick(edit rng, categories))
       2 => session.delete(category)
       3 => session.change_steps(draw_recipe(edit rng))
+      4 => session.add_rule(pick(edit rng, phrases), category)
       else => session.name_cluster(wave, rng.below(answers.size), category)
     }
 

@@ -75,8 +75,9 @@ pub data Coverage {
 pub fn Coverage.of(respondents: [Respondent]) -> Coverage {
   claim result.by_hand
     == respondents.sum(it => it.mentions.count(mention => mention.verdict is :by_hand(_)))
-  claim result.matched
-    == respondents.sum(it => it.mentions.count(mention => mention.verdict is :matched(_)))
+  claim result.matched == respondents.sum(
+    it => it.mentions.count(mention => mention.verdict is :matched(_) | :by_rule(_, _))
+  )
   claim result.tied
     == respondents.sum(it => it.mentions.count(mention => mention.verdict is :tied(_)))
   claim result.open == respondents.sum(it => it.mentions.count(mention => mention.verdict is :open))
@@ -90,7 +91,7 @@ pub fn Coverage.of(respondents: [Respondent]) -> Coverage {
     for mention in respondent.mentions {
       match mention.verdict {
         :by_hand(_) => coverage.by_hand += 1
-        :matched(_) => coverage.matched += 1
+        :matched(_) | :by_rule(_, _) => coverage.matched += 1
         :tied(_) => coverage.tied += 1
         :open => coverage.open += 1
       }
