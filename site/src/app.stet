@@ -7,6 +7,8 @@ import ./codebook_tab
 import ./counts_tab
 import ./phrase_table
 import ./project
+import ./rule_form
+import ./rules_tab
 import ./top_bar { TopBar }
 import ./welcome { Welcome }
 import ./workspace { Workspace }
@@ -29,6 +31,8 @@ claim never uses project.change except [
   project.send_back,
   project.rename_category,
   project.delete_category,
+  project.save_rule,
+  project.remove_rule,
   project.replace_codebook,
 ]
 
@@ -45,6 +49,8 @@ claim never uses project.decide except [cluster_card.ClusterCard, phrase_table.P
 claim never uses project.send_back except [phrase_table.PhraseTable]
 claim never uses project.rename_category except [counts_tab.CountsTab]
 claim never uses project.delete_category except [counts_tab.CountsTab]
+claim never uses project.save_rule except [rule_form.RuleForm]
+claim never uses project.remove_rule except [rules_tab.RulesTab]
 claim never uses project.replace_codebook except [codebook_tab.OpenCodebookButton]
 
 type Shortcut = undo | redo

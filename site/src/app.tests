@@ -64,7 +64,7 @@ test "every section fits a phone, with the whole sample loaded" {
   expect not tab.overflows_horizontally(css("html"))
   tab.click("Try it on a sample survey")
   name_it(tab, "Teachers, lecturers and everyone else who works in education")
-  for position in 1..=5 {
+  for position in 1..=6 {
     tab.click(css("[role=tab]:nth-child({position})"))
     expect not tab.overflows_horizontally(css("html"))
   }

@@ -1,12 +1,7 @@
-import test_tabs { BrowserTab, open_tab }
-import ./page_helpers { coverage_key, downloaded, name_it, queue, start_with }
+import test_tabs { open_tab }
+import ./page_helpers { coverage_key, downloaded, name_it, open_file, queue, start_with }
 
 with test_tabs
-
-fn open_file(tab: BrowserTab, text: Str) {
-  tab.add_file("codebook.json", "application/json", text.bytes)
-  tab.drop_files("Open a codebook", ["codebook.json"])
-}
 
 test "a saved codebook codes the next wave on another computer" {
   tab = start_with(["nurse", "Nurse", "Nurse"])

@@ -41,3 +41,29 @@ pub fn add_wave(tab: BrowserTab, answers: [Text]) {
   tab.type("Answers", answers.join("\n"))
   tab.click("Start coding")
 }
+
+pub fn open_file(tab: BrowserTab, text: Str) {
+  tab.add_file("codebook.json", "application/json", text.bytes)
+  tab.drop_files("Open a codebook", ["codebook.json"])
+}
+
+fn open_rules(tab: BrowserTab) { tab.click(css("[role=tab] span", text: "Keyword rules")) }
+
+// Opens Keyword rules, and fills in its form.
+pub fn write_rule(tab: BrowserTab, words: Str, category: Str, exceptions: Str = "") {
+  open_rules(tab)
+  tab.type(css("#rule-category"), category)
+  tab.type(css("#rule-exceptions"), exceptions)
+  tab.type(css("#rule-words"), words)
+}
+
+pub fn add_rule(tab: BrowserTab, words: Str, category: Str, exceptions: Str = "") {
+  write_rule(tab, words, category, exceptions: exceptions)
+  tab.click("Save rule")
+}
+
+// Opens Keyword rules, and reads each as typed and as tidied, with its category and its mentions.
+pub fn rule_list(tab: BrowserTab) -> List<Text> {
+  open_rules(tab)
+  tab.texts(css(".rules tbody tr")).filter(row => not row.is_empty())
+}

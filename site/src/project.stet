@@ -6,6 +6,7 @@ import ./codebook { Codebook, all_as, category_named }
 import ./coding { code_wave }
 import ./recipe { Recipe }
 import ./report { match_rows }
+import ./rule { Rule }
 import ./sample
 import ./tally { Coverage }
 import ./wave { Wave, unused_name }
@@ -157,6 +158,10 @@ pub fn rename_category(category: Str, typed: Str) {
 }
 
 pub fn delete_category(category: Str) { change(book => book.delete(category)) }
+
+pub fn save_rule(rule: Rule, edited: Rule?) { change(book => book.save_rule(rule, edited: edited)) }
+
+pub fn remove_rule(rule: Rule) { change(book => book.remove_rule(rule)) }
 
 pub fn replace_codebook(opened: Codebook) {
   change(book => book = opened, ending_unticks: copy @unticked)

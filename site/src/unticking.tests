@@ -78,7 +78,7 @@ fn take_detour(tab: BrowserTab, detour: Detour) {
     }
     :search => tab.type("Find clusters", "zebra")
     :combine => combine(tab)
-    :visit_sections => for at in [2, 3, 4, 5, 1] { tab.click(css("[role=tab]:nth-child({at})")) }
+    :visit_sections => for at in [2, 3, 4, 5, 6, 1] { tab.click(css("[role=tab]:nth-child({at})")) }
     :choose_the_same_wave => {
       tab.click("Waves: Wave 1")
       tab.click(css("[role=menuitemradio]"))

@@ -7,11 +7,13 @@ import ./coverage_bar { CoverageBar }
 import ./matches_tab { MatchesTab }
 import ./project
 import ./queue { Queue }
+import ./rules_tab { RulesTab }
 import ./steps_pane { StepsPane }
 import ./wave { Wave }
 
 table Section | label: Str {
   naming      | "Name clusters"
+  rules       | "Keyword rules"
   matches     | "Check matches"
   counts      | "Counts"
   coded       | "Coded table"
@@ -41,6 +43,7 @@ pub view Workspace(wave: Wave) {
       <tabs.Panel id="sections">
         match @section {
           :naming => <Queue key={wave.name} on.finish={@section = :counts}/>
+          :rules => <RulesTab/>
           :matches => <MatchesTab key={wave.name}/>
           :counts => <CountsTab wave={wave}/>
           :coded => <CodedTab wave={wave}/>

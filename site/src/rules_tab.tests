@@ -1,0 +1,141 @@
+import random
+import test_tabs { BrowserTab, css }
+import ./page_helpers {
+  add_rule, add_wave, counts, coverage_key, downloaded, name_it, open_file, queue, rule_list,
+  start_with, write_rule,
+}
+
+with test_tabs
+
+fn start_dental(seed: Int) -> BrowserTab {
+  tab = start_with([
+    "senior dental nurse",
+    "nurse (dental)",
+    "senior nurse/head nurse",
+    "nurse teacher",
+    "dental nurse teacher",
+  ])
+  var rng = random.new(seed)
+  var rules: List<(Text, Text)> = [
+    ("nurse", "Nurse"), ("dental nurse", "Dental"), ("teacher", "Teacher"),
+  ]
+  rng.shuffle(edit rules)
+  for (words, category) in rules { add_rule(tab, words, category) }
+  tab
+}
+
+// The categories that a phrase's card lists as tied.
+fn rivals(tab: BrowserTab, title: Str) -> List<Text> {
+  tab.click("Name clusters")
+  tab.click(css("#queue .title", text: title))
+  tab.texts(css(".tie .choices button"))
+}
+
+test "a rule gives way to one with more words, and rules that disagree make a tie" {
+  set_time_limit(120s)
+  tab = start_dental(each(0..3))
+  expect rule_list(tab)
+    == ["dental nurse dental nurse Dental 2", "nurse nurse Nurse 2", "teacher teacher Teacher 0"]
+  expect counts(tab) == ["Dental 2 40.0%", "Nurse 1 20.0%", "Teacher 0 0.0%"]
+  expect rivals(tab, "nurse teacher") == ["Nurse", "Teacher"]
+  expect rivals(tab, "dental nurse teacher") == ["Dental", "Teacher"]
+  expect coverage_key(tab) == "0 by hand, 4 automatic, 2 tied, 0 to name"
+  tab.click("Coded table")
+  tab.click("Download table")
+  expect downloaded(tab)[..2] == [
+    "Respondent,Answer,Categories,Status,Dental,Nurse,Teacher",
+    "1,senior dental nurse,Dental,Coded,1,0,0",
+  ]
+}
+
+test "merging carries rules along, and deleting removes them until it's undone" {
+  set_time_limit(120s)
+  tab = start_dental(0)
+  tab.click("Counts")
+  tab.click("Rename Teacher")
+  tab.type(css("dialog input"), "Nurse")
+  tab.click("Rename")
+  expect counts(tab) == ["Dental 2 40.0%", "Nurse 2 40.0%"]
+  expect rivals(tab, "dental nurse teacher") == ["Dental", "Nurse"]
+  tab.click("Counts")
+  tab.click("Delete Dental")
+  expect counts(tab) == ["Nurse 5 100.0%"]
+  expect rule_list(tab) == ["nurse nurse Nurse 6", "teacher teacher Nurse 2"]
+  tab.click("Undo")
+  expect counts(tab) == ["Dental 2 40.0%", "Nurse 2 40.0%"] and rule_list(tab).size == 3
+}
+
+test "a rule's words and exceptions follow the steps" {
+  tab = start_with(["shop mgr", "asst shop manager", "deputy manager", "managers"])
+  add_rule(tab, "Manager", "Manager", exceptions: "deputy assistant")
+  expect rule_list(tab)
+    == ["Manager (except deputy assistant) manager (except assistant deputy) Manager 1"]
+  tab.click("Name clusters")
+  expect queue(tab) == ["asst shop manager 1", "deputy manager 1", "managers 1"]
+  tab.click("Expand short forms")
+  expect queue(tab) == ["shop mgr 1", "deputy manager 1", "managers 1"]
+}
+
+test "rules apply to the next wave beside the decisions, and are in the codebook's file" {
+  set_time_limit(120s)
+  tab = start_with(["nursery nurse"])
+  name_it(tab, "Childcare")
+  add_rule(tab, "nurse", "Nurse")
+  add_wave(tab, ["nursery nurse", "Nurse (nursery)", "nursey nurse", "night nurse"])
+  expect coverage_key(tab) == "1 by hand, 2 automatic, 1 tied, 0 to name"
+  expect counts(tab) == ["Childcare 2 50.0%", "Nurse 1 25.0%"]
+  expect rivals(tab, "nursey nurse") == ["Childcare", "Nurse"]
+
+  tab.click("Codebook")
+  tab.click("Save codebook")
+  file = downloaded(tab).join("\n")
+  tab.click("Waves: Wave 2")
+  tab.click("Start over…")
+  tab.click("Erase everything")
+  tab.type("Answers", "staff nurse")
+  tab.click("Start coding")
+  tab.click("Codebook")
+  open_file(tab, file)
+  tab.reload()
+  expect counts(tab) == ["Nurse 1 100.0%", "Childcare 0 0.0%"]
+}
+
+test "a rule with no words or no category is refused, and the form says why" {
+  tab = start_with(["nurse"])
+  add_rule(tab, "   ", "Nurse")
+  expect tab.texts(css("form [role=alert]")) == ["A rule needs at least one word."]
+  add_rule(tab, "nurse", "")
+  expect tab.texts(css("form [role=alert]")) == ["A rule needs a category."]
+  expect coverage_key(tab) == "0 by hand, 0 automatic, 0 tied, 1 to name"
+  expect tab.is_disabled("Undo")
+}
+
+test "adding, editing and removing a rule are one step each for Undo" {
+  set_time_limit(120s)
+  tab = start_with(["RN", "night nurse", "vet nurse"])
+  name_it(tab, "Nurse")
+  add_rule(tab, "nurse", " NURSE")
+  tab.click("Edit nurse for Nurse")
+  expect tab.value(css("#rule-words")) == "nurse" and tab.is_focused(css("#rule-words"))
+  tab.type(css("#rule-exceptions"), "vet")
+  tab.click("Save rule")
+  expect tab.value(css("#rule-words")) == "" and tab.is_visible("Add a rule")
+  tab.click("Remove nurse (except vet) for Nurse")
+  expect coverage_key(tab) == "1 by hand, 0 automatic, 0 tied, 2 to name"
+  tab.click("Undo")
+  expect rule_list(tab) == ["nurse (except vet) nurse (except vet) Nurse 1"]
+  tab.click("Undo")
+  expect rule_list(tab) == ["nurse nurse Nurse 2"]
+  tab.click("Undo")
+  expect coverage_key(tab) == "1 by hand, 0 automatic, 0 tied, 2 to name"
+}
+
+test "an edit that's canceled changes nothing, and the next rule is a new one" {
+  tab = start_with(["night nurse", "vet"])
+  add_rule(tab, "nurse", "Nurse")
+  tab.click("Edit nurse for Nurse")
+  write_rule(tab, "night", "Other")
+  tab.click("Cancel")
+  add_rule(tab, "vet", "Vet")
+  expect rule_list(tab) == ["nurse nurse Nurse 1", "vet vet Vet 1"]
+}
