@@ -3,7 +3,8 @@ import ./phrase_table { PhraseTable }
 import ./project
 
 const explanation = "These were coded automatically, since they're spelled like phrases that you "
-  + "coded. They count already, and they follow the steps until you confirm them."
+  + "coded or they fit a keyword rule. They count already, and they follow the steps until you "
+  + "confirm them."
 
 pub view MatchesTab() {
   <Summary text={explanation}/>

@@ -8,11 +8,13 @@ import ./report { PhraseRow }
 pub view PhraseTable(rows: List<PhraseRow>, label: Str, empty: Str, can_confirm: Bool = false) {
   var is_moving = false
 
+  live has_rules = rows.any(row => not row.rule.is_empty())
   live columns = [
     column("phrase", "Typed as", cell_class: "wrap"),
     column("category", "Category", filter: true),
+    column("rule", "Rule", cell_class: "wrap"),
     column("mentions", "Mentions in this wave", searchable: false),
-  ]
+  ].filter(it => @has_rules or it.field != "rule")
   live table =
     data_table.table(rows, row => row.phrase, @columns, is_paged: false, selectable: true)
   live choices = Map.of(@table.selected_rows(), row => (row.phrase, row.category))
@@ -42,6 +44,7 @@ pub view PhraseTable(rows: List<PhraseRow>, label: Str, empty: Str, can_confirm:
       match field {
         "phrase" => <span class="typed">{row.phrase}</span>
         "category" => <span class="category">{row.category}</span>
+        "rule" => "{row.rule}"
         else => "{row.mentions.with_commas()}"
       }
     }

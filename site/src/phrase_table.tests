@@ -1,5 +1,7 @@
 import test_tabs { BrowserTab, css, in_row, role }
-import ./page_helpers { add_wave, coverage_key, name_it, queue, start_with, table_rows }
+import ./page_helpers {
+  add_rule, add_wave, counts, coverage_key, name_it, queue, start_with, table_rows,
+}
 
 with test_tabs
 
@@ -47,4 +49,40 @@ test "a decision can be sent back from the codebook" {
   tab.click("Send back")
   tab.click("Name clusters")
   expect queue(tab) == ["COOK 1"]
+}
+
+test "what a rule coded is listed with it, and stays where it's confirmed or moved" {
+  set_time_limit(120s)
+  tab = start_with(["cook"])
+  name_it(tab, "Chef")
+  add_rule(tab, "Nurse", "Nurse", exceptions: "dental")
+  add_rule(tab, "midwife", "Nurse")
+  add_wave(tab, ["night nurse", "night nurse", "vet nurse", "nurse midwife", "COOK"])
+  tab.click(css("[role=tab] span", text: "Check matches"))
+  expect table_rows(tab) == [
+    "night nurse Nurse Nurse (except dental) 2",
+    "vet nurse Nurse Nurse (except dental) 1",
+    "nurse midwife Nurse Nurse (except dental); midwife 1",
+    "COOK Chef 1",
+  ]
+  select(tab, "night nurse")
+  tab.click("Confirm")
+  select(tab, "vet nurse")
+  tab.click("Move to…")
+  tab.type(css("dialog input"), "Vet")
+  tab.click("Move")
+  expect coverage_key(tab) == "3 by hand, 2 automatic, 0 tied, 0 to name"
+  expect counts(tab) == ["Nurse 3 60.0%", "Chef 1 20.0%", "Vet 1 20.0%"]
+}
+
+test "a phrase that's sent back keeps its whole spelling from the rules, in the next wave too" {
+  tab = start_with(["vet nurse", "night nurse"])
+  add_rule(tab, "nurse", "Nurse")
+  tab.click(css("[role=tab] span", text: "Check matches"))
+  select(tab, "vet nurse")
+  tab.click("Send back")
+  add_wave(tab, ["vet nurse", "Vet Nurse", "senior vet nurse"])
+  expect counts(tab) == ["Nurse 1 33.3%"]
+  tab.click("Name clusters")
+  expect queue(tab) == ["vet nurse 2"]
 }

@@ -134,16 +134,19 @@ fn indicator(row: CodedRow, category: Str) -> Text {
   if row.categories.has(category) { "1" } else if row.answer.is_empty() { "" } else { "0" }
 }
 
-pub data PhraseRow { phrase: Text, category: Text, mentions: Int }
+// `rule` names the keyword rules that coded the phrase, if any did.
+pub data PhraseRow { phrase: Text, category: Text, rule: Text = "", mentions: Int }
 
 pub PhraseRow is fields.Fields
 
 // The automatic matches that are worth a look. An exact repeat of a decided phrase isn't.
 pub fn match_rows(wordings: [Wording], book: Codebook) -> List<PhraseRow> {
   wordings.filter_map(wording => {
-    :matched(category) = wording.verdict else return none
+    category = try wording.verdict.category()
     if book.decisions.has(wording.phrase) { return none }
-    some(PhraseRow { phrase: wording.phrase, category, mentions: wording.count })
+    positions = if wording.verdict is :by_rule(_, rules) { rules } else { [] }
+    rule = positions.map(at => book.rules[at].title()).join("; ")
+    some(PhraseRow { phrase: wording.phrase, category, rule, mentions: wording.count })
   })
 }
 
