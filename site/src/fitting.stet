@@ -18,6 +18,16 @@ pub fn words_in(spelling: Str) -> Set<Text> {
   Set.of(unicode.words(spelling).map(word => Text(word)))
 }
 
+// Those of the phrases that some rule fits.
+pub fn fitted_phrases(phrases: Set<Text>, rules: [Rule], tidier: Tidier) -> Set<Text> {
+  if phrases.is_empty() { return Set() }
+  tidied = rules.map(rule => Keywords.of(rule, tidier))
+  phrases.filter(phrase => {
+    words = words_in(tidier.spelling(phrase))
+    tidied.any(rule => rule.fits(words))
+  })
+}
+
 pub fn Keywords.fits(self, words: Set<Text>) -> Bool {
   words.has_all(@words) and not words.has_any(@exceptions)
 }

@@ -4,11 +4,13 @@ import extra/undo { History }
 import ./clusters { Group, count_wordings, phrases_of, propose }
 import ./codebook { Codebook, all_as, category_named }
 import ./coding { code_wave }
+import ./fitting { fitted_phrases }
 import ./recipe { Recipe }
 import ./report { match_rows }
 import ./rule { Rule }
 import ./sample
 import ./tally { Coverage }
+import ./tidying { Tidier }
 import ./wave { Wave, unused_name }
 
 const undo_steps = 100
@@ -30,7 +32,7 @@ var ended_unticks = Set<Text>()
 var unticked = Set<Text>()
 
 // What was unticked when the codebook last changed. It's kept from being matched to what was coded
-// then, which would take it off its card. This lags, so that a tick alone never codes anything.
+// then, which would take it off its card. This lags, so that a tick alone never lets a typo in.
 var kept_waiting = Set<Text>()
 
 pub live waves = @saved_waves.value
@@ -40,8 +42,17 @@ pub live recipe = @book.recipe
 pub live wave: Wave? =
   @waves.first_where(wave => wave.name == @saved_choice.value) else @waves.last()
 
+live waiting = waiting_under(@book.rules, @kept_waiting)
+
+// What's held for now. A phrase that a rule fits goes by its tick at once, with no lag, so that what
+// it gets never depends on when the rule was saved.
+fn waiting_under(rules: [Rule], kept: Set<Text>) -> Set<Text> {
+  fitted = fitted_phrases(kept.union(@unticked), rules, Tidier(@recipe))
+  kept.difference(fitted).union(@unticked.intersection(fitted))
+}
+
 pub live respondents = if @wave is some(wave) {
-  code_wave(wave, @book.with_held(@kept_waiting))
+  code_wave(wave, @book.with_held(@waiting))
 } else {
   []
 }
@@ -113,8 +124,12 @@ pub fn redo() {
 }
 
 fn save(changed: Codebook) {
+  // A change of rules lets go of nothing, or adding one and removing it could let a typo in.
+  is_about_rules =
+    changed.rules != @book.rules and changed == Codebook { ..@book, rules: changed.rules }
   @saved_book.set(changed)
-  (@news, @kept_waiting) = ("", @unticked)
+  @news = ""
+  if is_about_rules { @kept_waiting.add_all(@unticked) } else { @kept_waiting = @unticked }
 }
 
 fn forget_history() {
@@ -165,6 +180,7 @@ pub fn remove_rule(rule: Rule) { change(book => book.remove_rule(rule)) }
 
 pub fn replace_codebook(opened: Codebook) {
   change(book => book = opened, ending_unticks: copy @unticked)
+  @kept_waiting.clear()
 }
 
 pub fn add_wave(name: Str, respondents: Map<Text, List<Text>>) {

@@ -3,7 +3,9 @@ import random
 import test_tabs { BrowserTab, css, open_tab }
 import ./codebook_file
 import ./helpers { times }
-import ./page_helpers { add_wave, counts, coverage_key, downloaded, name_it, queue, start_with }
+import ./page_helpers {
+  add_rule, add_wave, counts, coverage_key, downloaded, name_it, queue, start_with,
+}
 
 with test_tabs
 
@@ -190,4 +192,45 @@ test "undoing a deletion lifts the holds that it made, and no others" {
   expect held(tab) == ["banker", "baker"] and tab.is_checked("Include banker")
   tab.click("Undo")
   expect held(tab) == ["banker"] and counts(tab) == ["Baker 9 64.3%"]
+}
+
+test "a rule takes no part in an unticked spelling, until it's ticked again" {
+  tab = start_unticked()
+  add_rule(tab, "banker", "Finance")
+  expect coverage_key(tab) == "0 by hand, 0 automatic, 0 tied, 14 to name"
+  tab.click("Name clusters")
+  tab.click("Include banker")
+  expect counts(tab) == ["Finance 2 14.3%"]
+}
+
+test "an unticked tie of a rule and a typo goes to neither, even once the rule is removed" {
+  set_time_limit(120s)
+  tab = start_with(["nursery nurse"])
+  name_it(tab, "Childcare")
+  add_rule(tab, "nurse", "Nurse")
+  add_wave(tab, ["nursey nurse"])
+  tab.click("Name clusters")
+  tab.click("Include nursey nurse")
+  expect coverage_key(tab) == "0 by hand, 0 automatic, 0 tied, 1 to name"
+  tab.click("Include nursey nurse")
+  expect coverage_key(tab) == "0 by hand, 0 automatic, 1 tied, 0 to name"
+  tab.click("Include nursey nurse")
+  tab.click("Keyword rules")
+  tab.click("Remove nurse for Nurse")
+  expect coverage_key(tab) == "0 by hand, 0 automatic, 0 tied, 1 to name"
+}
+
+test "adding a rule and taking it out again codes nothing that was ticked again" {
+  set_time_limit(120s)
+  words = each("banker", "zebra")
+  tab = start_with(times(9, "baker") + times(2, "banker") + times(3, "tankers") + ["tanker"])
+  tab.click("Include banker")
+  tab.click("Skip")
+  name_it(tab, "Tanker")
+  tab.click("Include banker")
+  for way_out in ["Remove {words} for Other", Text("Undo")] {
+    add_rule(tab, words, "Other")
+    tab.click(way_out)
+    expect coverage_key(tab) == "4 by hand, 0 automatic, 0 tied, 11 to name"
+  }
 }
