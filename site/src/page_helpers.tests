@@ -67,3 +67,8 @@ pub fn rule_list(tab: BrowserTab) -> List<Text> {
   open_rules(tab)
   tab.texts(css(".rules tbody tr")).filter(row => not row.is_empty())
 }
+
+// The preview's total, and then its rows.
+pub fn preview(tab: BrowserTab) -> List<Text> {
+  tab.texts(css("form [role=status].muted, .changes tbody tr")).filter(row => not row.is_empty())
+}

@@ -51,6 +51,11 @@ fn waiting_under(rules: [Rule], kept: Set<Text>) -> Set<Text> {
   kept.difference(fitted).union(@unticked.intersection(fitted))
 }
 
+// What would be held for now, if these rules were saved in the place of the codebook's.
+pub fn waiting_once_saved(rules: [Rule]) -> Set<Text> {
+  waiting_under(rules, @kept_waiting.union(@unticked))
+}
+
 pub live respondents = if @wave is some(wave) {
   code_wave(wave, @book.with_held(@waiting))
 } else {

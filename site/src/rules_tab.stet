@@ -6,11 +6,12 @@ import ./project
 import ./rule { Rule }
 import ./rule_form { RuleForm }
 import ./rule_report { RuleRow, rule_rows }
+import ./wave { Wave }
 
 const explanation = "A rule codes any phrase that has its words, in every wave. It never changes "
   + "what you coded by hand or held back, and where rules disagree, the phrase waits for you."
 
-pub view RulesTab() {
+pub view RulesTab(wave: Wave) {
   var draft = Rule(), chosen: Rule? = none
 
   // If the rule goes while it's being edited, as by an Undo, the draft becomes a new one.
@@ -22,7 +23,12 @@ pub view RulesTab() {
   }
 
   <Summary text={explanation}/>
-  <RuleForm draft={edit @draft} edited={@edited} on.done={(@draft, @chosen) = (Rule(), none)}/>
+  <RuleForm
+    wave={wave}
+    draft={edit @draft}
+    edited={@edited}
+    on.done={(@draft, @chosen) = (Rule(), none)}
+  />
   <RuleList on.edit={fill_in(value, editing: value)}/>
 }
 

@@ -1,8 +1,8 @@
 import random
 import test_tabs { BrowserTab, css }
 import ./page_helpers {
-  add_rule, add_wave, counts, coverage_key, downloaded, name_it, open_file, queue, rule_list,
-  start_with, write_rule,
+  add_rule, add_wave, counts, coverage_key, downloaded, name_it, open_file, preview, queue,
+  rule_list, start_with, write_rule,
 }
 
 with test_tabs
@@ -138,4 +138,33 @@ test "an edit that's canceled changes nothing, and the next rule is a new one" {
   tab.click("Cancel")
   add_rule(tab, "vet", "Vet")
   expect rule_list(tab) == ["nurse nurse Nurse 1", "vet vet Vet 1"]
+}
+
+test "the form shows what a new or an edited rule would change, and changes nothing" {
+  tab = start_with(["vet nurse", "night nurse", "night nurse", "cook"])
+  write_rule(tab, "zebra", "Nurse")
+  expect preview(tab) == ["Saving this would change nothing in this wave."]
+  write_rule(tab, "nurse", "Nurse")
+  expect preview(tab) == [
+    "Saving this would change 3 mentions of 2 phrases.",
+    "night nurse To name Nurse 2",
+    "vet nurse To name Nurse 1",
+  ]
+  tab.click("Mentions")
+  expect tab.is_disabled("Undo")
+  tab.click("Save rule")
+  tab.click("Edit nurse for Nurse")
+  tab.type(css("#rule-exceptions"), "vet")
+  expect preview(tab)
+    == ["Saving this would change 1 mention of 1 phrase.", "vet nurse Nurse To name 1"]
+  expect coverage_key(tab) == "0 by hand, 3 automatic, 0 tied, 1 to name"
+}
+
+test "the preview follows the open wave and the steps" {
+  tab = start_with(["vet nurse"])
+  write_rule(tab, "nurse", "Nurse")
+  add_wave(tab, ["Head NURSE", "night nurse"])
+  expect preview(tab)[1..] == ["Head NURSE To name Nurse 1", "night nurse To name Nurse 1"]
+  tab.click("Fold case")
+  expect preview(tab)[1..] == ["night nurse To name Nurse 1"]
 }

@@ -4,7 +4,7 @@ import test_tabs { BrowserTab, css, open_tab }
 import ./codebook_file
 import ./helpers { times }
 import ./page_helpers {
-  add_rule, add_wave, counts, coverage_key, downloaded, name_it, queue, start_with,
+  add_rule, add_wave, counts, coverage_key, downloaded, name_it, preview, queue, start_with, write_rule,
 }
 
 with test_tabs
@@ -196,7 +196,9 @@ test "undoing a deletion lifts the holds that it made, and no others" {
 
 test "a rule takes no part in an unticked spelling, until it's ticked again" {
   tab = start_unticked()
-  add_rule(tab, "banker", "Finance")
+  write_rule(tab, "banker", "Finance")
+  expect preview(tab) == ["Saving this would change nothing in this wave."]
+  tab.click("Save rule")
   expect coverage_key(tab) == "0 by hand, 0 automatic, 0 tied, 14 to name"
   tab.click("Name clusters")
   tab.click("Include banker")

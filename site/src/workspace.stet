@@ -43,7 +43,7 @@ pub view Workspace(wave: Wave) {
       <tabs.Panel id="sections">
         match @section {
           :naming => <Queue key={wave.name} on.finish={@section = :counts}/>
-          :rules => <RulesTab/>
+          :rules => <RulesTab wave={wave}/>
           :matches => <MatchesTab key={wave.name}/>
           :counts => <CountsTab wave={wave}/>
           :coded => <CodedTab wave={wave}/>
