@@ -2,13 +2,12 @@
 import widgets/shortcuts
 import ./category_dialog { CategoryField }
 import ./clusters { Cluster, Group, phrases_of, sources_of }
-import ./codebook { category_named }
+import ./codebook { category_named, not_codable }
 import ./project
 import ./suggestions
 
 const max_wordings = 10
 const max_sources = 3
-const not_codable = "Not codable"
 
 pub view ClusterCard(cluster: Cluster, can_skip: Bool, on.skip, on.coded) {
   var typed = ""

@@ -7,6 +7,8 @@ import ./rule { Rule }
 import ./splitting { Splitter, rejoin_around }
 import ./tidying { single_spaced }
 
+pub const not_codable = "Not codable"
+
 pub data Codebook {
   recipe: Recipe,
   // The category that a person gave each phrase.

@@ -5,6 +5,7 @@ import ./clusters { Group, count_wordings, phrases_of, propose }
 import ./codebook { Codebook, all_as, category_named }
 import ./coding { code_wave }
 import ./fitting { fitted_phrases }
+import ./offers { offers }
 import ./recipe { Recipe }
 import ./report { match_rows }
 import ./rule { Rule }
@@ -66,6 +67,7 @@ pub live coverage = Coverage.of(@respondents)
 pub live wordings = count_wordings(@respondents)
 pub live clusters = propose(@wordings, @book.recipe)
 pub live matches = match_rows(@wordings, @book)
+pub live offered = offers(@clusters, @book.with_held(@unticked))
 pub live categories = @book.categories()
 
 // What the latest change did, if it was an assignment.

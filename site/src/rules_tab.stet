@@ -29,7 +29,31 @@ pub view RulesTab(wave: Wave) {
     edited={@edited}
     on.done={(@draft, @chosen) = (Rule(), none)}
   />
+  <Offers on.choose={fill_in(value)}/>
   <RuleList on.edit={fill_in(value, editing: value)}/>
+}
+
+view Offers(on.choose: Rule) {
+  if project.offered.is_empty() { return }
+  <section class="offers" aria-labelledby="offers-heading">
+    <h2 id="offers-heading">"Offers"</h2>
+    <p class="muted">
+      "From what you've coded, with the mentions still to name that each would fit."
+    </p>
+    <ul>
+      for offer in project.offered key offer.rule.words {
+        <li>
+          <button on.click={on.choose(offer.rule)}>
+            <span class="typed">{offer.rule.words}</span>
+            " for "
+            <span class="category">{offer.rule.category}</span>
+            " "
+            <span class="count">{offer.mentions.with_commas()}</span>
+          </button>
+        </li>
+      }
+    </ul>
+  </section>
 }
 
 view RuleList(on.edit: Rule) {

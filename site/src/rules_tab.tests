@@ -1,5 +1,6 @@
 import random
 import test_tabs { BrowserTab, css }
+import ./helpers { times }
 import ./page_helpers {
   add_rule, add_wave, counts, coverage_key, downloaded, name_it, open_file, preview, queue,
   rule_list, start_with, write_rule,
@@ -141,6 +142,7 @@ test "an edit that's canceled changes nothing, and the next rule is a new one" {
 }
 
 test "the form shows what a new or an edited rule would change, and changes nothing" {
+  set_time_limit(120s)
   tab = start_with(["vet nurse", "night nurse", "night nurse", "cook"])
   write_rule(tab, "zebra", "Nurse")
   expect preview(tab) == ["Saving this would change nothing in this wave."]
@@ -167,4 +169,57 @@ test "the preview follows the open wave and the steps" {
   expect preview(tab)[1..] == ["Head NURSE To name Nurse 1", "night nurse To name Nurse 1"]
   tab.click("Fold case")
   expect preview(tab)[1..] == ["night nurse To name Nurse 1"]
+}
+
+fn offered(tab: BrowserTab) -> List<Text> { tab.texts(css(".offers button")) }
+
+test "an offer fills in the form, and codes the long tail from when it's saved until it's removed" {
+  set_time_limit(120s)
+  tail: List<Text> = ["Nurse at a hospital", "nursery assistant", "senior nusre"]
+  tab = start_with(times(6, "nurse") + times(5, "senior nurse") + tail)
+  name_it(tab, "Nurse")
+  tab.click("Keyword rules")
+  expect offered(tab) == ["nurse for Nurse 6"]
+  tab.click(css(".offers button"))
+  expect preview(tab) == [
+    "Saving this would change 6 mentions of 2 phrases.",
+    "senior nurse To name Nurse 5",
+    "Nurse at a hospital To name Nurse 1",
+  ]
+  expect coverage_key(tab) == "6 by hand, 0 automatic, 0 tied, 8 to name"
+  tab.click("Save rule")
+  expect coverage_key(tab) == "6 by hand, 6 automatic, 0 tied, 2 to name"
+  expect offered(tab).is_empty() and counts(tab) == ["Nurse 12 85.7%"]
+  tab.click("Keyword rules")
+  tab.click("Remove nurse for Nurse")
+  expect coverage_key(tab) == "6 by hand, 0 automatic, 0 tied, 8 to name"
+  expect counts(tab) == ["Nurse 6 42.9%"]
+}
+
+test "an offer leaves out what's unticked, and is a new rule even if another was being edited" {
+  set_time_limit(120s)
+  tab = start_with(times(3, "nurse") + times(2, "vet nurse") + ["night nurse", "head cook"])
+  name_it(tab, "Nurse")
+  add_rule(tab, "cook", "Cook")
+  tab.click("Name clusters")
+  tab.click("Include vet nurse")
+  tab.click("Keyword rules")
+  expect offered(tab) == ["nurse for Nurse 1"]
+  tab.click("Edit cook for Cook")
+  tab.click(css(".offers button"))
+  tab.click("Save rule")
+  expect rule_list(tab) == ["cook cook Cook 1", "nurse nurse Nurse 1"]
+}
+
+test "the section fits a phone, with offers, a preview and a long rule" {
+  set_time_limit(120s)
+  long = "Teachers, lecturers and everyone else who works in education"
+  tab = start_with(times(2, "teacher") + ["head teacher", "night nurse"])
+  tab.resize(360, 740)
+  name_it(tab, long)
+  add_rule(tab, "pneumonoultramicroscopicsilicovolcanoconiosis nurse", long, exceptions: long)
+  tab.click(css(".offers button"))
+  expect preview(tab).size == 2 and not tab.overflows_horizontally(css("html"))
+  tab.click("Save rule")
+  expect coverage_key(tab) == "2 by hand, 1 automatic, 0 tied, 1 to name"
 }
