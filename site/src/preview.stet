@@ -31,9 +31,9 @@ pub fn Unruled.new(wave: Wave, book: Codebook) -> Unruled {
 pub fn Unruled.changes(self, rules: [Rule], wordings: [Wording]) -> List<ChangeRow> {
   ruler = Ruler(rules, @matcher)
   present = Map.of(wordings, wording => (wording.phrase, wording.verdict))
-  var rows = List<ChangeRow>()
+  var rows = List<ChangeRow>(), known = Map<Text, List<Int>>()
   for mention, mentions in @counts {
-    (now, then) = (present[mention.phrase], ruler.verdict(mention))
+    (now, then) = (present[mention.phrase], ruler.verdict(mention, edit known))
     if now.candidates() == then.candidates() { continue }
     rows.push(ChangeRow {
       phrase: mention.phrase,

@@ -141,11 +141,12 @@ pub PhraseRow is fields.Fields
 
 // The automatic matches that are worth a look. An exact repeat of a decided phrase isn't.
 pub fn match_rows(wordings: [Wording], book: Codebook) -> List<PhraseRow> {
+  titles = book.rules.map(rule => rule.title())
   wordings.filter_map(wording => {
     category = try wording.verdict.category()
     if book.decisions.has(wording.phrase) { return none }
     positions = if wording.verdict is :by_rule(_, rules) { rules } else { [] }
-    rule = positions.map(at => book.rules[at].title()).join("; ")
+    rule = positions.map(at => titles[at]).join("; ")
     some(PhraseRow { phrase: wording.phrase, category, rule, mentions: wording.count })
   })
 }

@@ -15,14 +15,17 @@ pub fn Ruler.new(rules: [Rule], matcher: Matcher) -> Ruler {
   }
 }
 
-// The mention has the verdict that it would get if there were no rules.
-pub fn Ruler.verdict(self, mention: Mention) -> Verdict {
-  if @exempt.has(mention.spelling) { return mention.verdict }
-  standing = standing_rules(@rules, mention.spelling)
+// The mention has the verdict that it would get if there were no rules. Most spellings come many
+// times, so `known` keeps the rules that stand for each.
+pub fn Ruler.verdict(self, mention: Mention, edit known: Map<Text, List<Int>>) -> Verdict {
+  spelling = mention.spelling
+  if @exempt.has(spelling) { return mention.verdict }
+  if not known.has(spelling) { known[spelling] = standing_rules(@rules, spelling) }
+  standing = known[spelling]
   if standing.is_empty() { return mention.verdict }
-  categories = Set.of(mention.verdict.candidates() + standing.map(at => @rules[at].category))
-  if categories.size > 1 { return :tied(categories.keys().sorted()) }
-  :by_rule(categories.key_at(0), standing)
+  categories = standing.map(at => @rules[at].category) + mention.verdict.candidates()
+  if categories.all(other => other == categories[0]) { return :by_rule(categories[0], standing) }
+  :tied(Set.of(categories).into_list().sorted())
 }
 
 pub fn with_rules(
@@ -32,8 +35,9 @@ pub fn with_rules(
 ) -> List<Respondent> {
   if rules.is_empty() { return coded }
   ruler = Ruler(rules, matcher)
+  var known = Map<Text, List<Int>>()
   for edit respondent in coded {
-    for edit mention in respondent.mentions { mention.verdict = ruler.verdict(mention) }
+    for edit mention in respondent.mentions { mention.verdict = ruler.verdict(mention, edit known) }
   }
 
   coded
