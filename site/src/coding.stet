@@ -3,7 +3,7 @@ import ./codebook { Codebook }
 import ./common_spellings { is_reopened, mentions_spelled, without_common_typos }
 import ./matching { Matcher, Mention }
 import ./pieces { are_pieces_of, pieces_in, pieces_of, pieces_of_part }
-import ./ruling { with_rules }
+import ./ruling { Ruler }
 import ./splitting { Splitter }
 import ./tidying { Tidier }
 import ./wave { Wave }
@@ -45,7 +45,53 @@ spec fn is_spelled_like_held(book: Codebook, spelling: Str) -> Bool {
   any phrase in book.held { Tidier(book.recipe).spelling(phrase) == spelling }
 }
 
+// Whether the mention has the one verdict that decisions and typos give it, where its spelling has
+// this many mentions.
+spec fn goes_by_typos(mention: Mention, matcher: Matcher, count: Int) -> Bool {
+  opaque
+  spec (phrase, spelling) = (mention.phrase, mention.spelling)
+  claim if result { spelling == matcher.tidier.spelling(phrase) }
+  claim if result and matcher.decisions.get(phrase) is some(hers) {
+    mention.verdict.category() == hers and matcher.has_example(spelling, hers)
+  }
+
+  claim if result and matcher.held.has(phrase) { matcher.held_spellings.has(spelling) }
+  claim if result and mention.verdict is :by_hand(_) { matcher.decisions.has(phrase) }
+  claim if result {
+    (mention.verdict is :tied(_)) == matcher.is_tie(phrase, spelling)
+  }
+
+  claim if result and mention.verdict.category() is some(category) {
+    (any _, hers in matcher.decisions { hers == category })
+      and (matcher.decisions.has(phrase) or not matcher.held.has(phrase))
+      and (matcher.has_example(spelling, category)
+        or (count < 5 and not matcher.held_spellings.has(spelling)))
+  }
+
+  mention.spelling == matcher.tidier.spelling(mention.phrase)
+    and (is_sound(mention, matcher) or (is_reopened(mention, matcher) and count >= 5))
+    and (count < 5
+      or if mention.verdict is :matched(category) {
+        matcher.has_example(mention.spelling, category)
+      })
+}
+
+// Whether it has the one verdict that those and the keyword rules give it between them.
+spec fn goes_by_rules(mention: Mention, matcher: Matcher, ruler: Ruler, count: Int) -> Bool {
+  claim if result and matcher.is_tie(mention.phrase, mention.spelling) {
+    mention.verdict is :tied(_)
+  }
+
+  any unruled: Mention {
+    unruled.phrase == mention.phrase
+      and unruled.spelling == mention.spelling
+      and goes_by_typos(unruled, matcher, count)
+      and ruler.allows(unruled, mention.verdict)
+  }
+}
+
 pub fn code_wave(wave: Wave, book: Codebook) -> List<Respondent> {
+  spec ruler = Ruler(book.rules, Matcher(book))
   claim lists_everyone(result, wave, wave.respondents.size)
   claim every respondent in result {
     every answer in respondent.answers { keeps_assignments(book, answer, respondent.mentions) }
@@ -56,11 +102,37 @@ pub fn code_wave(wave: Wave, book: Codebook) -> List<Respondent> {
     are_pieces_of(respondent.mentions, respondent.answers, book, book.splitter())
   }
 
-  // Each mention has the one verdict that the rules give it, unless it's too common to be a typo.
+  // Each mention has the one verdict that typos and the keyword rules give it between them.
   claim every respondent in result {
     every mention in respondent.mentions {
-      is_sound(mention, Matcher(book))
-        or (is_reopened(mention, Matcher(book)) and mentions_spelled(mention.spelling, result) >= 5)
+      goes_by_rules(mention, Matcher(book), ruler, mentions_spelled(mention.spelling, result))
+    }
+  }
+
+  // A spelling that a person has coded or held goes as it would with no keyword rules, and so does
+  // one that no rule fits.
+  claim every respondent in result {
+    every mention in respondent.mentions {
+      if is_spelled_like_held(book, mention.spelling)
+          or (any category: Text { was_given(book, mention.spelling, category) })
+          or not ruler.has_a_say(mention.spelling) {
+        goes_by_typos(mention, Matcher(book), mentions_spelled(mention.spelling, result))
+      }
+    }
+  }
+
+  // Where keyword rules disagree, the phrase waits for a person, who is shown both.
+  claim every respondent in result {
+    every mention in respondent.mentions {
+      every one: Text {
+        every other: Text {
+          if one != other
+              and ruler.proposes(mention.spelling, one)
+              and ruler.proposes(mention.spelling, other) {
+            mention.verdict is :tied(rivals) and rivals.has(one) and rivals.has(other)
+          }
+        }
+      }
     }
   }
 
@@ -80,9 +152,7 @@ pub fn code_wave(wave: Wave, book: Codebook) -> List<Respondent> {
   // Each category is one of the codebook's, so the counts have a row for it.
   claim every respondent in result {
     every mention in respondent.mentions {
-      if mention.verdict.category() is some(category) {
-        any _, hers in book.decisions { hers == category }
-      }
+      if mention.verdict.category() is some(category) { book.has_category(category) }
     }
   }
 
@@ -93,7 +163,7 @@ pub fn code_wave(wave: Wave, book: Codebook) -> List<Respondent> {
     }
   }
 
-  // Nor does a phrase that's spelled like it get one by way of a typo.
+  // Nor does a phrase that's spelled like it get one by way of a typo or a keyword rule.
   claim every respondent in result {
     every mention in respondent.mentions {
       if mention.verdict.category() is some(category) {
@@ -106,7 +176,11 @@ pub fn code_wave(wave: Wave, book: Codebook) -> List<Respondent> {
   // A phrase that's equally close to two categories waits for a person, and is shown as a tie.
   claim every respondent in result {
     every mention in respondent.mentions {
-      (mention.verdict is :tied(_)) == Matcher(book).is_tie(mention.phrase, mention.spelling)
+      if Matcher(book).is_tie(mention.phrase, mention.spelling) {
+        mention.verdict is :tied(_)
+      } else {
+        mention.verdict is not :tied(_) or ruler.has_a_say(mention.spelling)
+      }
     }
   }
 
@@ -116,16 +190,85 @@ pub fn code_wave(wave: Wave, book: Codebook) -> List<Respondent> {
       if mention.verdict.category() is some(category) {
         mentions_spelled(mention.spelling, result) < 5
           or was_given(book, mention.spelling, category)
+          or ruler.proposes(mention.spelling, category)
       }
     }
   }
 
   matcher = Matcher(book)
-  with_rules(match_wave(wave, book, matcher), book.rules, matcher)
+  unruled = match_wave(wave, book, matcher)
+  ruled = Ruler(book.rules, matcher).apply(unruled)
+  prove every respondent in ruled {
+    every mention in respondent.mentions {
+      goes_by_rules(mention, matcher, ruler, mentions_spelled(mention.spelling, ruled))
+    }
+  }
+
+  prove every spelling: Text {
+    every category: Text {
+      matcher.has_example(spelling, category) == was_given(book, spelling, category)
+    }
+  }
+
+  prove every spelling: Text {
+    if is_spelled_like_held(book, spelling) { matcher.held_spellings.has(spelling) }
+  }
+
+  prove every respondent in ruled {
+    every mention in respondent.mentions {
+      if ruler.has_a_say(mention.spelling) {
+        not book.decisions.has(mention.phrase) and not book.held.has(mention.phrase)
+      } else {
+        goes_by_typos(mention, matcher, mentions_spelled(mention.spelling, ruled))
+      }
+    }
+  }
+
+  prove every respondent in ruled {
+    every mention in respondent.mentions {
+      every category: Text {
+        if ruler.proposes(mention.spelling, category) { mention.verdict.names(category) }
+      }
+    }
+  }
+
+  prove every respondent in ruled {
+    every mention in respondent.mentions {
+      if ruler.has_a_say(mention.spelling) and mention.verdict.category() is some(category) {
+        ruler.proposes(mention.spelling, category)
+      }
+    }
+  }
+
+  prove every spelling: Text {
+    every category: Text {
+      if ruler.proposes(spelling, category) {
+        any rule in book.rules { rule.category == category }
+      }
+    }
+  }
+
+  ruled
 }
 
 // The wave as it's coded by hand and by typos, before the keyword rules have their say.
 pub fn match_wave(wave: Wave, book: Codebook, matcher: Matcher) -> List<Respondent> {
+  proved require matcher.is_for(book)
+  claim lists_everyone(result, wave, wave.respondents.size)
+  claim every respondent in result {
+    every answer in respondent.answers { keeps_assignments(book, answer, respondent.mentions) }
+  }
+
+  claim every respondent in result {
+    are_pieces_of(respondent.mentions, respondent.answers, book, book.splitter())
+  }
+
+  claim every respondent in result {
+    every mention in respondent.mentions {
+      goes_by_typos(mention, matcher, mentions_spelled(mention.spelling, result))
+    }
+  }
+
   splitter = book.splitter()
 
   // Most answers are given many times, so each is coded just once.
@@ -147,24 +290,7 @@ pub fn match_wave(wave: Wave, book: Codebook, matcher: Matcher) -> List<Responde
     coded.push(Respondent { id: wave.respondents.key_at(at), answers, mentions })
   }
 
-  reviewed = without_common_typos(coded, matcher)
-  prove every spelling: Text {
-    every category: Text {
-      if matcher.has_example(spelling, category) { was_given(book, spelling, category) }
-    }
-  }
-
-  prove every respondent in reviewed {
-    every mention in respondent.mentions {
-      if mention.verdict is :by_hand(category) { was_given(book, mention.spelling, category) }
-    }
-  }
-
-  prove every spelling: Text {
-    if is_spelled_like_held(book, spelling) { matcher.held_spellings.has(spelling) }
-  }
-
-  reviewed
+  without_common_typos(coded, matcher)
 }
 
 spec fn lists_everyone(coded: [Respondent], wave: Wave, count: Int) -> Bool {

@@ -20,8 +20,15 @@ pub fn Verdict.category(self) -> Text? {
   }
 }
 
+// Whether this is its category, or one of those in its tie.
+pub spec fn Verdict.names(self, category: Str) -> Bool {
+  @category() == category or (self is :tied(rivals) and rivals.has(category))
+}
+
 // Its one category, or all those of a tie, or none.
 pub fn Verdict.candidates(self) -> List<Text> {
+  claim every name: Text { result.has(name) == @names(name) }
+
   match self {
     :by_hand(category) | :matched(category) | :by_rule(category, _) => [category]
     :tied(categories) => categories
@@ -62,11 +69,15 @@ fn example_for(phrase: Str, category: Str, tidier: Tidier) -> Example {
   Example { spelling: Spelling(tidier.spelling(phrase)), label: category }
 }
 
+pub spec fn Matcher.is_for(self, book: Codebook) -> Bool {
+  identical(@decisions, book.decisions)
+    and identical(@tidier, Tidier(book.recipe))
+    and identical(@held, book.held)
+    and @max_typos == (if book.recipe.gathers { book.recipe.max_typos } else { 0 })
+}
+
 pub fn Matcher.new(book: Codebook) -> Matcher {
-  claim identical(result.decisions, book.decisions)
-  claim identical(result.tidier, Tidier(book.recipe))
-  claim identical(result.held, book.held)
-  claim result.max_typos == (if book.recipe.gathers { book.recipe.max_typos } else { 0 })
+  claim result.is_for(book)
 
   (decisions, tidier) = (book.decisions, Tidier(book.recipe))
   var examples = List<Example>()

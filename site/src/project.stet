@@ -45,8 +45,8 @@ pub live wave: Wave? =
 
 live waiting = waiting_under(@book.rules, @kept_waiting)
 
-// What's held for now. A phrase that a rule fits goes by its tick at once, with no lag, so that what
-// it gets never depends on when the rule was saved.
+// What's held for now. A phrase that a rule fits goes by its tick at once, with no lag, so that
+// what it gets never depends on when the rule was saved.
 fn waiting_under(rules: [Rule], kept: Set<Text>) -> Set<Text> {
   fitted = fitted_phrases(kept.union(@unticked), rules, Tidier(@recipe))
   kept.difference(fitted).union(@unticked.intersection(fitted))
@@ -132,8 +132,8 @@ pub fn redo() {
 
 fn save(changed: Codebook) {
   // A change of rules lets go of nothing, or adding one and removing it could let a typo in.
-  is_about_rules =
-    changed.rules != @book.rules and changed == Codebook { ..@book, rules: changed.rules }
+  is_about_rules = changed.rules != @book.rules
+    and changed == Codebook { ..@book, rules: changed.rules }
   @saved_book.set(changed)
   @news = ""
   if is_about_rules { @kept_waiting.add_all(@unticked) } else { @kept_waiting = @unticked }

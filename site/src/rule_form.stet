@@ -31,7 +31,9 @@ pub view RuleForm(wave: Wave, edit draft: Rule, edited: Rule?, on.done) {
   }
 
   <form class="card" aria-labelledby="rule-heading" on.submit={save()}>
-    <h2 id="rule-heading">if edited is none { "Add a rule" } else { "Edit the rule" }</h2>
+    <h2 id="rule-heading">
+      if edited is none { "Add a rule" } else { "Edit the rule" }
+    </h2>
     <div class="fields">
       <label>
         "Words"

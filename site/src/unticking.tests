@@ -4,7 +4,8 @@ import test_tabs { BrowserTab, css, open_tab }
 import ./codebook_file
 import ./helpers { times }
 import ./page_helpers {
-  add_rule, add_wave, counts, coverage_key, downloaded, name_it, preview, queue, start_with, write_rule,
+  add_rule, add_wave, counts, coverage_key, downloaded, name_it, preview, queue, start_with,
+  write_rule,
 }
 
 with test_tabs
