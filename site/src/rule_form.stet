@@ -43,7 +43,7 @@ pub view RuleForm(wave: Wave, edit draft: Rule, edited: Rule?, on.done) {
       <label>
         "Except"
         <input id="rule-exceptions" autocomplete="off" value={edit @draft.exceptions}/>
-        <small>"Any words that rule it out, with spaces between them."</small>
+        <small>"Any one rules it out. Put spaces between."</small>
       </label>
       <label>
         "Category"

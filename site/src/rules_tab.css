@@ -1,4 +1,5 @@
-.offers h2 { margin: 0; font-size: 1rem }
+h2 { margin: 0.5rem 0 0; font-size: 1rem }
+
 .offers p { margin: 0 0 0.5rem }
 .offers ul { display: flex; flex-wrap: wrap; gap: 0.4rem; margin: 0; padding: 0; list-style: none }
 .offers li { max-width: 100%; margin: 0 }

@@ -30,6 +30,7 @@ pub view RulesTab(wave: Wave) {
     on.done={(@draft, @chosen) = (Rule(), none)}
   />
   <Offers on.choose={fill_in(value)}/>
+  <h2>"Your rules"</h2>
   <RuleList on.edit={fill_in(value, editing: value)}/>
 }
 
