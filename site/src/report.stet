@@ -8,7 +8,8 @@ import ./coding { Respondent }
 import ./tally { Coverage, categories_of, count_respondents, is_in, percent_of, status }
 
 // `percent` is of those who answered. It can add up to over 100, since people name several things.
-pub data CountRow { category: Text, respondents: Int, percent: F64 }
+// `folded` has the categories that the row replaces, and is empty in a category's own row.
+pub data CountRow { category: Text, respondents: Int, percent: F64, folded: List<Text> = [] }
 
 pub CountRow is fields.Fields
 
@@ -26,6 +27,7 @@ pub fn count_rows(respondents: [Respondent], categories: [Text]) -> List<CountRo
     )
   }
 
+  claim every row in result { row.folded.is_empty() }
   claim every at in 1..result.size { result[at - 1].respondents >= result[at].respondents }
 
   counts = count_respondents(respondents)
