@@ -40,6 +40,7 @@ claim never uses Storage.set except [
   project.save,
   project.add_wave,
   project.open_wave,
+  project.set_fold_under,
   project.remove_wave,
   project.erase_everything,
 ]

@@ -3,6 +3,7 @@ import extra/data_table { column }
 import widgets/toasts
 import ./category_dialog { CategoryDialog }
 import ./download { DownloadButton, Summary, download }
+import ./folding { fold_rows, read_threshold }
 import ./project
 import ./report { CountRow, count_rows, counts_csv }
 import ./tally { Coverage, percent_of }
@@ -11,15 +12,22 @@ import ./wave { Wave }
 pub view CountsTab(wave: Wave) {
   var renaming: Text? = none
 
-  live rows = count_rows(project.respondents, project.categories)
-  live largest = @rows.first()?.respondents else 0
+  live threshold = read_threshold(project.fold_under)
+  live unfolded = count_rows(project.respondents, project.categories)
+  live rows = if @threshold is some(threshold) {
+    fold_rows(@unfolded, project.respondents, threshold)
+  } else {
+    @unfolded
+  }
+
+  live largest = @rows.map(row => row.respondents).max() else 0
   live columns = [
     column("category", "Category", cell_class: "wrap"),
     column("respondents", "Respondents"),
     column("percent", "Share", width: 420),
     data_table.actions_column("Actions", width: 92),
   ]
-  live table = data_table.table(@rows, row => row.category, @columns, is_paged: false)
+  live table = data_table.table(@rows, row_id, @columns, is_paged: false)
 
   <Summary text={describe(project.coverage)}>
     <DownloadButton
@@ -28,6 +36,7 @@ pub view CountsTab(wave: Wave) {
       on.click={download("{wave.name} counts.csv", counts_csv(@rows))}
     />
   </Summary>
+  <FoldField is_refused={@threshold is none}/>
   <data_table.Table
     class="results"
     table={@table}
@@ -39,10 +48,13 @@ pub view CountsTab(wave: Wave) {
         "category" => "{row.category}"
         "respondents" => "{row.respondents.with_commas()}"
         "percent" => <Share row={row} largest={@largest}/>
-        else => <Actions category={row.category} on.rename={@renaming = row.category}/>
+        else => if row.folded.is_empty() {
+          <Actions category={row.category} on.rename={@renaming = row.category}/>
+        }
       }
     }
   </data_table.Table>
+  if @rows.last() is some(row) and not row.folded.is_empty() { <Folded categories={row.folded}/> }
   if @renaming is some(category) {
     <CategoryDialog
       title="Rename {category}"
@@ -55,6 +67,39 @@ pub view CountsTab(wave: Wave) {
       on.close={@renaming = none}
     />
   }
+}
+
+// A category may have the very name that the folded row has.
+fn row_id(row: CountRow) -> Text {
+  if row.folded.is_empty() { "category {row.category}" } else { "folded" }
+}
+
+view FoldField(is_refused: Bool) {
+  <div class="fold">
+    <label for="fold-under">"Fold categories under"</label>
+    <input
+      id="fold-under"
+      inputmode="numeric"
+      autocomplete="off"
+      aria-describedby="fold-unit fold-refusal"
+      aria-invalid={is_refused}
+      value={project.fold_under}
+      on.input={project.set_fold_under(value)}
+    />
+    <span id="fold-unit">"respondents"</span>
+    if is_refused {
+      <small id="fold-refusal" class="danger" role="alert">
+        "Nothing is folded, since this takes a whole number of 0 or more, in digits alone."
+      </small>
+    }
+  </div>
+}
+
+view Folded(categories: List<Text>) {
+  <p class="folded">
+    <span class="muted">"Folded into All others:"</span>
+    for category in categories { " " <span class="category">{category}</span> }
+  </p>
 }
 
 view Actions(category: Str, on.rename) {

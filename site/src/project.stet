@@ -18,6 +18,7 @@ const undo_steps = 100
 
 live saved_waves = storage.slot("waves", List<Wave>())
 live saved_choice = storage.slot("open wave", Text(""))
+live saved_threshold = storage.slot("fold under", Text(""))
 
 // Undo would erase what another tab has just done, so that tab's change clears the history.
 live saved_book =
@@ -39,6 +40,9 @@ var kept_waiting = Set<Text>()
 pub live waves = @saved_waves.value
 pub live book = @saved_book.value
 pub live recipe = @book.recipe
+
+// What's typed in "Fold categories under".
+pub live fold_under = @saved_threshold.value
 
 pub live wave: Wave? =
   @waves.first_where(wave => wave.name == @saved_choice.value) else @waves.last()
@@ -210,16 +214,20 @@ pub fn open_wave(name: Str) {
   @news = ""
 }
 
+pub fn set_fold_under(typed: Str) { @saved_threshold.set(typed) }
+
 pub fn remove_wave(name: Str) {
   @saved_waves.change(waves => waves.retain(wave => wave.name != name))
 
   // This is how a person makes room, so what didn't fit before may fit now.
   if @saved_book.has_failed { @saved_book.set(newest_book()) }
   if @saved_choice.has_failed { @saved_choice.set(copy @saved_choice.value) }
+  if @saved_threshold.has_failed { set_fold_under(copy @fold_under) }
 }
 
 pub fn erase_everything() {
   @saved_waves.set([])
+  set_fold_under("")
   save(Codebook())
   forget_history()
 }

@@ -76,6 +76,19 @@ test "decisions that couldn't be saved are saved once a wave is removed to make 
   expect queue(tab) == ["baker 1"]
 }
 
+test "a number to fold under that couldn't be saved is saved once there's room" {
+  set_time_limit(120s)
+  tab = start_with(["nurse"])
+  add_wave(tab, ["vet"])
+  tab.click("Counts")
+  tab.set_storage_full(true)
+  tab.type("Fold categories under", "3")
+  make_room(tab, "Wave 2", "Wave 1")
+  tab.reload()
+  tab.click("Counts")
+  expect tab.value("Fold categories under") == "3"
+}
+
 type Work = naming | changing_a_step | undoing | adding_a_wave
 
 test "whatever was done while the storage was full outlasts a reload once there's room" {
