@@ -4,8 +4,10 @@ import ./clusters { Cluster }
 import ./codebook { Codebook, not_codable }
 import ./fitting { words_in }
 import ./matching { Matcher }
+import ./recipe { Recipe }
 import ./rule { Rule }
 import ./ruling { Ruler }
+import ./tidying { Tidier }
 
 const max_offers = 10
 
@@ -19,7 +21,10 @@ pub fn offers(clusters: [Cluster], book: Codebook) -> List<Offer> {
   matcher = Matcher(book)
   ruler = Ruler(book.rules, matcher)
   unnamed = unnamed_by_word(clusters, ruler.exempt)
-  var found = List<Offer>()
+  in_order = without_sorting(book.recipe)
+
+  // Each comes with the text that it's ranked by, if another fits as many mentions.
+  var found = List<(Offer, Text)>()
   for spelling, phrases in phrases_by_spelling(matcher) {
     (category, words) = (book.decisions[phrases[0]], words_in(spelling))
     if phrases.any(phrase => book.decisions[phrase] != category) { continue }
@@ -28,15 +33,26 @@ pub fn offers(clusters: [Cluster], book: Codebook) -> List<Offer> {
     sharing = unnamed.get(words.key_at(0)) else continue
     mentions = sharing.sum(it => if it.words.has_all(words) { it.mentions } else { 0 })
     if mentions == 0 { continue }
-
-    // A rule's words go through the steps, which can change a spelling again, as "a level" shows.
-    typed = if matcher.tidier.spelling(spelling) == spelling { spelling } else { phrases[0] }
-    found.push(Offer { rule: Rule { words: typed, category }, mentions })
+    typed = tidied_or_typed(in_order.spelling(phrases[0]), phrases[0], matcher)
+    ranked_as = tidied_or_typed(spelling, phrases[0], matcher)
+    found.push((Offer { rule: Rule { words: typed, category }, mentions }, ranked_as))
   }
 
-  found.sort_by(offer => (-offer.mentions, unicode.name_key(offer.rule.words)))
+  found.sort_by(((offer, ranked_as)) => (-offer.mentions, unicode.name_key(ranked_as)))
   found.truncate(min(max_offers, found.size))
-  found
+  found.map(((offer, _)) => offer)
+}
+
+// The recipe's steps, apart from the one that reorders words.
+fn without_sorting(recipe: Recipe) -> Tidier {
+  Tidier(Recipe { ..recipe, tidying: recipe.tidying.filter(step => step.kind != :sort_words) })
+}
+
+// A rule's words go through the steps, which can change a tidied text again, as "a level" shows.
+fn tidied_or_typed(tidied: Str, phrase: Str, matcher: Matcher) -> Text {
+  claim matcher.tidier.spelling(result) == matcher.tidier.spelling(phrase)
+
+  if matcher.tidier.spelling(tidied) == matcher.spelling(phrase) { tidied } else { phrase }
 }
 
 fn phrases_by_spelling(matcher: Matcher) -> Map<Text, List<Text>> {

@@ -14,7 +14,26 @@ test "offers are ranked by the mentions that they'd fit, and then alphabetically
   ])
   answers = times(2, "night bus driver") + ["zoo vet/head cook", "bus guard", "vet", "copilot x"]
   expect offered(answers, book)
-    == ["bus driver for Driver, 2", "cook for Chef, 1", "vet for Vet, 1"]
+    == ["driver bus for Driver, 2", "cook for Chef, 1", "vet for Vet, 1"]
+}
+
+test "an offer has the tidied words in the order of the first phrase that was coded" {
+  book = book_of([("I am a Sales Asst.", "Sales"), ("assistant, sales", "Sales")])
+  expect offered(["senior sales assistant"], book) == ["sales assistant for Sales, 1"]
+}
+
+test "the order of an offer's words has no part in its rank, or in which ten are offered" {
+  jobs = List.filled_by(10, at => "job{at}") + ["sales assistant"]
+  book = book_of(jobs.map(job => (job, Text("Job"))))
+  expect offered(jobs.map(job => "senior {job}"), book)
+    == ["sales assistant for Job, 1"] + jobs[..9].map(job => "{job} for Job, 1")
+}
+
+test "two spellings never read as the same offer, even if sorting comes before folding case" {
+  var book = book_of([("Sales assistant", "Sales"), ("sales assistant", "Shop")])
+  book.recipe.tidying.swap(0, 5)
+  expect offered(["senior sales assistant"], book)
+    == ["sales assistant for Shop, 1", "Sales assistant for Sales, 1"]
 }
 
 test "a spelling isn't offered if it's in two categories, or in Not codable" {

@@ -196,6 +196,17 @@ test "an offer fills in the form, and codes the long tail from when it's saved u
   expect counts(tab) == ["Nurse 6 42.9%"]
 }
 
+test "an offer reads as the phrase that was coded does" {
+  tab = start_with(times(2, "sales assistant") + ["senior sales assistant"])
+  name_it(tab, "Sales")
+  tab.click("Keyword rules")
+  expect offered(tab) == ["sales assistant for Sales 1"]
+  tab.click(css(".offers button"))
+  expect tab.value(css("#rule-words")) == "sales assistant"
+  tab.click("Save rule")
+  expect counts(tab) == ["Sales 3 100.0%"]
+}
+
 test "an offer leaves out what's unticked, and is a new rule even if another was being edited" {
   set_time_limit(120s)
   tab = start_with(times(3, "nurse") + times(2, "vet nurse") + ["night nurse", "head cook"])
