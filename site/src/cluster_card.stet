@@ -3,6 +3,7 @@ import widgets/shortcuts
 import ./category_dialog { CategoryField }
 import ./clusters { Cluster, Group, phrases_of, sources_of }
 import ./codebook { category_named, not_codable }
+import ./matching { Matcher }
 import ./project
 import ./suggestions
 
@@ -95,11 +96,17 @@ view Choices(cluster: Cluster, is_disabled: Bool, on.pick: Text) {
     suggestions.related_categories(cluster.spelling, project.book)
   }
 
+  live lead = if not cluster.is_tied() {
+    "Or add it to"
+  } else if Matcher(project.book).is_equally_close(cluster.title(), @categories) {
+    "Your call. It's equally close to"
+  } else {
+    "Your call. With your keyword rules, it could be"
+  }
+
   if not @categories.is_empty() {
     <div class="choices">
-      <span>
-        if cluster.is_tied() { "Your call. It's equally close to" } else { "Or add it to" }
-      </span>
+      <span>{@lead}</span>
       for category in @categories {
         <button class="category" disabled={is_disabled} on.click={on.pick(category)}>
           {category}

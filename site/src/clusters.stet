@@ -24,7 +24,7 @@ pub data Cluster { key spelling: Text, groups: List<Group>, count: Int }
 
 pub fn Group.title(self) -> Str { @wordings[0].phrase }
 
-// The categories that this spelling is equally close to, if it's tied.
+// The categories that this spelling is tied between, if it's tied.
 pub fn Group.rivals(self) -> List<Text> {
   if @wordings[0].verdict is :tied(categories) { categories } else { [] }
 }

@@ -186,6 +186,15 @@ pub fn Matcher.mention(self, phrase: Str) -> Mention {
   Mention { phrase, spelling, verdict: @verdict(phrase, spelling) }
 }
 
+// Whether typos alone tie the phrase between just these categories, which are sorted as a tie's are.
+pub fn Matcher.is_equally_close(self, phrase: Str, categories: List<Text>) -> Bool {
+  claim if result {
+    every category in categories { @is_closest(@tidier.spelling(phrase), category) }
+  }
+
+  @mention(phrase).verdict == :tied(categories)
+}
+
 fn Matcher.verdict(self, phrase: Str, spelling: Str) -> Verdict {
   claim @allows(phrase, spelling, result)
 

@@ -49,6 +49,29 @@ test "a rule gives way to one with more words, and rules that disagree make a ti
   ]
 }
 
+// What a tie's card says, and then its categories.
+fn tie(tab: BrowserTab, title: Str) -> List<Text> {
+  categories = rivals(tab, title)
+  tab.texts(css(".tie .choices > span")) + categories
+}
+
+test "a tie says that it's equally close only if typos alone give that very tie" {
+  set_time_limit(120s)
+  by_typos = "Your call. It's equally close to"
+  by_rules = "Your call. With your keyword rules, it could be"
+  tab = start_with(times(5, "head waiter") + times(5, "head writer"))
+  name_it(tab, "Waiter")
+  name_it(tab, "Writer")
+  add_wave(tab, ["head witer", "head writter", "head cook"])
+  expect tie(tab, "head witer") == [by_typos, "Waiter", "Writer"]
+  add_rule(tab, "head", "Waiter")
+  expect tie(tab, "head witer") == [by_typos, "Waiter", "Writer"]
+  expect tie(tab, "head writter") == [by_rules, "Waiter", "Writer"]
+  add_rule(tab, "head", "Boss")
+  expect tie(tab, "head witer") == [by_rules, "Boss", "Waiter", "Writer"]
+  expect tie(tab, "head cook") == [by_rules, "Boss", "Waiter"]
+}
+
 test "merging carries rules along, and deleting removes them until it's undone" {
   set_time_limit(120s)
   tab = start_dental(0)
