@@ -186,7 +186,7 @@ pub fn Matcher.mention(self, phrase: Str) -> Mention {
   Mention { phrase, spelling, verdict: @verdict(phrase, spelling) }
 }
 
-// Whether typos alone tie the phrase between just these categories, which are sorted as a tie's are.
+// Whether typos alone tie the phrase between just these categories, which have to be sorted.
 pub fn Matcher.is_equally_close(self, phrase: Str, categories: List<Text>) -> Bool {
   claim if result {
     every category in categories { @is_closest(@tidier.spelling(phrase), category) }
