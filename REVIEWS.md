@@ -75,3 +75,98 @@ Each of these could give a wrong count or cost work, but README.md allows it or 
 - Filling the browser's real storage. The page said so, and removing a wave saved the others.
 - Double clicks on Create, Not codable, a tie's choice, Delete, Confirm, Send back and "Start
   coding".
+
+## 2027-01-08, at dee6624
+
+A second look at the same code, where the review above didn't go: correcting a paste, two tabs, a
+killed browser, the steps' settings and the codebook's file. Three more bugs. Everything was seen in
+the built page, in Chromium, starting afresh. I didn't try the two bugs above again, and the code
+hasn't changed since.
+
+### Bugs, worst first
+
+**1. A tab that couldn't save later wipes out what another tab has saved.**
+
+- Input: add a wave of 500 different answers, and a second of 5 "nurse", 3 "cook", 2 "vet" and 1
+  "pilot". Let the browser's storage fill up (I filled it with a key of my own). Name "nurse" Nurse,
+  and the page says that it couldn't save. In a second tab, remove Wave 1 to make room, and name the
+  three top clusters RN, Cook and Vet. Those are saved. Go back to the first tab, which still offers
+  "cook", and name it Chef.
+- Right: "vet" is still Vet, or the page warns before it's lost. That decision was made by hand and
+  saved, and nothing in the first tab was about it. When no save has failed, each tab takes up the
+  other's work.
+- Seen: the saved codebook has only Nurse and Chef. All that the second tab did is gone from both
+  tabs, and neither shows a notice.
+
+**2. Correcting the pasted text silently throws away the columns that she chose.**
+
+- Input: paste these cells, with tabs between them. Choose Person as "Respondent id". The page says
+  to "take the quotes out", so delete the closing quote and then the opening one. Start coding, and
+  name "nurse" Nurse.
+
+      Person  Job
+      1       nurse
+      1       nurse
+      2       "retired
+      3       cook"
+      4       vet
+
+- Right: Nurse has 1 (25.0%), as it does if the opening quote is deleted first. She chose the id,
+  the table has the same columns as before, and a respondent counts at most once per category.
+- Seen: the id goes back to none, and Nurse has 2 (40.0%). The form and its preview do change, but
+  nothing says that her choice was dropped.
+- Typing one more row of a CSV does it too. Paste the lines `Person,Job,Town`, `1,nurse,York`,
+  `1,nurse,Bath` and `2,cook,Hull`. Choose Person as the id, tick Job and untick Town. Type
+  `3,vet,Ely` on a new line, and start coding. The clusters are York, Bath, Hull and Ely.
+
+**3. A blank line above the heading hides a plainly headed id column.**
+
+- Input: paste an empty line, and then `Respondent ID,Job`, `1,nurse`, `1,nurse` and `2,cook`. Name
+  "nurse" Nurse. Cells from a sheet whose first row is empty do the same.
+- Right: two respondents, and Nurse has 1 (50.0%). README.md says that such a column "is found
+  wherever it stands", and its limit doesn't name this case.
+- Seen: four respondents, one of whom answered "Job", and Nurse has 2. The preview shows it, but no
+  choice in the form mends it. With the id chosen by hand, "Respondent ID" is still a respondent.
+
+### For the owner to decide
+
+1. **After Dismiss, saves fail in silence.** Add a small wave and two of 60,000 rows with long ids,
+   so that the last doesn't fit. Dismiss the notice, remove the small wave to make room, and add
+   another. It all seems to work, with no new notice. A reload loses the last two waves, and brings
+   back the removed one. Namings are lost the same way. The notice only comes back once a save has
+   worked.
+2. **A crash can lose the newest waves.** Chromium was killed 20 s after a second wave was added.
+   The page came back with the whole codebook, but only Wave 1, and said nothing.
+3. **Naming one piece can take other categories away.** With splitting off, name "cook" Cook, "vet"
+   Vet and "cook and vet" Not codable. Switch splitting on, and add a wave of "cook and vet, pilot".
+   She's in Cook and Vet. Name "pilot", and she's in Not codable and Pilot, and no longer in those.
+4. **The steps as they come join some different jobs.** With "小学教师" (primary teacher) coded,
+   "中学教师" (secondary teacher) is taken for a typo of it. With "Engineer I" coded, a plain
+   "engineer" gets its category, since "i" is a filler. Check matches lists both.
+5. **Some answers are split badly.** Two jobs on two lines of a cell are one phrase, and "Split at"
+   can't take a line break. "护士，老师" stays whole, while "A&E nurse" becomes "A" and "E nurse".
+6. **More pastes that go wrong with no warning but the preview.**
+   - Of two files that are dropped together, only one is read.
+   - The heading of a single column is a respondent, and so is the second heading of two exports
+     that are pasted one after the other.
+   - Read as CSV, `2,cook, vet` under `id,job` puts "vet" in an unticked third column.
+7. **Ctrl+Z reaches further than it shows.** After the last wave is removed, it takes back a naming,
+   on a screen that has no Undo or Redo button. In the empty category field it undoes namings, but
+   Ctrl+Shift+Z there doesn't redo them.
+8. **Some category names fit badly.** One called "Status" gives the coded table's file two columns
+   of that name. One of 62 characters, beside "Or add it to", makes the page wider than a phone.
+
+### Tried, and found right
+
+- 257 random steps in 12 sessions: reordering the steps, changing separators, "Never split" and
+  fillers, and naming, moving, confirming, merging and sending back. No hand work was lost, and Undo
+  and Redo gave back the same download. Each session's codebook, opened in a fresh browser, gave the
+  same coded table.
+- Two tabs with room to save, coming back by the Back button after another tab's work, and a reload
+  after "Start over". The codebook came through each of three kills of the browser.
+- A rule's preview while its wave is switched or removed, a selection that a search then hides, and
+  Enter while the pointer rests on a suggestion.
+- Empty cells beside quoted ones, semicolons, half an emoji and a zero-width answer.
+- An 11 MB CSV of 302 columns opened in under 5 s. With 2,000 long comments, naming took under 1 s.
+  So did naming 2,600 mentions together, and confirming 2,000 matches.
+- Every row of the queue, the counts and the codebook can be scrolled to, on a phone too.
