@@ -1,7 +1,8 @@
 // What happens to work that the browser has no room for.
-import test_tabs { BrowserTab, css, role }
+import random { Rng }
+import test_tabs { BrowserTab, css, open_tab, role }
 import ./helpers { times }
-import ./page_helpers { add_wave, counts, name_it, start_with }
+import ./page_helpers { add_wave, counts, name_it, queue, start_with }
 
 with test_tabs
 
@@ -41,4 +42,62 @@ test "the warning stays through each naming, until removing a wave makes enough 
   tab.reload()
   expect counts(tab)
     == (if makes_room { ["Nurse 5 45.5%", "Cook 3 27.3%", "Vet 2 18.2%"] } else { [] })
+}
+
+type Work = naming | changing_a_step | undoing | adding_a_wave | removing_a_wave | choosing_a_wave
+
+// Whatever is made has the number in it, so that it's unlike all that was made before.
+fn do_work(tab: BrowserTab, work: Work, number: Int) {
+  match work {
+    :naming => if not queue(tab).is_empty() { name_it(tab, "Category {number}") }
+    :changing_a_step => tab.click("Fold case")
+    :undoing => if tab.is_enabled("Undo") { tab.click("Undo") }
+    :adding_a_wave => {
+      tab.click("Next wave")
+      tab.paste("Answers", "job {number}a\njob {number}b")
+      tab.paste("Name of this wave", "Batch {number}")
+      tab.click("Start coding")
+    }
+    :removing_a_wave => if wave_names(tab).size > 1 {
+      tab.click(css(".wave-menu"))
+      tab.click("Remove this wave…")
+      tab.click("Remove")
+    }
+    :choosing_a_wave => {
+      tab.click(css(".wave-menu"))
+      tab.click(css("[role=menuitemradio]:first-child"))
+    }
+  }
+}
+
+fn wave_names(tab: BrowserTab) -> List<Text> {
+  tab.click(css(".wave-menu"))
+  names = tab.texts(role(:menuitemradio))
+  tab.press("escape")
+  names
+}
+
+fn work_shown(tab: BrowserTab) -> (List<Text>, List<Text>, List<Text>, Bool) {
+  (wave_names(tab), tab.texts(css(".wave-menu")), queue(tab), tab.is_checked("Fold case"))
+}
+
+// Each kind of work twice, in a drawn order.
+fn drawn_work(edit rng: Rng) -> List<Work> {
+  var works = Work.all.map(work => work) + Work.all.map(work => work)
+  rng.shuffle(edit works)
+  works
+}
+
+test "a tab that gives no warning shows just what a new tab would" {
+  set_time_limit(5m)
+  var rng = random.new(each(0..4))
+  tab = start_with_two_waves()
+  fresh = open_tab("/")
+  for number, work in drawn_work(edit rng) {
+    is_full = rng.chance(0.5)
+    tab.set_storage_full(is_full)
+    do_work(tab, work, number)
+    fresh.reload()
+    expect not warning(tab).is_empty() or work_shown(tab) == work_shown(fresh)
+  }
 }
