@@ -20,6 +20,12 @@
 .is-tied { --tone: var(--tied) }
 .is-open { --tone: var(--open) }
 
+/* The screen scrolls in the room that the notice leaves, so neither ever hides the other. */
+@media screen {
+  .with-notice { display: flex; flex-direction: column; height: 100dvh }
+  .with-notice > .screen { position: relative; flex: 1; overflow-y: auto }
+}
+
 .top-bar {
   display: flex;
   flex-wrap: wrap;

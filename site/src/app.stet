@@ -10,6 +10,7 @@ import ./project
 import ./rule_form
 import ./rules_tab
 import ./top_bar { TopBar }
+import ./unsaved_notice { UnsavedNotice }
 import ./welcome { Welcome }
 import ./workspace { Workspace }
 
@@ -42,6 +43,7 @@ claim never uses Storage.set except [
   project.open_wave,
   project.set_fold_under,
   project.remove_wave,
+  project.save_again,
   project.erase_everything,
 ]
 
@@ -72,9 +74,12 @@ view Page() {
     }
   }
 
-  <div on.keydown={press(event)}>
-    <TopBar/>
-    if project.wave is some(wave) { <Workspace wave={wave}/> } else { <Welcome/> }
+  <div class.with-notice={project.has_unsaved} on.keydown={press(event)}>
+    if project.has_unsaved { <UnsavedNotice/> }
+    <div class="screen">
+      <TopBar/>
+      if project.wave is some(wave) { <Workspace wave={wave}/> } else { <Welcome/> }
+    </div>
     <dialog.ConfirmDialog/>
     <toasts.ToastList/>
     <tooltips.Tooltips/>

@@ -14,17 +14,17 @@ pub view CodebookTab() {
   <Summary text="Your codebook has {project.book.size_in_words()}. Save it, with its steps, to code another wave on any computer.">
     <OpenCodebookButton/>
     <DownloadButton label="List as CSV" on.click={download("codebook.csv", decisions_csv(@rows))}/>
-    <DownloadButton
-      class="primary"
-      label="Save codebook"
-      on.click={download("codebook.json", codebook_file.encode(project.book))}
-    />
+    <DownloadButton class="primary" label="Save codebook" on.click={download_codebook()}/>
   </Summary>
   <PhraseTable
     rows={@rows}
     label="Decisions"
     empty="Each cluster that you name is remembered here."
   />
+}
+
+pub fn download_codebook() {
+  download("codebook.json", codebook_file.encode(project.book))
 }
 
 pub view OpenCodebookButton() {

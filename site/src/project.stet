@@ -16,13 +16,23 @@ import ./wave { Wave, unused_name }
 
 const undo_steps = 100
 
-live saved_waves = storage.slot("waves", List<Wave>())
-live saved_choice = storage.slot("open wave", Text(""))
-live saved_threshold = storage.slot("fold under", Text(""))
+live saved_waves = storage.slot("waves", List<Wave>(), shows_notice: false)
+live saved_choice = storage.slot("open wave", Text(""), shows_notice: false)
+live saved_threshold = storage.slot("fold under", Text(""), shows_notice: false)
 
 // Undo would erase what another tab has just done, so that tab's change clears the history.
-live saved_book =
-  storage.slot("codebook", Codebook(), area: :unsent, on.outside_change: forget_history())
+live saved_book = storage.slot(
+  "codebook",
+  Codebook(),
+  area: :unsent,
+  shows_notice: false,
+  on.outside_change: forget_history(),
+)
+
+pub live has_unsaved = @saved_book.has_failed
+  or @saved_waves.has_failed
+  or @saved_choice.has_failed
+  or @saved_threshold.has_failed
 
 // A codebook, and the unticks that ended with the change that made it.
 pub data Version { book: Codebook, ended_unticks: Set<Text> }
@@ -220,13 +230,22 @@ pub fn remove_wave(name: Str) {
   @saved_waves.change(waves => waves.retain(wave => wave.name != name))
 
   // This is how a person makes room, so what didn't fit before may fit now.
+  save_again()
+}
+
+pub fn save_again() {
   if @saved_book.has_failed { @saved_book.set(newest_book()) }
+  if @saved_waves.has_failed {
+    @saved_waves.change(_ => {})
+  }
+
   if @saved_choice.has_failed { @saved_choice.set(copy @saved_choice.value) }
   if @saved_threshold.has_failed { set_fold_under(copy @fold_under) }
 }
 
 pub fn erase_everything() {
   @saved_waves.set([])
+  open_wave("")
   set_fold_under("")
   save(Codebook())
   forget_history()

@@ -27,6 +27,12 @@ fn remove_first_wave(tab: BrowserTab, makes_room: Bool) {
   tab.click("Remove")
 }
 
+fn start_over(tab: BrowserTab) {
+  tab.click(css(".wave-menu"))
+  tab.click("Start over…")
+  tab.click("Erase everything")
+}
+
 test "the warning stays through each naming, until removing a wave makes enough room" {
   set_time_limit(120s)
   makes_room = each(true, false)
@@ -42,6 +48,35 @@ test "the warning stays through each naming, until removing a wave makes enough 
   tab.reload()
   expect counts(tab)
     == (if makes_room { ["Nurse 5 45.5%", "Cook 3 27.3%", "Vet 2 18.2%"] } else { [] })
+}
+
+test "the warning is in sight in every section, above all else, however far that's scrolled" {
+  set_time_limit(120s)
+  tab = start_with_two_waves()
+  tab.resize(each(390, 1280), 600)
+  tab.set_storage_full(true)
+  tab.click("Gather near spellings")
+  expect 0.0 < tab.bounding_box("Gather near spellings").y < 600.0
+  for position in 1..=6 {
+    tab.click(css("[role=tab]:nth-child({position})"))
+    tab.hover("Gather near spellings")
+    notice = tab.bounding_box(role(:alert))
+    expect notice.y == 0.0 and not notice.overlaps(tab.bounding_box(css(".screen")))
+    expect not tab.overflows_horizontally(css("html, .screen"))
+  }
+}
+
+test "a number to fold under is warned of too, and starting over ends the warning" {
+  set_time_limit(120s)
+  tab = start_with_two_waves()
+  tab.click("Counts")
+  tab.set_storage_full(true)
+  tab.type("Fold categories under", "3")
+  expect warning(tab).contains("aren't saved")
+  add_wave(tab, ["baker"])
+  tab.set_storage_full(false)
+  start_over(tab)
+  expect warning(tab).is_empty()
 }
 
 type Work = naming | changing_a_step | undoing | adding_a_wave | removing_a_wave | choosing_a_wave
@@ -100,4 +135,9 @@ test "a tab that gives no warning shows just what a new tab would" {
     fresh.reload()
     expect not warning(tab).is_empty() or work_shown(tab) == work_shown(fresh)
   }
+
+  tab.set_storage_full(false)
+  if not warning(tab).is_empty() { tab.click("Try again") }
+  fresh.reload()
+  expect warning(tab).is_empty() and work_shown(tab) == work_shown(fresh)
 }
