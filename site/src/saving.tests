@@ -1,8 +1,9 @@
 // What happens to work that the browser has no room for.
 import random { Rng }
 import test_tabs { BrowserTab, css, open_tab, role }
+import ./codebook_file
 import ./helpers { times }
-import ./page_helpers { add_wave, counts, name_it, queue, start_with }
+import ./page_helpers { add_wave, counts, downloaded, name_it, queue, start_with }
 
 with test_tabs
 
@@ -77,6 +78,27 @@ test "a number to fold under is warned of too, and starting over ends the warnin
   tab.set_storage_full(false)
   start_over(tab)
   expect warning(tab).is_empty()
+}
+
+test "a tab that couldn't save refuses to save over another's decisions, and says why" {
+  set_time_limit(120s)
+  first = start_with_two_waves()
+  first.set_storage_full(true)
+  name_it(first, "Nurse")
+  second = open_tab("/")
+  remove_first_wave(second, true)
+  for category in ["RN", "Cook", "Vet"] { name_it(second, category) }
+  name_it(first, "Chef")
+  expect queue(second) == ["pilot 1"] and warning(second).is_empty()
+  expect warning(first).contains("aren't saved, since another tab has saved the codebook.")
+  first.click("Codebook")
+  first.click("Save codebook")
+  expect codebook_file.decode(downloaded(first).join("\n"))?.categories() == ["Chef", "Nurse"]
+  for tab in [first, second] {
+    tab.reload()
+    expect queue(tab) == ["pilot 1"] and warning(tab).is_empty()
+    expect counts(tab) == ["RN 5 45.5%", "Cook 3 27.3%", "Vet 2 18.2%"]
+  }
 }
 
 type Work = naming | changing_a_step | undoing | adding_a_wave | removing_a_wave | choosing_a_wave
