@@ -1,9 +1,11 @@
 // What happens to work that the browser has no room for.
+import json
 import random { Rng }
 import test_tabs { BrowserTab, css, open_tab, role }
 import ./codebook_file
 import ./helpers { times }
 import ./page_helpers { add_wave, counts, downloaded, name_it, queue, start_with }
+import ./wave { Wave }
 
 with test_tabs
 
@@ -162,4 +164,34 @@ test "a tab that gives no warning shows just what a new tab would" {
   if not warning(tab).is_empty() { tab.click("Try again") }
   fresh.reload()
   expect warning(tab).is_empty() and work_shown(tab) == work_shown(fresh)
+}
+
+// The names of the categories and of the waves that the browser has kept.
+fn saved_names(tab: BrowserTab) -> List<Text> {
+  book = codebook_file.decode(tab.stored(:unsent, "codebook") else "")
+  waves = json.decode<List<Wave>>(tab.stored(:local, "waves") else "[]")
+  (book?.categories() else []) + waves.map(wave => wave.name)
+}
+
+test "whatever a tab couldn't save, and whatever it does next, another tab's work is kept" {
+  set_time_limit(5m)
+  unsaved = each(Work.all)
+  var rng = random.new(Int(unsaved))
+  first = start_with_two_waves()
+  name_it(first, "Nurse")
+  first.set_storage_full(true)
+  do_work(first, unsaved, 100)
+  first.set_storage_full(false)
+  second = open_tab("/")
+  do_work(second, :naming, 101)
+  do_work(second, :adding_a_wave, 102)
+  second.close()
+  var theirs: List<Text> = ["Category 101", "Batch 102"]
+  for number, work in drawn_work(edit rng) {
+    // She may remove the other tab's wave, if she's looking at it.
+    if work == :removing_a_wave { theirs.retain(name => not first.is_visible("Waves: {name}")) }
+    do_work(first, work, number)
+    saved = saved_names(first)
+    expect theirs.filter(name => not saved.has(name)) == []
+  }
 }
