@@ -24,7 +24,6 @@ claim never uses project.save except [
   project.save_recipe,
   project.undo,
   project.redo,
-  project.erase_everything,
 ]
 
 claim never uses project.change except [
@@ -74,8 +73,8 @@ view Page() {
     }
   }
 
-  <div class.with-notice={project.has_unsaved} on.keydown={press(event)}>
-    if project.has_unsaved { <UnsavedNotice/> }
+  <div class.with-notice={not project.unsaved.is_empty()} on.keydown={press(event)}>
+    if not project.unsaved.is_empty() { <UnsavedNotice/> }
     <div class="screen">
       <TopBar/>
       if project.wave is some(wave) { <Workspace wave={wave}/> } else { <Welcome/> }

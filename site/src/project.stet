@@ -10,18 +10,19 @@ import ./recipe { Recipe }
 import ./report { match_rows }
 import ./rule { Rule }
 import ./sample
+import ./saving { Standing, saved_value }
 import ./tally { Coverage }
 import ./tidying { Tidier }
 import ./wave { Wave, unused_name }
 
 const undo_steps = 100
 
-live saved_waves = storage.slot("waves", List<Wave>(), shows_notice: false)
-live saved_choice = storage.slot("open wave", Text(""), shows_notice: false)
-live saved_threshold = storage.slot("fold under", Text(""), shows_notice: false)
+live waves_slot = storage.slot("waves", List<Wave>(), shows_notice: false)
+live choice_slot = storage.slot("open wave", Text(""), shows_notice: false)
+live threshold_slot = storage.slot("fold under", Text(""), shows_notice: false)
 
 // Undo would erase what another tab has just done, so that tab's change clears the history.
-live saved_book = storage.slot(
+live book_slot = storage.slot(
   "codebook",
   Codebook(),
   area: :unsent,
@@ -29,10 +30,20 @@ live saved_book = storage.slot(
   on.outside_change: forget_history(),
 )
 
-pub live has_unsaved = @saved_book.has_failed
-  or @saved_waves.has_failed
-  or @saved_choice.has_failed
-  or @saved_threshold.has_failed
+// The slots are only used through these. Their keys are written twice, since Stet checks what a
+// slot holds only if it's given its key directly.
+live saved_waves = saved_value(@waves_slot, "waves", [])
+live saved_choice = saved_value(@choice_slot, "open wave", "")
+live saved_threshold = saved_value(@threshold_slot, "fold under", "")
+live saved_book = saved_value(@book_slot, "codebook", Codebook(), area: :unsent)
+
+// Each thing that has unsaved changes, and why.
+pub live unsaved: List<(Text, Standing)> = [
+  (Text("the codebook"), @saved_book.standing),
+  ("the waves", @saved_waves.standing),
+  ("the choice of wave", @saved_choice.standing),
+  ("the number to fold under", @saved_threshold.standing),
+].filter(it => it.1 != :saved)
 
 // A codebook, and the unticks that ended with the change that made it.
 pub data Version { book: Codebook, ended_unticks: Set<Text> }
@@ -148,7 +159,7 @@ fn save(changed: Codebook) {
   // A change of rules lets go of nothing, or adding one and removing it could let a typo in.
   is_about_rules = changed.rules != @book.rules
     and changed == Codebook { ..@book, rules: changed.rules }
-  @saved_book.set(changed)
+  @saved_book.change(book => book = changed)
   @news = ""
   if is_about_rules { @kept_waiting.add_all(@unticked) } else { @kept_waiting = @unticked }
 }
@@ -220,11 +231,11 @@ pub fn add_sample_wave() {
 }
 
 pub fn open_wave(name: Str) {
-  @saved_choice.set(name)
+  @saved_choice.overwrite(name)
   @news = ""
 }
 
-pub fn set_fold_under(typed: Str) { @saved_threshold.set(typed) }
+pub fn set_fold_under(typed: Str) { @saved_threshold.overwrite(typed) }
 
 pub fn remove_wave(name: Str) {
   @saved_waves.change(waves => waves.retain(wave => wave.name != name))
@@ -234,19 +245,16 @@ pub fn remove_wave(name: Str) {
 }
 
 pub fn save_again() {
-  if @saved_book.has_failed { @saved_book.set(newest_book()) }
-  if @saved_waves.has_failed {
-    @saved_waves.change(_ => {})
-  }
-
-  if @saved_choice.has_failed { @saved_choice.set(copy @saved_choice.value) }
-  if @saved_threshold.has_failed { set_fold_under(copy @fold_under) }
+  @saved_book.save_again()
+  @saved_waves.save_again()
+  @saved_choice.save_again()
+  @saved_threshold.save_again()
 }
 
 pub fn erase_everything() {
-  @saved_waves.set([])
+  @saved_waves.overwrite([])
   open_wave("")
   set_fold_under("")
-  save(Codebook())
+  @saved_book.overwrite(Codebook())
   forget_history()
 }

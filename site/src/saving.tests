@@ -3,7 +3,7 @@ import json
 import random { Rng }
 import test_tabs { BrowserTab, css, open_tab, role }
 import ./codebook_file
-import ./helpers { times }
+import ./helpers { book_of, times }
 import ./page_helpers { add_wave, counts, downloaded, name_it, queue, start_with }
 import ./wave { Wave }
 
@@ -101,6 +101,46 @@ test "a tab that couldn't save refuses to save over another's decisions, and say
     expect queue(tab) == ["pilot 1"] and warning(tab).is_empty()
     expect counts(tab) == ["RN 5 45.5%", "Cook 3 27.3%", "Vet 2 18.2%"]
   }
+}
+
+test "the same refusal protects waves, heard of or not, and starting over still erases everything" {
+  set_time_limit(120s)
+  tab = start_with(["farmer"])
+  tab.set_storage_full(true)
+  add_wave(tab, ["nurse", "cook"])
+  name_it(tab, "Nurse")
+  tab.set_storage_full(false)
+  is_heard = each(true, false)
+  tab.store(
+    :local,
+    "waves",
+    json.encode([Wave { name: "Theirs", respondents: Map() }]),
+    is_heard: is_heard,
+  )
+  tab.store(
+    :unsent,
+    "codebook",
+    codebook_file.encode(book_of([("vet", "Vet")])),
+    is_heard: is_heard,
+  )
+  if not is_heard { tab.click("Try again") }
+  expect warning(tab).contains("another tab has saved the codebook and the waves.")
+  remove_first_wave(tab, true)
+  expect saved_names(tab) == ["Vet", "Theirs"] and queue(tab) == ["cook 1"]
+  tab.click("Download the codebook")
+  expect codebook_file.decode(downloaded(tab).join("\n"))?.categories() == ["Nurse"]
+  start_over(tab)
+  expect saved_names(tab) == [] and warning(tab).is_empty()
+}
+
+test "undoing the only unsaved change ends the warning, even if no codebook was ever saved" {
+  tab = start_with(["nurse", "cook"])
+  tab.set_storage_full(true)
+  name_it(tab, "Nurse")
+  tab.click("Undo")
+  expect warning(tab).is_empty()
+  tab.click("Redo")
+  expect warning(tab).contains("storage is full")
 }
 
 type Work = naming | changing_a_step | undoing | adding_a_wave | removing_a_wave | choosing_a_wave

@@ -5,19 +5,33 @@ import ./download { DownloadButton }
 import ./project
 
 pub view UnsavedNotice() {
+  live overtaken = project.unsaved.filter(it => it.1 == :overtaken).map(it => it.0)
+  live needs_room = project.unsaved.any(it => it.1 == :no_room)
+
   // The screen begins to scroll by itself once this is drawn, which would lose her place in it.
   fn keep_place() {
     if document.active_element is some(control) { control.scroll_into_view(block: :nearest) }
   }
 
   <div class="unsaved alert danger" role="alert" on.mount={keep_place()}>
-    <p>
-      <strong>"Your changes aren't saved,"</strong>
-      " since the browser's storage is full, and a reload would lose them. Remove a wave to make "
-      "room, or keep your codebook as a file."
-    </p>
+    if not @overtaken.is_empty() {
+      <p>
+        <strong>"Your changes aren't saved,"</strong>
+        " since another tab has saved {@overtaken.join(" and ")}. You can work on here, and keep "
+        "your codebook as a file. Reloading drops these changes, and takes up what was saved."
+      </p>
+    }
+    if @needs_room {
+      <p>
+        <strong>"Your changes aren't saved,"</strong>
+        " since the browser's storage is full, and a reload would lose them. Remove a wave to make "
+        "room, or keep your codebook as a file."
+      </p>
+    }
     <div class="row">
-      <button class="small" on.click={project.save_again()}>"Try again"</button>
+      if @needs_room {
+        <button class="small" on.click={project.save_again()}>"Try again"</button>
+      }
       <DownloadButton class="small" label="Download the codebook" on.click={download_codebook()}/>
     </div>
   </div>
