@@ -1,4 +1,4 @@
-import test_tabs { css, open_tab, role }
+import test_tabs { BrowserTab, css, open_tab, role }
 import ./page_helpers { counts, coverage_key, name_it, queue, start_with }
 
 with test_tabs
@@ -98,4 +98,44 @@ test "a dropped file is read, unless it isn't text" {
   tab.add_file("jobs.csv", "text/csv", "id,job\n7,nurse".bytes)
   tab.drop_files("Answers", ["jobs.csv"])
   expect tab.texts(css(".preview li")) == ["7 nurse"] and tab.count(css(".alert")) == 0
+}
+
+fn start_with_towns() -> BrowserTab {
+  tab = open_tab("/")
+  tab.paste("Answers", "Person,Job,Town\n1,nurse,York\n1,nurse,Bath\n2,cook,Hull")
+  tab.type("Respondent id", "Person")
+  tab.click("Job")
+  tab.click("Town")
+  tab
+}
+
+fn says_set_aside(tab: BrowserTab) -> Bool { tab.screen().contains("set your choices aside") }
+
+test "the chosen id outlasts taking out two stray quotes" {
+  tab = open_tab("/")
+  tab.paste("Answers", "Person\tJob\n1\tnurse\n1\tnurse\n2\t\"retired\n3\tcook\"\n4\tvet")
+  tab.type("Respondent id", "Person")
+  for quote in ["\"", ""] {
+    tab.type("Answers", "Person\tJob\n1\tnurse\n1\tnurse\n2\t{quote}retired\n3\tcook\n4\tvet")
+  }
+
+  expect tab.is_visible("4 respondents, 0 blank") and not says_set_aside(tab)
+  tab.click("Start coding")
+  name_it(tab, "Nurse")
+  expect counts(tab) == ["Nurse 1 25.0%"]
+}
+
+test "the chosen columns outlast typing one more row" {
+  tab = start_with_towns()
+  tab.press_in("Answers", "enter")
+  for key in "3,vet,Ely".chars { tab.press("{key}") }
+  expect tab.is_visible("3 respondents, 0 blank") and not says_set_aside(tab)
+  tab.click("Start coding")
+  expect queue(tab) == ["nurse 2", "cook 1", "vet 1"]
+}
+
+test "a text with another number of columns goes by the guesses, and the form says so" {
+  tab = start_with_towns()
+  tab.type("Answers", "nurse\ncook")
+  expect tab.texts(css(".preview li")) == ["1 nurse", "2 cook"] and says_set_aside(tab)
 }
