@@ -1,3 +1,4 @@
+import random
 import test_tabs { BrowserTab, css, open_tab, role }
 import ./page_helpers { counts, coverage_key, name_it, queue, start_with }
 
@@ -138,4 +139,43 @@ test "a text with another number of columns goes by the guesses, and the form sa
   tab = start_with_towns()
   tab.type("Answers", "nurse\ncook")
   expect tab.texts(css(".preview li")) == ["1 nurse", "2 cook"] and says_set_aside(tab)
+}
+
+// What the towns' table may be changed into, and whether that has three columns too.
+table Edit   | text: Str                                        | has_three: Bool {
+  corrected  | "Person,Job,Town\n1,nurse,Ely\n1,nurse,Ely\n2,cook,Rye" | true
+  with_tabs  | "Person\tJob\tTown\n1\tnurse\tYork\n1\tnurse\tBath\n2\tcook\tRye" | true
+  half_typed | "Person,Job,Town\n1,nurse,York\n1,nurse,Bath\n2" | true
+  narrower   | "Person,Town\n1,York\n1,Bath"                    | false
+  wider      | "Person,Age,Job,Town\n1,30,nurse,York\n1,30,nurse,Bath" | false
+  unclosed   | "Person\tJob\tTown\n1\t\"nurse\tYork"            | false
+  plain_list | "nurse, cook\nvet"                               | false
+}
+
+test "her choices apply to any text of as many columns, and any other is read as a new form would" {
+  set_time_limit(120s)
+  names_layout = each(true, false)
+  tab = start_with_towns()
+  if names_layout {
+    for layout in ["CSV with semicolons", "CSV with commas"] { tab.type("Read as", layout) }
+  }
+
+  var rng = random.new(each(0..3)), edits = Edit.all.map(it => it) + Edit.all.map(it => it)
+  rng.shuffle(edit edits)
+  for change in edits {
+    tab.type("Answers", "")
+    tab.paste("Answers", change.text)
+    shown = tab.texts(css(".preview li"))
+
+    // Rows of unequal lengths are a plain list, unless she has said that they're a CSV.
+    if change.has_three and (names_layout or change != :half_typed) {
+      expect shown[0] == "1 nurse | nurse" and shown.size == 2 and not says_set_aside(tab)
+    } else {
+      fresh = open_tab("/")
+      fresh.paste("Answers", change.text)
+      expect shown == fresh.texts(css(".preview li"))
+      expect says_set_aside(tab) and not says_set_aside(fresh)
+      fresh.close()
+    }
+  }
 }
