@@ -10,28 +10,46 @@ const preview_rows = 4
 pub view PasteForm(takes_focus: Bool = false, on.done) {
   var text = "", name = "", file_problem = ""
 
-  // These follow the guesses until the person chooses for herself.
-  var chosen_layout: Layout? = none
-  var chosen_columns: Columns? = none
+  // Each choice is kept with the number of columns that the text had, and applies whenever it has
+  // as many. At other times the form follows its guesses.
+  var chosen_layout: (Layout, Int)? = none
+  var chosen_columns = Map<Int, Columns>()
 
-  live layout = @chosen_layout else pasting.guess_layout(@text)
-  live sheet = read_sheet(@text, @layout)
-  live columns = @chosen_columns else pasting.guess_columns(@sheet.rows)
+  live chosen_sheet: Sheet? = if @chosen_layout is some((layout, old_width)) {
+    hers = read_sheet(@text, layout)
+    if hers.width() == old_width { hers } else { none }
+  } else {
+    none
+  }
+
+  live sheet = @chosen_sheet else read_sheet(@text, pasting.guess_layout(@text))
+  live width = @sheet.width()
+  live columns = @chosen_columns.get(@width) else pasting.guess_columns(@sheet.rows)
+
+  // Choosing anew for this shape doesn't hide that the id which she chose for another is unused.
+  live is_set_aside = if @chosen_columns.has(@width) {
+    @columns.id is none and @chosen_columns.any((_, other) => other.id is not none)
+  } else {
+    not @chosen_columns.is_empty() or (@chosen_layout is not none and @chosen_sheet is none)
+  }
+
   live respondents = pasting.read_respondents(@sheet.rows, @columns)
   live has_answers = @respondents.any((_, answers) => not answers.is_empty())
 
-  // Her choices outlast a correction to the text, but not a text of another shape.
+  fn choose_layout(layout: Layout) { @chosen_layout = (layout, read_sheet(@text, layout).width()) }
+
   fn set_text(new_text: Str) {
-    old_width = pasting.width(@sheet.rows)
     (@text, @file_problem) = (new_text, "")
-    if pasting.width(@sheet.rows) != old_width { (@chosen_layout, @chosen_columns) = (none, none) }
+
+    // A layout that couldn't read the text was chosen for the table that the text is mended into.
+    if @chosen_layout is some((layout, 0)) { choose_layout(layout) }
   }
 
   action open_file(file: File) {
     restart if running
 
     if await Files.read_text(file) is some(contents) {
-      (@chosen_layout, @chosen_columns) = (none, none)
+      (@chosen_layout, @chosen_columns) = (none, Map())
       set_text(contents)
     } else {
       @file_problem = "That file isn't UTF-8 text. Copy its cells, and paste them here instead."
@@ -63,10 +81,16 @@ pub view PasteForm(takes_focus: Bool = false, on.done) {
     }
     <JoinedLines rows={@sheet.rows}/>
     if not @text.is_blank() {
+      if @is_set_aside {
+        <p class="alert warning" role="status">
+          "The form has set your choices aside, until the text has as many columns as when you "
+          "made them. Check how it's read now."
+        </p>
+      }
       <div class="paste-options">
         <label>
           "Read as"
-          <select value={@layout} on.change={(@chosen_layout, @chosen_columns) = (value, none)}>
+          <select value={@sheet.layout} on.change={choose_layout(value)}>
             for layout in Layout.all { <option value={layout.name}>{layout.label}</option> }
           </select>
         </label>
@@ -75,7 +99,11 @@ pub view PasteForm(takes_focus: Bool = false, on.done) {
           <input value={edit @name} placeholder={unused_name("", project.waves)}/>
         </label>
       </div>
-      <ColumnChoices rows={@sheet.rows} columns={@columns} on.choose={@chosen_columns = value}/>
+      <ColumnChoices
+        rows={@sheet.rows}
+        columns={@columns}
+        on.choose={@chosen_columns[@width] = value}
+      />
       <Preview respondents={@respondents}/>
     }
     <div class="row">
@@ -91,14 +119,16 @@ pub view PasteForm(takes_focus: Bool = false, on.done) {
   </form>
 }
 
-data Sheet { rows: List<List<Text>> = [], problem: Text = "" }
+data Sheet { layout: Layout, rows: List<List<Text>> = [], problem: Text = "" }
+
+fn Sheet.width(self) -> Int { pasting.width(@rows) }
 
 fn read_sheet(text: Str, layout: Layout) -> Sheet {
   rows = pasting.read_rows(text, layout) catch e {
-    return Sheet { problem: "This can't be read as a table ({e})." }
+    return Sheet { layout, problem: "This can't be read as a table ({e})." }
   }
 
-  Sheet { rows }
+  Sheet { layout, rows }
 }
 
 // Two stray quotes look just like a cell of several lines, so only a person can tell which it is.

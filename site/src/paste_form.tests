@@ -179,3 +179,38 @@ test "her choices apply to any text of as many columns, and any other is read as
     }
   }
 }
+
+test "choosing columns for another shape keeps those for the first, and a file starts afresh" {
+  tab = start_with_towns()
+  tab.type("Answers", Edit.narrower.text)
+  tab.type("Respondent id", "Person")
+  expect tab.texts(css(".preview li")) == ["1 York | Bath"] and not says_set_aside(tab)
+  tab.type("Answers", "job\nnurse")
+  tab.click("The first row is a heading")
+  expect tab.texts(css(".preview li")) == ["1 nurse"] and says_set_aside(tab)
+  tab.type("Answers", Edit.corrected.text)
+  expect tab.texts(css(".preview li")) == ["1 nurse | nurse", "2 cook"] and not says_set_aside(tab)
+  tab.add_file("jobs.csv", "text/csv", Edit.corrected.text.bytes)
+  tab.drop_files("Answers", ["jobs.csv"])
+  expect tab.is_visible("3 respondents, 0 blank") and not says_set_aside(tab)
+}
+
+test "a layout that's chosen for a broken table holds once it's mended, but not for a list" {
+  tab = open_tab("/")
+  tab.paste("Answers", "id,job\n1,\"nurse\n2")
+  tab.type("Read as", "CSV with commas")
+  tab.press_in("Answers", "ctrl+a")
+  tab.paste("Answers", "id,job\n1,nurse\n2")
+  expect tab.texts(css(".preview li")) == ["1 nurse", "2"] and not says_set_aside(tab)
+  tab.type("Answers", "nurse\ncook")
+  expect tab.value("Read as") == "lines" and says_set_aside(tab)
+}
+
+test "a table under an empty line has its own headings, and counts a repeated id once" {
+  tab = open_tab("/")
+  tab.paste("Answers", "\nRespondent ID,Job\n1,nurse\n1,nurse\n2,cook")
+  expect tab.is_visible("2 respondents, 0 blank") and tab.is_checked("Job")
+  tab.click("Start coding")
+  name_it(tab, "Nurse")
+  expect counts(tab) == ["Nurse 1 50.0%"]
+}

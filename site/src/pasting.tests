@@ -154,3 +154,15 @@ test "each id has just the answers of its own rows" (drawn: List<(Cell, Cell, Ce
   expect respondents.values().sum(answers => answers.size)
     == drawn.count(row => row.0 != :blank) + drawn.count(row => row.2 != :blank)
 }
+
+test "a blank row above the heading hides nothing, and is no respondent" {
+  for text in [
+    "\nRespondent ID,Job\n1,nurse\n1,nurse\n2,cook",
+    "\nRespondent ID\tJob\n1\tnurse\n1\tnurse\n2\tcook",
+    "\t\nRespondent ID\tJob\n1\tnurse\n1\tnurse\n2\tcook",
+  ] {
+    expect guessed(text) == ["1:nurse|nurse", "2:cook"]
+  }
+
+  expect guessed("\nnurse\n\ncook") == ["1:", "2:nurse", "3:", "4:cook"]
+}
