@@ -166,3 +166,32 @@ test "a blank row above the heading hides nothing, and is no respondent" {
 
   expect guessed("\nnurse\n\ncook") == ["1:", "2:nurse", "3:", "4:cook"]
 }
+
+table Entry | text: Str {
+  blank     | ""
+  one       | "1"
+  two       | "2"
+  id        | "ID"
+  person    | "Person"
+  nurse     | "nurse"
+}
+
+type CellCount = Int where 0 <= it <= 5
+
+test "blank rows above any table change no guess, and above its heading no respondent" (
+  drawn: List<(Entry, Entry, Entry)>,
+  blank_rows: List<CellCount>,
+) {
+  separator = each("\t", ",", ";")
+  lines = drawn.map(row => [row.0.text, row.1.text, row.2.text].join(separator))
+  text = (
+    ["{each("Q1", "1", "id")}{separator}{separator}job"] + lines + ["2{separator}{separator}vet"]
+  ).join("\n")
+  lowered = blank_rows.map(size => "{" {separator}".repeat(size)}\n").join("") + text
+  layout = guess_layout(text)
+  columns = guess_columns(read_rows(text, layout))
+  expect guess_layout(lowered) == layout
+  expect guess_columns(read_rows(lowered, layout)) == columns
+  expect width(read_rows(lowered, layout)) == 3
+  if columns.has_header { expect guessed(lowered) == guessed(text) }
+}
