@@ -150,7 +150,12 @@ view JoinedLines(rows: [List<Text>]) {
 
 view ColumnChoices(rows: [List<Text>], columns: Columns, on.choose: Columns) {
   live headings = List.filled_by(pasting.width(rows), column => {
-    heading = if columns.has_header { pasting.cell(rows[0], column) } else { "" }
+    heading = if columns.has_header {
+      pasting.cell(rows[pasting.top_row(rows)], column)
+    } else {
+      ""
+    }
+
     if heading.is_empty() { "Column {column + 1}" } else { heading }
   })
 

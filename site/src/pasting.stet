@@ -13,7 +13,7 @@ pub table Layout | label: Str                 | separator: csv.Separator? {
 pub data Columns { has_header: Bool, id: Int?, answers: List<Int> }
 
 pub fn guess_layout(text: Str) -> Layout {
-  if text.cut('\n').0.has('\t') { return :tabs }
+  if first_written_line(text).has('\t') { return :tabs }
   for layout in [Layout.commas, Layout.semicolons] {
     if (even_width(text, layout) else 0) > 1 { return layout }
   }
@@ -21,6 +21,18 @@ pub fn guess_layout(text: Str) -> Layout {
   // A spreadsheet quotes some cells even when it saves a single column.
   has_quoted_cell = text.starts_with("\"") or text.contains("\n\"")
   if has_quoted_cell and even_width(text, :tabs) == 1 { :tabs } else { :lines }
+}
+
+fn first_written_line(text: Str) -> Text {
+  for line in with_plain_lines(text).split('\n') {
+    if not unicode.trim(line).is_empty() { return line }
+  }
+
+  ""
+}
+
+fn with_plain_lines(text: Str) -> Text {
+  (text.strip_prefix("\u{feff}") else text).replace("\r\n", "\n").replace("\r", "\n")
 }
 
 // The number of cells in each row, if there are several rows and they all agree.
@@ -32,7 +44,7 @@ fn even_width(text: Str, layout: Layout) -> Int? {
 
 // Blank rows are kept, except at the end, so that the coded table lines up with what was pasted.
 pub fn read_rows(text: Str, layout: Layout) -> List<List<Text>> fails csv.ParseError {
-  plain = (text.strip_prefix("\u{feff}") else text).replace("\r\n", "\n").replace("\r", "\n")
+  plain = with_plain_lines(text)
   var rows = List<List<Text>>()
   if layout.separator is some(separator) {
     repaired =
@@ -60,7 +72,12 @@ pub fn joined_lines(rows: [List<Text>]) -> List<(Int, Int)> {
   joined
 }
 
-pub fn width(rows: [List<Text>]) -> Int { rows.map(row => row.size).max() else 0 }
+// The first row that isn't blank, which is the heading if there is one.
+pub fn top_row(rows: [List<Text>]) -> Size {
+  rows.find_where(row => not is_blank(row)) else rows.size
+}
+
+pub fn width(rows: [List<Text>]) -> Int { rows[top_row(rows)..].map(row => row.size).max() else 0 }
 
 pub fn cell(row: [Text], column: Int) -> Text { unicode.trim(row.get(column) else return "") }
 
@@ -79,21 +96,22 @@ fn id_rank(heading: Str) -> Size? {
 
 // The id is the column that's headed like one, or else the first if it has digits and never
 // repeats. The answers are in the other column that has the most different texts that start with a
-// letter. The first row is a heading, unless it's numbered like all the others.
+// letter. The top row is a heading, unless it's numbered like all the others.
 pub fn guess_columns(rows: [List<Text>]) -> Columns {
   claim if result.id is some(column) { not result.answers.has(column) }
 
   if width(rows) < 2 { return Columns { has_header: false, id: none, answers: [0] } }
   columns = List.filled_by(width(rows), column => Int(column))
-  body = rows[1..].filter(row => not is_blank(row))
+  top = rows[top_row(rows)]
+  body = rows[top_row(rows) + 1..].filter(row => not is_blank(row))
   firsts = Set.of(body.map(row => cell(row, 0)))
   are_firsts_ids = firsts.size == body.size and firsts.all(first => has_digit(first))
   is_numbered =
-    not firsts.is_empty() and firsts.all(first => are_numbered_alike(cell(rows[0], 0), first))
+    not firsts.is_empty() and firsts.all(first => are_numbered_alike(cell(top, 0), first))
 
   // In a numbered row, an "ID" is someone's answer unless it stands over numbers.
   headed = columns.filter_map(column => {
-    rank = try id_rank(cell(rows[0], column))
+    rank = try id_rank(cell(top, column))
     if is_numbered and not body.all(row => has_digit(cell(row, column))) { return none }
     some((rank, column))
   })
@@ -133,10 +151,13 @@ spec fn is_under_its_id(row: [Text], columns: Columns, respondents: Map<Text, Li
 
 // Rows that share an id are one respondent, who would otherwise be counted twice.
 pub fn read_respondents(rows: [List<Text>], columns: Columns) -> Map<Text, List<Text>> {
-  spec first = if columns.has_header { 1 } else { 0 }
-  claim every at in first..rows.size { is_under_its_id(rows[at], columns, result) }
+  claim every at, row in rows {
+    if not columns.has_header or any above in 0..at { not is_blank(rows[above]) } {
+      is_under_its_id(row, columns, result)
+    }
+  }
 
-  body = if columns.has_header and not rows.is_empty() { rows[1..] } else { rows }
+  body = if columns.has_header { rows[min(top_row(rows) + 1, rows.size)..] } else { rows }
   var respondents = Map<Text, List<Text>>()
   for at, row in body {
     invariant every done in body[..at] { is_under_its_id(done, columns, respondents) }
