@@ -214,3 +214,9 @@ test "a table under an empty line has its own headings, and counts a repeated id
   name_it(tab, "Nurse")
   expect counts(tab) == ["Nurse 1 50.0%"]
 }
+
+test "a second heading row isn't counted" {
+  tab = start_with(["ResponseId\tQ1", "Response ID\tWhat is your job?", "R_1\tnurse", "R_2\tcook"])
+  name_it(tab, "Nurse")
+  expect queue(tab) == ["cook 1"] and counts(tab) == ["Nurse 1 50.0%"]
+}

@@ -139,14 +139,17 @@ fn variety(rows: [List<Text>], column: Int) -> Int {
   texts.count(text => not unicode.split_prefix_where(text, unicode.is_letter).0.is_empty())
 }
 
-// Whether each of the row's answers belongs to the respondent with its id, if it has one.
+// Whether each of the row's answers belongs to the respondent with its id, if it has one and isn't
+// another heading.
 spec fn is_under_its_id(row: [Text], columns: Columns, respondents: Map<Text, List<Text>>) -> Bool {
   id_column = columns.id else return true
   id = cell(row, id_column)
-  id.is_empty() or every column in columns.answers {
-    cell(row, column).is_empty()
-      or (respondents.get(id) is some(hers) and hers.has(cell(row, column)))
-  }
+  id.is_empty()
+    or (columns.has_header and id_rank(id) is not none)
+    or every column in columns.answers {
+      cell(row, column).is_empty()
+        or (respondents.get(id) is some(hers) and hers.has(cell(row, column)))
+    }
 }
 
 // Rows that share an id are one respondent, who would otherwise be counted twice.
@@ -165,6 +168,9 @@ pub fn read_respondents(rows: [List<Text>], columns: Columns) -> Map<Text, List<
     var id = "{at + 1}"
     if columns.id is some(column) {
       if is_blank(row) { continue }
+
+      // This is another heading, such as the second that some survey tools export.
+      if columns.has_header and id_rank(cell(row, column)) is not none { continue }
       id = if cell(row, column).is_empty() { "(row {at + 1})" } else { cell(row, column) }
     }
 

@@ -167,6 +167,17 @@ test "a blank row above the heading hides nothing, and is no respondent" {
   expect guessed("\nnurse\n\ncook") == ["1:", "2:nurse", "3:", "4:cook"]
 }
 
+test "a row whose id is an id heading is left out, in a table with a heading" {
+  expect guessed("ResponseId\tQ1\nResponse ID\tWhat is your job?\nR_1\tnurse\nR_2\tcook")
+    == ["R_1:nurse", "R_2:cook"]
+  expect guessed("id\tjob\n1\tnurse\nid\tjob\n2\tcook") == ["1:nurse", "2:cook"]
+  rows = read_rows("job\tPerson\nJob\t PARTICIPANT_id\nid\tIda\nvet\tids", :tabs)
+  columns = Columns { has_header: true, id: 1, answers: [0] }
+  expect read_respondents(rows, columns).keys() == ["Ida", "ids"]
+  expect read_respondents(rows, Columns { ..columns, has_header: false }).size == 4
+  expect read_respondents(rows, Columns { ..columns, id: none }).size == 3
+}
+
 table Entry | text: Str {
   blank     | ""
   one       | "1"
