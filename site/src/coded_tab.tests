@@ -50,3 +50,15 @@ test "the tables and their files follow the open wave and the steps, and count n
     "4,writter,Writer,Coded,0,0,1",
   ]
 }
+
+test "a category called Status has a heading of its own in the coded table's file alone" {
+  tab = start_with(["nurse"])
+  name_it(tab, "Status")
+  tab.click("Coded table")
+  tab.click("Download table")
+  expect downloaded(tab)
+    == ["Respondent,Answer,Categories,Status,Status (category)", "1,nurse,Status,Coded,1"]
+  tab.click("Counts")
+  tab.click("Download counts")
+  expect downloaded(tab)[1..] == ["Status,1,100.0"]
+}

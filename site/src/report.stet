@@ -103,14 +103,53 @@ fn coded_row(respondent: Respondent) -> CodedRow {
 pub fn coded_csv(rows: [CodedRow], categories: [Text]) -> Text {
   claim last spreadsheet(titles, lines) returned text
     and result == text
-    and titles.size == 4 + categories.size
-    and titles[4..] == categories
+    and are_headings_for(titles, categories)
     and lines.size == rows.size
     and every at, row in rows { is_line_for(lines[at], row, categories) }
 
   body = rows.map(row => coded_line(row, categories))
-  header: List<Text> = ["Respondent", "Answer", "Categories", "Status"]
-  spreadsheet(header + categories, body)
+  spreadsheet(coded_headings(categories), body)
+}
+
+const first_headings: List<Text> = ["Respondent", "Answer", "Categories", "Status"]
+
+fn are_alike(a: Str, b: Str) -> Bool { unicode.name_key(a) == unicode.name_key(b) }
+
+// Whether each category is headed by its name. If that would repeat one of the first four, its
+// heading only starts with the name, and is unlike every other.
+spec fn are_headings_for(headings: [Text], categories: [Text]) -> Bool {
+  headings.size == 4 + categories.size
+    and headings[..4] == first_headings
+    and every at, category in categories {
+      if first_headings.any(first => are_alike(first, category)) {
+        headings[4 + at].starts_with(category) and every other_at, other in headings {
+          other_at == 4 + at or not are_alike(other, headings[4 + at])
+        }
+      } else {
+        headings[4 + at] == category
+      }
+    }
+}
+
+fn coded_headings(categories: [Text]) -> List<Text> {
+  claim are_headings_for(result, categories)
+
+  var headings = first_headings + categories
+  for at, category in categories {
+    if first_headings.any(first => are_alike(first, category)) {
+      headings[4 + at] = unused_heading(category, headings)
+    }
+  }
+
+  headings
+}
+
+fn unused_heading(category: Str, headings: [Text]) -> Text {
+  claim result.starts_with(category) and not headings.any(other => are_alike(other, result))
+
+  var heading: Text = category
+  while headings.any(other => are_alike(other, heading)) { heading += " (category)" }
+  heading
 }
 
 // Whether the line describes this row, and then has a 1 under just her categories.
