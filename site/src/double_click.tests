@@ -1,7 +1,9 @@
 // A double click on a button that codes or removes something does just what one click does.
-import test_tabs { BrowserTab, css }
-import ./helpers { times }
-import ./page_helpers { add_rule, counts, name_it, queue, rule_list, start_with }
+import json
+import test_tabs { BrowserTab, css, open_tab }
+import ./codebook { Codebook }
+import ./helpers { book_of, rule_for, times, wave_of }
+import ./page_helpers { add_rule, counts, name_it, queue, rule_list, start_with, write_rule }
 
 with test_tabs
 
@@ -34,4 +36,55 @@ test "a double click on Remove takes one rule" {
   for name in ["Cook", "Nurse", "Vet"] { add_rule(tab, name.lower_ascii(), name) }
   tab.double_click("Remove cook for Cook")
   expect rule_list(tab) == ["nurse nurse Nurse 3", "vet vet Vet 1"]
+}
+
+// The buttons that code or remove something, each with its section's position.
+table Button  | section: Int | selector: Str {
+  main        | 1            | ".cluster form .primary"
+  offered     | 1            | ".choices button"
+  suggested   | 1            | "[role=option]:first-child"
+  uncodable   | 1            | ".cluster footer button:first-of-type"
+  save_rule   | 2            | "form footer .primary"
+  remove      | 2            | "[aria-label='Remove cook for Cook']"
+  remove_twin | 2            | "tr:has(+ tr [aria-label*=vet]) [aria-label^='Remove vet']"
+  confirm     | 3            | ".results button.primary"
+  delete      | 4            | "[aria-label='Delete Cook']"
+}
+
+// In a browser of its own, with all made ready for the button.
+fn start_before(button: Button, browser: Str) -> BrowserTab {
+  answers = times(4, "art teacher") + times(2, "art preacher") + ["head cook", "farm vet", "pilot"]
+  rules = [
+    rule_for("Cook", "cook"), rule_for("Nurse", "nurse"), rule_for("Vet", "vet"),
+    rule_for("Vet", "vet"),
+  ]
+  book = Codebook { ..book_of([("head teacher", "Teacher")]), rules }
+  tab = open_tab("/", browser: browser)
+  tab.store(:local, "waves", json.encode([wave_of(answers)]))
+  tab.store(:unsent, "codebook", json.encode(book))
+  tab.reload()
+  tab.click("Include art teacher")
+  tab.click(css("[role=tab]:nth-child({button.section})"))
+  match button {
+    :suggested => tab.type("Category", "Tea")
+    :save_rule => write_rule(tab, "zebra", "Zoo")
+    :confirm => tab.click(css("thead input[type=checkbox]"))
+    else => {}
+  }
+
+  tab
+}
+
+fn outcome(tab: BrowserTab) -> (Text?, Text, Int) {
+  (tab.stored(:unsent, "codebook"), tab.screen(), tab.count(css("#category:focus")))
+}
+
+test "a double click on any button that codes or removes leaves all as one click does" {
+  set_time_limit(120s)
+  button = each(Button.all)
+  (once, twice) = (start_before(button, "once"), start_before(button, "twice"))
+  before = outcome(once)
+  once.click(css(button.selector))
+  twice.double_click(css(button.selector))
+  expect outcome(once).0 != before.0 and outcome(twice) == outcome(once)
 }
