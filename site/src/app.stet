@@ -5,6 +5,7 @@ import widgets/tooltips
 import ./cluster_card
 import ./codebook_tab
 import ./counts_tab
+import ./double_click { DoubleClickGuard }
 import ./phrase_table
 import ./project
 import ./rule_form
@@ -79,6 +80,7 @@ view Page() {
       <TopBar/>
       if project.wave is some(wave) { <Workspace wave={wave}/> } else { <Welcome/> }
     </div>
+    <DoubleClickGuard/>
     <dialog.ConfirmDialog/>
     <toasts.ToastList/>
     <tooltips.Tooltips/>

@@ -29,7 +29,6 @@ pub view ClusterCard(cluster: Cluster, can_skip: Bool, on.skip, on.coded) {
     if category.is_empty() or @ticked.is_empty() { return }
     left_out = cluster.groups.filter(group => not project.is_ticked(group))
     project.assign(phrases_of(@ticked), category, unticked: phrases_of(left_out))
-    @typed = ""
     on.coded()
   }
 

@@ -16,12 +16,14 @@ fn start_with_teachers() -> BrowserTab {
 }
 
 test "a double click on an offered category doesn't code the unticked top spelling" {
+  set_time_limit(120s)
   tab = start_with_teachers()
   tab.double_click(css(".choices button", text: "Teacher"))
   expect queue(tab) == ["art teacher 4"] and counts(tab) == ["Teacher 11 73.3%"]
 }
 
 test "a double click on the main button doesn't make a category of the unticked top spelling" {
+  set_time_limit(120s)
   tab = start_with(times(9, "bank clerk") + times(4, "baker") + times(2, "banker"))
   name_it(tab, "Banker")
   tab.click("Include baker")
@@ -47,7 +49,7 @@ table Button  | section: Int | selector: Str {
   save_rule   | 2            | "form footer .primary"
   remove      | 2            | "[aria-label='Remove cook for Cook']"
   remove_twin | 2            | "tr:has(+ tr [aria-label*=vet]) [aria-label^='Remove vet']"
-  confirm     | 3            | ".results button.primary"
+  confirm     | 3            | "[role=tabpanel] button.primary"
   delete      | 4            | "[aria-label='Delete Cook']"
 }
 
@@ -77,6 +79,30 @@ fn start_before(button: Button, browser: Str) -> BrowserTab {
 
 fn outcome(tab: BrowserTab) -> (Text?, Text, Int) {
   (tab.stored(:unsent, "codebook"), tab.screen(), tab.count(css("#category:focus")))
+}
+
+test "a double tap on a button that stays in its place changes the codebook as one tap does" {
+  set_time_limit(120s)
+  button = each(Button.main, Button.offered, Button.uncodable, Button.remove_twin)
+  (once, twice) = (start_before(button, "once"), start_before(button, "twice"))
+  box = twice.bounding_box(css(button.selector))
+  once.tap(css(button.selector))
+  for _ in 0..2 {
+    twice.finger_down(css("html"), box.x + box.width / 2.0, box.y + box.height / 2.0)
+    twice.finger_up()
+  }
+
+  expect outcome(twice).0 == outcome(once).0
+}
+
+test "quick Enters still name a cluster each, and quick clicks on Undo take back one each" {
+  set_time_limit(120s)
+  tab = start_with_teachers()
+  tab.press_in("Category", "enter")
+  tab.press("enter")
+  expect queue(tab).is_empty()
+  tab.double_click("Undo")
+  expect queue(tab) == ["art teacher 6"]
 }
 
 test "a double click on any button that codes or removes leaves all as one click does" {

@@ -98,6 +98,10 @@ pub live categories = @book.categories()
 // What the latest change did, if it was an assignment.
 pub var news = ""
 
+// How many times this tab has coded, added or removed something. Undo, Redo and the steps don't
+// count, since quick clicks on those are meant.
+pub var edits = 0
+
 pub fn is_ticked(group: Group) -> Bool {
   not group.wordings.any(wording => @unticked.has(wording.phrase))
 }
@@ -121,6 +125,7 @@ fn change(make_change: fn(edit Codebook), ending_unticks: Set<Text> = Set()) {
   make_change(edit now)
   if now != was { record(was, ending_unticks) }
   @unticked.remove_all(ending_unticks)
+  @edits += 1
   save(now)
 }
 
@@ -222,6 +227,7 @@ pub fn add_wave(name: Str, respondents: Map<Text, List<Text>>) {
     unused
   })
 
+  @edits += 1
   open_wave(added)
 }
 
@@ -239,6 +245,7 @@ pub fn set_fold_under(typed: Str) { @saved_threshold.overwrite(typed) }
 
 pub fn remove_wave(name: Str) {
   @saved_waves.change(waves => waves.retain(wave => wave.name != name))
+  @edits += 1
 
   // This is how a person makes room, so what didn't fit before may fit now.
   save_again()
@@ -256,5 +263,6 @@ pub fn erase_everything() {
   open_wave("")
   set_fold_under("")
   @saved_book.overwrite(Codebook())
+  @edits += 1
   forget_history()
 }

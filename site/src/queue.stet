@@ -49,8 +49,9 @@ pub view Queue(on.finish) {
   <div class="naming">
     <div class="stack">
       if @current is some(cluster) {
+        // What was unticked may lead the next cluster, which still needs a card of its own.
         <ClusterCard
-          key={cluster.spelling}
+          key={(cluster.spelling, project.edits)}
           cluster={cluster}
           can_skip={@listed.size > 1}
           on.skip={go_to(@position + 1)}

@@ -80,7 +80,7 @@ view RuleList(on.edit: Rule) {
         "tidied" => "{row.tidied}"
         "category" => <span class="category">{row.category}</span>
         "mentions" => "{row.mentions.with_commas()}"
-        else => <Actions row={row} on.edit={on.edit(value)}/>
+        else => <Actions key={project.edits} row={row} on.edit={on.edit(value)}/>
       }
     }
   </data_table.Table>
