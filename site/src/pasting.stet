@@ -90,6 +90,8 @@ const id_headings: List<List<Text>> = [
 ]
 
 fn id_rank(heading: Str) -> Size? {
+  // Every row's id comes here, and this is the quick way out for nearly all.
+  if has_digit(heading) { return none }
   plain = unicode.words(unicode.lower(heading)).join("").replace("-", "").replace("_", "")
   id_headings.find_where(equals => equals.has(plain))
 }
