@@ -1,7 +1,7 @@
 import test_tabs { BrowserTab, css, open_tab }
 import ./codebook_file
 import ./helpers { book_of }
-import ./page_helpers { name_it, queue, start_with }
+import ./page_helpers { name_it, open_section, queue, sections, start_with }
 
 with test_tabs
 
@@ -64,8 +64,8 @@ test "every section fits a phone, with the whole sample loaded" {
   expect not tab.overflows_horizontally(css("html"))
   tab.click("Try it on a sample survey")
   name_it(tab, "Teachers, lecturers and everyone else who works in education")
-  for position in 1..=6 {
-    tab.click(css("[role=tab]:nth-child({position})"))
+  for section in sections {
+    open_section(tab, section)
     expect not tab.overflows_horizontally(css("html"))
   }
 }

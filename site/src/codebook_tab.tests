@@ -1,5 +1,7 @@
 import test_tabs { open_tab }
-import ./page_helpers { coverage_key, downloaded, name_it, open_file, queue, start_with }
+import ./page_helpers {
+  coverage_key, downloaded, name_it, open_file, open_section, queue, start_with,
+}
 
 with test_tabs
 
@@ -7,7 +9,7 @@ test "a saved codebook codes the next wave on another computer" {
   tab = start_with(["nurse", "Nurse", "Nurse"])
   name_it(tab, "Health")
   tab.click("Strip accents")
-  tab.click("Codebook")
+  open_section(tab, "Codebook")
   tab.click("List as CSV")
   expect downloaded(tab) == ["Category,Typed as", "Health,Nurse", "Health,nurse"]
   tab.click("Save codebook")
@@ -24,12 +26,12 @@ test "a saved codebook codes the next wave on another computer" {
 test "a wrong file changes nothing, and a right one asks before it replaces any work" {
   tab = start_with(["nurse", "vet"])
   name_it(tab, "Nurse")
-  tab.click("Codebook")
+  open_section(tab, "Codebook")
   open_file(tab, `{"name": "something else"}`)
   expect tab.screen().contains("That isn't a codebook.") and tab.is_visible("50% coded")
   open_file(tab, `{"recipe": {}, "decisions": {"vet": "Vet"}}`)
   tab.click("Replace")
-  tab.click("Name clusters")
+  open_section(tab, "Name clusters")
   expect queue(tab) == ["nurse 1"]
   tab.click("Undo")
   expect queue(tab) == ["vet 1"]

@@ -1,5 +1,5 @@
 import test_tabs { css }
-import ./page_helpers { add_wave, downloaded, name_it, start_with, table_rows }
+import ./page_helpers { add_wave, downloaded, name_it, open_section, start_with, table_rows }
 
 with test_tabs
 
@@ -8,7 +8,7 @@ test "the coded table has each respondent's categories, on the page and in its f
   name_it(tab, "Food")
   name_it(tab, "Health")
   tab.reload()
-  tab.click("Coded table")
+  open_section(tab, "Coded table")
   expect table_rows(tab) == [
     "9 nurse, Nurse | cook Health Food Coded",
     "2 Blank",
@@ -32,13 +32,13 @@ test "the tables and their files follow the open wave and the steps, and count n
   tab.click("Include writer")
   for category in ["Waiter", "Writer", "Cook"] { name_it(tab, category) }
   add_wave(tab, ["waitor, waiter", "witer", "", "writter"])
-  tab.click("Counts")
+  open_section(tab, "Counts")
   expect table_rows(tab) == ["Waiter 1 33.3%", "Writer 1 33.3%", "Cook 0 0.0%"]
   tab.click("Gather near spellings")
   tab.click("Download counts")
   expect downloaded(tab)[1..] == ["Waiter,1,33.3", "Cook,0,0.0", "Writer,0,0.0"]
 
-  tab.click("Coded table")
+  open_section(tab, "Coded table")
   expect table_rows(tab)[3] == "4 writter writter? Not coded"
   tab.click("Undo")
   tab.click("Download table")
@@ -54,11 +54,11 @@ test "the tables and their files follow the open wave and the steps, and count n
 test "a category called Status has a heading of its own in the coded table's file alone" {
   tab = start_with(["nurse"])
   name_it(tab, "Status")
-  tab.click("Coded table")
+  open_section(tab, "Coded table")
   tab.click("Download table")
   expect downloaded(tab)
     == ["Respondent,Answer,Categories,Status,Status (category)", "1,nurse,Status,Coded,1"]
-  tab.click("Counts")
+  open_section(tab, "Counts")
   tab.click("Download counts")
   expect downloaded(tab)[1..] == ["Status,1,100.0"]
 }

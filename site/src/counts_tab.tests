@@ -1,7 +1,7 @@
 import test_tabs { BrowserTab, css, open_tab }
 import ./helpers { times }
 import ./page_helpers {
-  add_wave, counts, coverage_key, downloaded, name_it, start_with, table_rows,
+  add_wave, counts, coverage_key, downloaded, name_it, open_section, start_with, table_rows,
 }
 
 with test_tabs
@@ -11,7 +11,7 @@ test "someone who says the same thing twice is counted once" {
   name_it(tab, "Nurse")
   name_it(tab, "Nurse")
   name_it(tab, "Cook")
-  tab.click("Counts")
+  open_section(tab, "Counts")
   expect table_rows(tab) == ["Nurse 4 66.7%", "Cook 2 33.3%"]
   expect tab.has_text(css(".summary"), "of the 6 who answered")
   expect tab.has_text(css(".summary"), "with 1 not yet fully coded")
@@ -23,7 +23,7 @@ test "someone who says the same thing twice is counted once" {
 
 test "with no categories, the counts say what to do" {
   tab = start_with(["nurse"])
-  tab.click("Counts")
+  open_section(tab, "Counts")
   expect tab.is_visible("Name a cluster, and its category will be counted here.")
 }
 
@@ -31,7 +31,7 @@ test "merging two categories doesn't count someone who was in both twice" {
   tab = start_with(["chef, cook", "chef", "chef", "cook"])
   name_it(tab, "Chef")
   name_it(tab, "cook")
-  tab.click("Counts")
+  open_section(tab, "Counts")
   tab.click("Rename Chef")
   name_it(tab, "COOK")
   expect table_rows(tab) == ["cook 4 100.0%"]
@@ -70,7 +70,7 @@ const under_three: List<Text> = [
 fn start_five_jobs() -> BrowserTab {
   tab = start_with(times(5, "nurse") + times(3, "cook") + times(2, "vet") + ["pilot", "judge"])
   for name in ["Nurse", "Cook", "Vet", "Pilot", "Judge"] { name_it(tab, name) }
-  tab.click("Counts")
+  open_section(tab, "Counts")
   tab
 }
 
@@ -113,10 +113,10 @@ test "the folded row is last however large it is, and its bar stays in its track
 
 // The coverage bar, the coded table's file and the codebook's.
 fn all_but_the_counts(tab: BrowserTab) -> (Text, List<Text>, List<Text>) {
-  tab.click("Coded table")
+  open_section(tab, "Coded table")
   tab.click("Download table")
   coded = downloaded(tab)
-  tab.click("Codebook")
+  open_section(tab, "Codebook")
   tab.click("Save codebook")
   (coverage_key(tab), coded, downloaded(tab))
 }
@@ -126,7 +126,7 @@ test "folding changes nothing in the codebook, the coded table or the coverage b
   tab = start_five_jobs()
   was = all_but_the_counts(tab)
   expect was.1[0] == "Respondent,Answer,Categories,Status,Cook,Judge,Nurse,Pilot,Vet"
-  tab.click("Counts")
+  open_section(tab, "Counts")
   expect fold_under(tab, "6").size == 1 and all_but_the_counts(tab) == was
 }
 
@@ -164,7 +164,7 @@ test "the number applies to every wave, and lasts through a reload until you sta
   tab.reload()
   tab.type("Answers", "vet")
   tab.click("Start coding")
-  tab.click("Counts")
+  open_section(tab, "Counts")
   expect tab.value(field) == ""
 }
 
@@ -173,7 +173,7 @@ test "Not codable is never folded, and nor is one category alone" {
   name_it(tab, "Nurse")
   name_it(tab, "Vet")
   tab.click("Not codable")
-  tab.click("Counts")
+  open_section(tab, "Counts")
   expect fold_under(tab, "2") == ["Nurse 3 60.0%", "Not codable 1 20.0%", "Vet 1 20.0%"]
   expect folded(tab).is_empty()
   expect fold_under(tab, "4") == ["Not codable 1 20.0%", "All others (2 categories) 4 80.0%"]
@@ -183,7 +183,7 @@ test "a category with the folded row's name keeps its own row, and its buttons" 
   name = "All others (2 categories)"
   tab = start_with(times(2, "nurse") + ["vet/cook"])
   for category in [name, "Vet", "Cook"] { name_it(tab, category) }
-  tab.click("Counts")
+  open_section(tab, "Counts")
   expect fold_under(tab, "2") == ["{name} 2 66.7%", "{name} 1 33.3%"]
   tab.click("Delete {name}")
   expect table_rows(tab) == ["{name} 1 33.3%"]
@@ -193,7 +193,7 @@ test "two tabs share the number, and setting it costs neither its Undo" {
   set_time_limit(120s)
   first = start_five_jobs()
   second = open_tab("/")
-  second.click("Counts")
+  open_section(second, "Counts")
   second.type(field, "3")
   expect table_rows(first) == under_three and not first.is_disabled("Undo")
   first.type(field, "")
@@ -206,7 +206,7 @@ test "the field, its complaint and the folded categories fit a phone" {
   tab.resize(360, 740)
   name_it(tab, "Teachers, lecturers and everyone else who works in education")
   name_it(tab, "Pneumonoultramicroscopicsilicovolcanoconiosis_specialists")
-  tab.click("Counts")
+  open_section(tab, "Counts")
   tab.type(field, "2")
   expect folded(tab).size == 2 and not tab.overflows_horizontally(css("html"))
   tab.type(field, "2.5")

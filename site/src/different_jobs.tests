@@ -1,7 +1,9 @@
 // What the page shows when an answer is spelled nearly like another job.
 import test_tabs { BrowserTab, css }
 import ./helpers { times }
-import ./page_helpers { add_wave, counts, coverage_key, name_it, queue, start_with, table_rows }
+import ./page_helpers {
+  add_wave, counts, coverage_key, name_it, open_section, queue, start_with, table_rows,
+}
 
 with test_tabs
 
@@ -75,7 +77,7 @@ test "only the open wave says how common a spelling is" {
   name_it(tab, "Waiter")
   expect queue(tab) == ["writer 5"]
   add_wave(tab, times(4, "writer"))
-  tab.click(css("[role=tab] span", text: "Check matches"))
+  open_section(tab, "Check matches")
   expect table_rows(tab) == ["writer Waiter 4"]
   expect counts(tab) == ["Waiter 4 100.0%"]
 }
@@ -103,10 +105,10 @@ test "a deleted category's people wait, and don't move to one that's spelled nea
   name_it(tab, "Waiter")
   name_it(tab, "Writer")
   add_wave(tab, times(3, "waiter") + ["writer", "Writer"])
-  tab.click("Counts")
+  open_section(tab, "Counts")
   tab.click("Delete Writer")
   expect table_rows(tab) == ["Waiter 3 60.0%"]
-  tab.click("Name clusters")
+  open_section(tab, "Name clusters")
   expect queue(tab) == ["writer 2"]
   tab.click("Undo")
   expect counts(tab) == ["Waiter 3 60.0%", "Writer 2 40.0%"]

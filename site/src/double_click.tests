@@ -3,7 +3,9 @@ import json
 import test_tabs { BrowserTab, css, open_tab }
 import ./codebook { Codebook }
 import ./helpers { book_of, rule_for, times, wave_of }
-import ./page_helpers { add_rule, counts, name_it, queue, rule_list, start_with, write_rule }
+import ./page_helpers {
+  add_rule, counts, name_it, open_section, queue, rule_list, start_with, write_rule,
+}
 
 with test_tabs
 
@@ -40,17 +42,17 @@ test "a double click on Remove takes one rule" {
   expect rule_list(tab) == ["nurse nurse Nurse 3", "vet vet Vet 1"]
 }
 
-// The buttons that code or remove something, each with its section's position.
-table Button  | section: Int | selector: Str {
-  main        | 1            | ".cluster form .primary"
-  offered     | 1            | ".choices button"
-  suggested   | 1            | "[role=option]:first-child"
-  uncodable   | 1            | ".cluster footer button:first-of-type"
-  save_rule   | 2            | "form footer .primary"
-  remove      | 2            | "[aria-label='Remove cook for Cook']"
-  remove_twin | 2            | "tr:has(+ tr [aria-label*=vet]) [aria-label^='Remove vet']"
-  confirm     | 3            | "[role=tabpanel] button.primary"
-  delete      | 4            | "[aria-label='Delete Cook']"
+// The buttons that code or remove something, each with its section.
+table Button  | section: Str    | selector: Str {
+  main        | "Name clusters" | ".cluster form .primary"
+  offered     | "Name clusters" | ".choices button"
+  suggested   | "Name clusters" | "[role=option]:first-child"
+  uncodable   | "Name clusters" | ".cluster footer button:first-of-type"
+  save_rule   | "Keyword rules" | "form footer .primary"
+  remove      | "Keyword rules" | "[aria-label='Remove cook for Cook']"
+  remove_twin | "Keyword rules" | "tr:has(+ tr [aria-label*=vet]) [aria-label^='Remove vet']"
+  confirm     | "Check matches" | "[role=tabpanel] button.primary"
+  delete      | "Counts"        | "[aria-label='Delete Cook']"
 }
 
 // In a browser of its own, with all made ready for the button.
@@ -66,7 +68,7 @@ fn start_before(button: Button, browser: Str) -> BrowserTab {
   tab.store(:unsent, "codebook", json.encode(book))
   tab.reload()
   tab.click("Include art teacher")
-  tab.click(css("[role=tab]:nth-child({button.section})"))
+  open_section(tab, button.section)
   match button {
     :suggested => tab.type("Category", "Tea")
     :save_rule => write_rule(tab, "zebra", "Zoo")

@@ -8,6 +8,13 @@ pub fn start_with(answers: [Text]) -> BrowserTab {
   tab
 }
 
+pub const sections: List<Text> = [
+  "Name clusters", "Keyword rules", "Check matches", "Counts", "Coded table", "Codebook",
+]
+
+// A section's tab may have a badge beside its label, so this looks for the label alone.
+pub fn open_section(tab: BrowserTab, label: Str) { tab.click(css("[role=tab] span", text: label)) }
+
 pub fn coverage_key(tab: BrowserTab) -> Text { tab.texts(css(".coverage li")).join(", ") }
 
 // The clusters that are left, each as its title and its count.
@@ -25,7 +32,7 @@ pub fn table_rows(tab: BrowserTab) -> List<Text> {
 
 // Opens Counts, and reads its rows.
 pub fn counts(tab: BrowserTab) -> List<Text> {
-  tab.click("Counts")
+  open_section(tab, "Counts")
   table_rows(tab)
 }
 
@@ -47,11 +54,9 @@ pub fn open_file(tab: BrowserTab, text: Str) {
   tab.drop_files("Open a codebook", ["codebook.json"])
 }
 
-fn open_rules(tab: BrowserTab) { tab.click(css("[role=tab] span", text: "Keyword rules")) }
-
 // Opens Keyword rules, and fills in its form.
 pub fn write_rule(tab: BrowserTab, words: Str, category: Str, exceptions: Str = "") {
-  open_rules(tab)
+  open_section(tab, "Keyword rules")
   tab.type(css("#rule-category"), category)
   tab.type(css("#rule-exceptions"), exceptions)
   tab.type(css("#rule-words"), words)
@@ -64,7 +69,7 @@ pub fn add_rule(tab: BrowserTab, words: Str, category: Str, exceptions: Str = ""
 
 // Opens Keyword rules, and reads each as typed and as tidied, with its category and its mentions.
 pub fn rule_list(tab: BrowserTab) -> List<Text> {
-  open_rules(tab)
+  open_section(tab, "Keyword rules")
   tab.texts(css(".rules tbody tr")).filter(row => not row.is_empty())
 }
 

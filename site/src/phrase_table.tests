@@ -1,6 +1,6 @@
 import test_tabs { BrowserTab, css, in_row, role }
 import ./page_helpers {
-  add_rule, add_wave, counts, coverage_key, name_it, queue, start_with, table_rows,
+  add_rule, add_wave, counts, coverage_key, name_it, open_section, queue, start_with, table_rows,
 }
 
 with test_tabs
@@ -10,7 +10,7 @@ fn second_wave() -> BrowserTab {
   name_it(tab, "Baker")
   name_it(tab, "Chef")
   add_wave(tab, ["bakr", "banker", "banker", "COOK", "baker / baker", "baker"])
-  tab.click(css("[role=tab] span", text: "Check matches"))
+  open_section(tab, "Check matches")
   tab
 }
 
@@ -24,7 +24,7 @@ test "a match that's moved by hand stays where it was put" {
   tab.click("Move to…")
   tab.type(css("dialog input"), "Finance")
   tab.click("Move")
-  tab.click("Codebook")
+  open_section(tab, "Codebook")
   expect table_rows(tab) == ["baker Baker 3", "cook Chef 0", "banker Finance 2"]
   expect tab.has_text(css(".summary"), "3 phrases in 3 categories")
 }
@@ -38,16 +38,16 @@ test "confirmed matches outlast the steps that found them, and a rejected one wa
   tab.click("Confirm")
   for step in ["Gather near spellings", "Fold case"] { tab.click(step) }
   expect coverage_key(tab) == "3 by hand, 2 automatic, 0 tied, 2 to name"
-  tab.click("Counts")
+  open_section(tab, "Counts")
   expect table_rows(tab) == ["Baker 3 50.0%", "Chef 1 16.7%"]
 }
 
 test "a decision can be sent back from the codebook" {
   tab = second_wave()
-  tab.click("Codebook")
+  open_section(tab, "Codebook")
   select(tab, "cook")
   tab.click("Send back")
-  tab.click("Name clusters")
+  open_section(tab, "Name clusters")
   expect queue(tab) == ["COOK 1"]
 }
 
@@ -58,7 +58,7 @@ test "what a rule coded is listed with it, and stays where it's confirmed or mov
   add_rule(tab, "Nurse", "Nurse", exceptions: "dental")
   add_rule(tab, "midwife", "Nurse")
   add_wave(tab, ["night nurse", "night nurse", "vet nurse", "nurse midwife", "COOK"])
-  tab.click(css("[role=tab] span", text: "Check matches"))
+  open_section(tab, "Check matches")
   expect table_rows(tab) == [
     "night nurse Nurse Nurse (except dental) 2",
     "vet nurse Nurse Nurse (except dental) 1",
@@ -78,11 +78,11 @@ test "what a rule coded is listed with it, and stays where it's confirmed or mov
 test "a phrase that's sent back keeps its whole spelling from the rules, in the next wave too" {
   tab = start_with(["vet nurse", "night nurse"])
   add_rule(tab, "nurse", "Nurse")
-  tab.click(css("[role=tab] span", text: "Check matches"))
+  open_section(tab, "Check matches")
   select(tab, "vet nurse")
   tab.click("Send back")
   add_wave(tab, ["vet nurse", "Vet Nurse", "senior vet nurse"])
   expect counts(tab) == ["Nurse 1 33.3%"]
-  tab.click("Name clusters")
+  open_section(tab, "Name clusters")
   expect queue(tab) == ["vet nurse 2"]
 }

@@ -2,8 +2,8 @@ import random
 import test_tabs { BrowserTab, css }
 import ./helpers { times }
 import ./page_helpers {
-  add_rule, add_wave, counts, coverage_key, downloaded, name_it, open_file, preview, queue,
-  rule_list, start_with, write_rule,
+  add_rule, add_wave, counts, coverage_key, downloaded, name_it, open_file, open_section, preview,
+  queue, rule_list, start_with, write_rule,
 }
 
 with test_tabs
@@ -27,7 +27,7 @@ fn start_dental(seed: Int) -> BrowserTab {
 
 // The categories that a phrase's card lists as tied.
 fn rivals(tab: BrowserTab, title: Str) -> List<Text> {
-  tab.click("Name clusters")
+  open_section(tab, "Name clusters")
   tab.click(css("#queue .title", text: title))
   tab.texts(css(".tie .choices button"))
 }
@@ -41,7 +41,7 @@ test "a rule gives way to one with more words, and rules that disagree make a ti
   expect rivals(tab, "nurse teacher") == ["Nurse", "Teacher"]
   expect rivals(tab, "dental nurse teacher") == ["Dental", "Teacher"]
   expect coverage_key(tab) == "0 by hand, 4 automatic, 2 tied, 0 to name"
-  tab.click("Coded table")
+  open_section(tab, "Coded table")
   tab.click("Download table")
   expect downloaded(tab)[..2] == [
     "Respondent,Answer,Categories,Status,Dental,Nurse,Teacher",
@@ -75,13 +75,13 @@ test "a tie says that it's equally close only if typos alone give that very tie"
 test "merging carries rules along, and deleting removes them until it's undone" {
   set_time_limit(120s)
   tab = start_dental(0)
-  tab.click("Counts")
+  open_section(tab, "Counts")
   tab.click("Rename Teacher")
   tab.type(css("dialog input"), "Nurse")
   tab.click("Rename")
   expect counts(tab) == ["Dental 2 40.0%", "Nurse 2 40.0%"]
   expect rivals(tab, "dental nurse teacher") == ["Dental", "Nurse"]
-  tab.click("Counts")
+  open_section(tab, "Counts")
   tab.click("Delete Dental")
   expect counts(tab) == ["Nurse 5 100.0%"]
   expect rule_list(tab) == ["nurse nurse Nurse 6", "teacher teacher Nurse 2"]
@@ -94,7 +94,7 @@ test "a rule's words and exceptions follow the steps" {
   add_rule(tab, "Manager", "Manager", exceptions: "deputy assistant")
   expect rule_list(tab)
     == ["Manager (except deputy assistant) manager (except assistant deputy) Manager 1"]
-  tab.click("Name clusters")
+  open_section(tab, "Name clusters")
   expect queue(tab) == ["asst shop manager 1", "deputy manager 1", "managers 1"]
   tab.click("Expand short forms")
   expect queue(tab) == ["shop mgr 1", "deputy manager 1", "managers 1"]
@@ -110,7 +110,7 @@ test "rules apply to the next wave beside the decisions, and are in the codebook
   expect counts(tab) == ["Childcare 2 50.0%", "Nurse 1 25.0%"]
   expect rivals(tab, "nursey nurse") == ["Childcare", "Nurse"]
 
-  tab.click("Codebook")
+  open_section(tab, "Codebook")
   tab.click("Save codebook")
   file = downloaded(tab).join("\n")
   tab.click("Waves: Wave 2")
@@ -118,7 +118,7 @@ test "rules apply to the next wave beside the decisions, and are in the codebook
   tab.click("Erase everything")
   tab.type("Answers", "staff nurse")
   tab.click("Start coding")
-  tab.click("Codebook")
+  open_section(tab, "Codebook")
   open_file(tab, file)
   tab.reload()
   expect counts(tab) == ["Nurse 1 100.0%", "Childcare 0 0.0%"]
@@ -201,7 +201,7 @@ test "an offer fills in the form, and codes the long tail from when it's saved u
   tail: List<Text> = ["Nurse at a hospital", "nursery assistant", "senior nusre"]
   tab = start_with(times(6, "nurse") + times(5, "senior nurse") + tail)
   name_it(tab, "Nurse")
-  tab.click("Keyword rules")
+  open_section(tab, "Keyword rules")
   expect offered(tab) == ["nurse for Nurse 6"]
   tab.click(css(".offers button"))
   expect preview(tab) == [
@@ -213,7 +213,7 @@ test "an offer fills in the form, and codes the long tail from when it's saved u
   tab.click("Save rule")
   expect coverage_key(tab) == "6 by hand, 6 automatic, 0 tied, 2 to name"
   expect offered(tab).is_empty() and counts(tab) == ["Nurse 12 85.7%"]
-  tab.click("Keyword rules")
+  open_section(tab, "Keyword rules")
   tab.click("Remove nurse for Nurse")
   expect coverage_key(tab) == "6 by hand, 0 automatic, 0 tied, 8 to name"
   expect counts(tab) == ["Nurse 6 42.9%"]
@@ -222,7 +222,7 @@ test "an offer fills in the form, and codes the long tail from when it's saved u
 test "an offer reads as the phrase that was coded does" {
   tab = start_with(times(2, "sales assistant") + ["senior sales assistant"])
   name_it(tab, "Sales")
-  tab.click("Keyword rules")
+  open_section(tab, "Keyword rules")
   expect offered(tab) == ["sales assistant for Sales 1"]
   tab.click(css(".offers button"))
   expect tab.value(css("#rule-words")) == "sales assistant"
@@ -235,9 +235,9 @@ test "an offer leaves out what's unticked, and is a new rule even if another was
   tab = start_with(times(3, "nurse") + times(2, "vet nurse") + ["night nurse", "head cook"])
   name_it(tab, "Nurse")
   add_rule(tab, "cook", "Cook")
-  tab.click("Name clusters")
+  open_section(tab, "Name clusters")
   tab.click("Include vet nurse")
-  tab.click("Keyword rules")
+  open_section(tab, "Keyword rules")
   expect offered(tab) == ["nurse for Nurse 1"]
   tab.click("Edit cook for Cook")
   tab.click(css(".offers button"))

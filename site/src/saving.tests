@@ -4,7 +4,9 @@ import random { Rng }
 import test_tabs { BrowserTab, css, open_tab, role }
 import ./codebook_file
 import ./helpers { book_of, times }
-import ./page_helpers { add_wave, counts, downloaded, name_it, queue, start_with }
+import ./page_helpers {
+  add_wave, counts, downloaded, name_it, open_section, queue, sections, start_with,
+}
 import ./wave { Wave }
 
 with test_tabs
@@ -60,8 +62,8 @@ test "the warning is in sight in every section, above all else, however far that
   tab.set_storage_full(true)
   tab.click("Gather near spellings")
   expect 0.0 < tab.bounding_box("Gather near spellings").y < 600.0
-  for position in 1..=6 {
-    tab.click(css("[role=tab]:nth-child({position})"))
+  for section in sections {
+    open_section(tab, section)
     tab.hover("Gather near spellings")
     notice = tab.bounding_box(role(:alert))
     expect notice.y == 0.0 and not notice.overlaps(tab.bounding_box(css(".screen")))
@@ -72,7 +74,7 @@ test "the warning is in sight in every section, above all else, however far that
 test "a number to fold under is warned of too, and starting over ends the warning" {
   set_time_limit(120s)
   tab = start_with_two_waves()
-  tab.click("Counts")
+  open_section(tab, "Counts")
   tab.set_storage_full(true)
   tab.type("Fold categories under", "3")
   expect warning(tab).contains("aren't saved")
@@ -93,7 +95,7 @@ test "a tab that couldn't save refuses to save over another's decisions, and say
   name_it(first, "Chef")
   expect queue(second) == ["pilot 1"] and warning(second).is_empty()
   expect warning(first).contains("aren't saved, since another tab has saved the codebook.")
-  first.click("Codebook")
+  open_section(first, "Codebook")
   first.click("Save codebook")
   expect codebook_file.decode(downloaded(first).join("\n"))?.categories() == ["Chef", "Nurse"]
   for tab in [first, second] {

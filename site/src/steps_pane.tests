@@ -1,7 +1,7 @@
 import test_tabs { BrowserTab, css, open_tab, role }
 import ./codebook { Codebook }
 import ./codebook_file
-import ./page_helpers { coverage_key, downloaded, name_it, queue, start_with }
+import ./page_helpers { coverage_key, downloaded, name_it, open_section, queue, start_with }
 
 with test_tabs
 
@@ -66,11 +66,11 @@ test "a phrase that was coded by mistake stops cutting its answer once it's take
   tab = start_with(["bed and breakfast, nurse", "bed and breakfast", "nurse", "nurse"])
   name_it(tab, "Nurse")
   name_it(tab, "Mistake")
-  tab.click("Counts")
+  open_section(tab, "Counts")
   tab.click("Delete Mistake")
   open_settings(tab, "cook / vet → cook + vet")
   tab.type("Never split", "bed and breakfast")
-  tab.click("Name clusters")
+  open_section(tab, "Name clusters")
   expect queue(tab) == ["bed and breakfast 2"]
 }
 
@@ -91,7 +91,7 @@ test "steps can be put in another order" {
 }
 
 fn saved_codebook(tab: BrowserTab) -> Codebook {
-  tab.click("Codebook")
+  open_section(tab, "Codebook")
   tab.click("Save codebook")
   codebook_file.decode(downloaded(tab).join("\n")) else panic("the page wrote it")
 }

@@ -4,8 +4,8 @@ import test_tabs { BrowserTab, css, open_tab }
 import ./codebook_file
 import ./helpers { times }
 import ./page_helpers {
-  add_rule, add_wave, counts, coverage_key, downloaded, name_it, preview, queue, start_with,
-  write_rule,
+  add_rule, add_wave, counts, coverage_key, downloaded, name_it, open_section, preview, queue,
+  sections, start_with, write_rule,
 }
 
 with test_tabs
@@ -18,8 +18,8 @@ fn start_unticked() -> BrowserTab {
 }
 
 fn visit_counts(tab: BrowserTab) {
-  tab.click("Counts")
-  tab.click("Name clusters")
+  open_section(tab, "Counts")
+  open_section(tab, "Name clusters")
 }
 
 test "an untick outlasts a skip, another cluster's naming and a look at the counts" {
@@ -81,7 +81,7 @@ fn take_detour(tab: BrowserTab, detour: Detour) {
     }
     :search => tab.type("Find clusters", "zebra")
     :combine => combine(tab)
-    :visit_sections => for at in [2, 3, 4, 5, 6, 1] { tab.click(css("[role=tab]:nth-child({at})")) }
+    :visit_sections => for section in sections[1..] + sections[..1] { open_section(tab, section) }
     :choose_the_same_wave => {
       tab.click("Waves: Wave 1")
       tab.click(css("[role=menuitemradio]"))
@@ -143,9 +143,9 @@ test "Redo doesn't code what was unticked after the Undo" {
 }
 
 fn held(tab: BrowserTab) -> List<Text> {
-  tab.click("Codebook")
+  open_section(tab, "Codebook")
   tab.click("Save codebook")
-  tab.click("Name clusters")
+  open_section(tab, "Name clusters")
   book = codebook_file.decode(downloaded(tab).join("\n")) else panic("it's a codebook")
   book.held.keys()
 }
@@ -188,7 +188,7 @@ test "an untick whose cluster wasn't named doesn't follow into the next wave" {
 test "undoing a deletion lifts the holds that it made, and no others" {
   tab = start_unticked()
   name_it(tab, "Baker")
-  tab.click("Counts")
+  open_section(tab, "Counts")
   tab.click("Delete Baker")
   expect held(tab) == ["banker", "baker"] and tab.is_checked("Include banker")
   tab.click("Undo")
@@ -201,7 +201,7 @@ test "a rule takes no part in an unticked spelling, until it's ticked again" {
   expect preview(tab) == ["Saving this would change nothing in this wave."]
   tab.click("Save rule")
   expect coverage_key(tab) == "0 by hand, 0 automatic, 0 tied, 14 to name"
-  tab.click("Name clusters")
+  open_section(tab, "Name clusters")
   tab.click("Include banker")
   expect counts(tab) == ["Finance 2 14.3%"]
 }
@@ -212,13 +212,13 @@ test "an unticked tie of a rule and a typo goes to neither, even once the rule i
   name_it(tab, "Childcare")
   add_rule(tab, "nurse", "Nurse")
   add_wave(tab, ["nursey nurse"])
-  tab.click("Name clusters")
+  open_section(tab, "Name clusters")
   tab.click("Include nursey nurse")
   expect coverage_key(tab) == "0 by hand, 0 automatic, 0 tied, 1 to name"
   tab.click("Include nursey nurse")
   expect coverage_key(tab) == "0 by hand, 0 automatic, 1 tied, 0 to name"
   tab.click("Include nursey nurse")
-  tab.click("Keyword rules")
+  open_section(tab, "Keyword rules")
   tab.click("Remove nurse for Nurse")
   expect coverage_key(tab) == "0 by hand, 0 automatic, 0 tied, 1 to name"
 }

@@ -1,5 +1,7 @@
 import test_tabs { BrowserTab }
-import ./page_helpers { add_wave, coverage_key, name_it, queue, start_with, table_rows }
+import ./page_helpers {
+  add_wave, coverage_key, name_it, open_section, queue, start_with, table_rows,
+}
 
 with test_tabs
 
@@ -9,7 +11,7 @@ test "the next wave is coded by the first one's decisions, and has its own count
   name_it(tab, "Cook")
   add_wave(tab, ["nurse", "NURSE!", "nusre / vet"])
   expect coverage_key(tab) == "1 by hand, 2 automatic, 0 tied, 1 to name"
-  tab.click("Counts")
+  open_section(tab, "Counts")
   expect table_rows(tab) == ["Nurse 3 100.0%", "Cook 0 0.0%"]
   tab.click("Waves: Wave 2")
   tab.click("Wave 1")
@@ -80,12 +82,12 @@ test "a number to fold under that couldn't be saved is saved once there's room" 
   set_time_limit(120s)
   tab = start_with(["nurse"])
   add_wave(tab, ["vet"])
-  tab.click("Counts")
+  open_section(tab, "Counts")
   tab.set_storage_full(true)
   tab.type("Fold categories under", "3")
   make_room(tab, "Wave 2", "Wave 1")
   tab.reload()
-  tab.click("Counts")
+  open_section(tab, "Counts")
   expect tab.value("Fold categories under") == "3"
 }
 
