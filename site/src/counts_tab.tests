@@ -1,7 +1,8 @@
 import test_tabs { BrowserTab, css, open_tab }
 import ./helpers { times }
 import ./page_helpers {
-  add_wave, counts, coverage_key, downloaded, name_it, open_section, start_with, table_rows,
+  add_wave, counts, coverage_key, downloaded, name_it, open_section, start_over, start_with,
+  table_rows,
 }
 
 with test_tabs
@@ -158,9 +159,7 @@ test "the number applies to every wave, and lasts through a reload until you sta
   expect counts(tab) == ["Vet 3 60.0%", "All others (4 categories) 1 20.0%"]
   expect tab.value(field) == "3" and folded(tab) == ["Nurse", "Cook", "Judge", "Pilot"]
 
-  tab.click("Waves: Wave 2")
-  tab.click("Start over…")
-  tab.click("Erase everything")
+  start_over(tab)
   tab.reload()
   tab.type("Answers", "vet")
   tab.click("Start coding")

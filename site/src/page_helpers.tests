@@ -1,4 +1,6 @@
-import test_tabs { BrowserTab, css, open_tab }
+import test_tabs { BrowserTab, css, open_tab, role }
+import ./codebook { Codebook }
+import ./codebook_file
 
 // Opens the page, and pastes these answers.
 pub fn start_with(answers: [Text]) -> BrowserTab {
@@ -43,10 +45,35 @@ pub fn downloaded(tab: BrowserTab) -> List<Text> {
   text.lines().map(line => Text(line))
 }
 
+// The codebook that's in the latest download.
+pub fn downloaded_codebook(tab: BrowserTab) -> Codebook {
+  codebook_file.decode(downloaded(tab).join("\n")) else panic("the page wrote it")
+}
+
+// Opens Codebook, saves its file, and reads that back.
+pub fn saved_codebook(tab: BrowserTab) -> Codebook {
+  open_section(tab, "Codebook")
+  tab.click("Save codebook")
+  downloaded_codebook(tab)
+}
+
 pub fn add_wave(tab: BrowserTab, answers: [Text]) {
   tab.click("Next wave")
   tab.type("Answers", answers.join("\n"))
   tab.click("Start coding")
+}
+
+pub fn open_wave_menu(tab: BrowserTab) { tab.click(css(".wave-menu")) }
+
+pub fn choose_wave(tab: BrowserTab, name: Str) {
+  open_wave_menu(tab)
+  tab.click(role(:menuitemradio, name))
+}
+
+pub fn start_over(tab: BrowserTab) {
+  open_wave_menu(tab)
+  tab.click("Start over…")
+  tab.click("Erase everything")
 }
 
 pub fn open_file(tab: BrowserTab, text: Str) {

@@ -3,7 +3,7 @@ import test_tabs { BrowserTab, css }
 import ./helpers { times }
 import ./page_helpers {
   add_rule, add_wave, counts, coverage_key, downloaded, name_it, open_file, open_section, preview,
-  queue, rule_list, start_with, write_rule,
+  queue, rule_list, start_over, start_with, write_rule,
 }
 
 with test_tabs
@@ -113,9 +113,7 @@ test "rules apply to the next wave beside the decisions, and are in the codebook
   open_section(tab, "Codebook")
   tab.click("Save codebook")
   file = downloaded(tab).join("\n")
-  tab.click("Waves: Wave 2")
-  tab.click("Start over…")
-  tab.click("Erase everything")
+  start_over(tab)
   tab.type("Answers", "staff nurse")
   tab.click("Start coding")
   open_section(tab, "Codebook")

@@ -5,7 +5,8 @@ import test_tabs { BrowserTab, css, open_tab, role }
 import ./codebook_file
 import ./helpers { book_of, times }
 import ./page_helpers {
-  add_wave, counts, downloaded, name_it, open_section, queue, sections, start_with,
+  add_wave, choose_wave, counts, coverage_key, downloaded_codebook, name_it, open_section,
+  open_wave_menu, queue, saved_codebook, sections, start_over, start_with,
 }
 import ./wave { Wave }
 
@@ -24,18 +25,21 @@ fn warning(tab: BrowserTab) -> Text {
 }
 
 fn remove_first_wave(tab: BrowserTab, makes_room: Bool) {
-  tab.click(css(".wave-menu"))
-  tab.click(role(:menuitemradio, "Wave 1"))
-  tab.click(css(".wave-menu"))
+  choose_wave(tab, "Wave 1")
+  open_wave_menu(tab)
   tab.click("Remove this wave…")
   tab.set_storage_full(not makes_room)
   tab.click("Remove")
 }
 
-fn start_over(tab: BrowserTab) {
-  tab.click(css(".wave-menu"))
-  tab.click("Start over…")
-  tab.click("Erase everything")
+test "coding goes on when the browser's storage is full" {
+  tab = start_with(["nurse"])
+  tab.set_storage_full(true)
+  add_wave(tab, ["vet", "cook", "baker"])
+  name_it(tab, "Vet")
+  name_it(tab, "Cook")
+  expect queue(tab) == ["baker 1"]
+  expect warning(tab).contains("aren't saved, since the browser's storage is full")
 }
 
 test "the warning stays through each naming, until removing a wave makes enough room" {
@@ -51,6 +55,7 @@ test "the warning stays through each naming, until removing a wave makes enough 
   remove_first_wave(tab, makes_room)
   expect warning(tab).is_empty() == makes_room
   tab.reload()
+  if makes_room { expect queue(tab) == ["pilot 1"] }
   expect counts(tab)
     == (if makes_room { ["Nurse 5 45.5%", "Cook 3 27.3%", "Vet 2 18.2%"] } else { [] })
 }
@@ -84,6 +89,18 @@ test "a number to fold under is warned of too, and starting over ends the warnin
   expect warning(tab).is_empty()
 }
 
+test "a number to fold under that couldn't be saved is saved once there's room" {
+  set_time_limit(120s)
+  tab = start_with_two_waves()
+  open_section(tab, "Counts")
+  tab.set_storage_full(true)
+  tab.type("Fold categories under", "3")
+  remove_first_wave(tab, true)
+  tab.reload()
+  open_section(tab, "Counts")
+  expect tab.value("Fold categories under") == "3"
+}
+
 test "a tab that couldn't save refuses to save over another's decisions, and says why" {
   set_time_limit(120s)
   first = start_with_two_waves()
@@ -95,9 +112,7 @@ test "a tab that couldn't save refuses to save over another's decisions, and say
   name_it(first, "Chef")
   expect queue(second) == ["pilot 1"] and warning(second).is_empty()
   expect warning(first).contains("aren't saved, since another tab has saved the codebook.")
-  open_section(first, "Codebook")
-  first.click("Save codebook")
-  expect codebook_file.decode(downloaded(first).join("\n"))?.categories() == ["Chef", "Nurse"]
+  expect saved_codebook(first).categories() == ["Chef", "Nurse"]
   for tab in [first, second] {
     tab.reload()
     expect queue(tab) == ["pilot 1"] and warning(tab).is_empty()
@@ -130,7 +145,7 @@ test "the same refusal protects waves, heard of or not, and starting over still 
   remove_first_wave(tab, true)
   expect saved_names(tab) == ["Vet", "Theirs"] and queue(tab) == ["cook 1"]
   tab.click("Download the codebook")
-  expect codebook_file.decode(downloaded(tab).join("\n"))?.categories() == ["Nurse"]
+  expect downloaded_codebook(tab).categories() == ["Nurse"]
   start_over(tab)
   expect saved_names(tab) == [] and warning(tab).is_empty()
 }
@@ -160,26 +175,39 @@ fn do_work(tab: BrowserTab, work: Work, number: Int) {
       tab.click("Start coding")
     }
     :removing_a_wave => if wave_names(tab).size > 1 {
-      tab.click(css(".wave-menu"))
+      open_wave_menu(tab)
       tab.click("Remove this wave…")
       tab.click("Remove")
     }
     :choosing_a_wave => {
-      tab.click(css(".wave-menu"))
+      open_wave_menu(tab)
       tab.click(css("[role=menuitemradio]:first-child"))
     }
   }
 }
 
 fn wave_names(tab: BrowserTab) -> List<Text> {
-  tab.click(css(".wave-menu"))
+  open_wave_menu(tab)
   names = tab.texts(role(:menuitemradio))
   tab.press("escape")
   names
 }
 
-fn work_shown(tab: BrowserTab) -> (List<Text>, List<Text>, List<Text>, Bool) {
-  (wave_names(tab), tab.texts(css(".wave-menu")), queue(tab), tab.is_checked("Fold case"))
+fn work_shown(tab: BrowserTab) -> (List<Text>, List<Text>, List<Text>, Text, Bool) {
+  open_wave = tab.texts(css(".wave-menu"))
+  (wave_names(tab), open_wave, queue(tab), coverage_key(tab), tab.is_checked("Fold case"))
+}
+
+test "whatever was done while the storage was full outlasts a reload once there's room" {
+  set_time_limit(120s)
+  tab = start_with_two_waves()
+  name_it(tab, "Nurse")
+  tab.set_storage_full(true)
+  do_work(tab, each(Work.naming, Work.changing_a_step, Work.undoing, Work.adding_a_wave), 1)
+  remove_first_wave(tab, true)
+  shown = work_shown(tab)
+  tab.reload()
+  expect work_shown(tab) == shown
 }
 
 // Each kind of work twice, in a drawn order.

@@ -1,7 +1,6 @@
 import test_tabs { BrowserTab, css, open_tab, role }
 import ./codebook { Codebook }
-import ./codebook_file
-import ./page_helpers { coverage_key, downloaded, name_it, open_section, queue, start_with }
+import ./page_helpers { coverage_key, name_it, open_section, queue, saved_codebook, start_with }
 
 with test_tabs
 
@@ -88,12 +87,6 @@ test "steps can be put in another order" {
   tab.press_in(css(".tidying li:nth-child(5) button"), "space")
   for key in ["up", "up", "space"] { tab.press(key) }
   expect queue(tab) == ["manager 1", "mgr. 1"]
-}
-
-fn saved_codebook(tab: BrowserTab) -> Codebook {
-  open_section(tab, "Codebook")
-  tab.click("Save codebook")
-  codebook_file.decode(downloaded(tab).join("\n")) else panic("the page wrote it")
 }
 
 test "changing the steps keeps the decisions, cuts and holds, even another tab's" {

@@ -1,11 +1,10 @@
 // How long an untick lasts, and what it keeps out of the counts.
 import random
 import test_tabs { BrowserTab, css, open_tab }
-import ./codebook_file
 import ./helpers { times }
 import ./page_helpers {
-  add_rule, add_wave, counts, coverage_key, downloaded, name_it, open_section, preview, queue,
-  sections, start_with, write_rule,
+  add_rule, add_wave, choose_wave, counts, coverage_key, name_it, open_section, preview, queue,
+  saved_codebook, sections, start_with, write_rule,
 }
 
 with test_tabs
@@ -82,10 +81,7 @@ fn take_detour(tab: BrowserTab, detour: Detour) {
     :search => tab.type("Find clusters", "zebra")
     :combine => combine(tab)
     :visit_sections => for section in sections[1..] + sections[..1] { open_section(tab, section) }
-    :choose_the_same_wave => {
-      tab.click("Waves: Wave 1")
-      tab.click(css("[role=menuitemradio]"))
-    }
+    :choose_the_same_wave => choose_wave(tab, "Wave 1")
     :name_and_undo => {
       name_it(tab, "Mistake")
       tab.click("Undo")
@@ -142,11 +138,10 @@ test "Redo doesn't code what was unticked after the Undo" {
   expect counts(tab) == ["Baker 9 64.3%", "Nurse 3 21.4%"]
 }
 
+// The holds in the codebook's file. It comes back to the clusters, whose ticks are checked next.
 fn held(tab: BrowserTab) -> List<Text> {
-  open_section(tab, "Codebook")
-  tab.click("Save codebook")
+  book = saved_codebook(tab)
   open_section(tab, "Name clusters")
-  book = codebook_file.decode(downloaded(tab).join("\n")) else panic("it's a codebook")
   book.held.keys()
 }
 
