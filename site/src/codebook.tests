@@ -78,17 +78,17 @@ test "a name in another case means the category that's there" {
 
 test "a category's rules follow it when it's merged, and go when it's deleted" {
   var book = book_of([("RN", "Nurse")])
-  book.rules = [rule_for("Nurse", "nurse"), rule_for("Carer", "care"), rule_for("Vet", "vet")]
+  book.rules = [rule_for("nurse", "Nurse"), rule_for("care", "Carer"), rule_for("vet", "Vet")]
   expect book.categories() == ["Carer", "Nurse", "Vet"]
   expect book.size_in_words() == "1 phrase and 3 rules in 3 categories"
   book.rename("Carer", "Nurse")
   expect book.rules.map(rule => rule.category) == ["Nurse", "Nurse", "Vet"]
   book.delete("Nurse")
-  expect book.rules == [rule_for("Vet", "vet")] and book.held == set(["RN"])
+  expect book.rules == [rule_for("vet", "Vet")] and book.held == set(["RN"])
 }
 
 test "editing or removing a rule spares its twin, and a rule that has gone is saved anew" {
-  (nurse, vet, cook) = (rule_for("N", "nurse"), rule_for("V", "vet"), rule_for("C", "cook"))
+  (nurse, vet, cook) = (rule_for("nurse", "N"), rule_for("vet", "V"), rule_for("cook", "C"))
   var book = Codebook { ..Codebook(), rules: [nurse, nurse, vet, nurse] }
   book.remove_rule(nurse)
   book.save_rule(cook, edited: nurse)

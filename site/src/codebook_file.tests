@@ -5,7 +5,7 @@ test "a codebook reads back with its steps, its cuts, its rules and what it hold
   var book = Codebook()
   book.assign(all_as("Nurse", ["nurse", "7"]), Set.of(["cook, vet / nurse"]))
   book.held.add("purse")
-  book.save_rule(rule_for("Manager", " Mgr.", exceptions: "asst, deputy"))
+  book.save_rule(rule_for(" Mgr.", "Manager", exceptions: "asst, deputy"))
   book.recipe.tidying.reverse()
   expect decode(encode(book)) == book
 }

@@ -3,20 +3,21 @@ import ./helpers { book_of, times, wave_of }
 import ./matching { Verdict }
 import ./recipe { Recipe }
 
-fn mentions_of(answer: Str, book: Codebook) -> List<(Text, Verdict)> {
+// Each phrase of the answer, with its verdict.
+fn verdicts_in(answer: Str, book: Codebook) -> List<(Text, Verdict)> {
   code_wave(wave_of([answer]), book)[0].mentions.map(mention => (mention.phrase, mention.verdict))
 }
 
 test "a hand-made assignment outranks the spelling" {
   book = book_of([("Nurse", "Nurse"), ("NURSE", "Nurse"), ("nurse", "Nanny")])
-  expect mentions_of("nurse", book) == [("nurse", :by_hand("Nanny"))]
+  expect verdicts_in("nurse", book) == [("nurse", :by_hand("Nanny"))]
 }
 
 test "an assignment inside an answer survives the split being turned off" {
   var book = Codebook()
   book.assign(all_as("Nurse", ["nurse"]), Set.of(["nurse, cook and baker"]))
   book.recipe.splits = false
-  expect mentions_of("nurse, cook and baker", book)
+  expect verdicts_in("nurse, cook and baker", book)
     == [("nurse", :by_hand("Nurse")), ("cook and baker", :open)]
 }
 
@@ -25,18 +26,18 @@ test "an assignment of a whole answer survives the split being turned on" {
   book.recipe.splits = false
   book.assign(all_as("Host", ["bed and breakfast"]), Set.of(["bed and breakfast"]))
   book.recipe.splits = true
-  expect mentions_of("bed and breakfast", book) == [("bed and breakfast", :by_hand("Host"))]
+  expect verdicts_in("bed and breakfast", book) == [("bed and breakfast", :by_hand("Host"))]
 }
 
 test "a known phrase that's split out of a new answer is an automatic match" {
-  expect mentions_of("cook/nurse", book_of([("nurse", "Nurse")]))
+  expect verdicts_in("cook/nurse", book_of([("nurse", "Nurse")]))
     == [("cook", :open), ("nurse", :matched("Nurse"))]
 }
 
 test "a known phrase counts as by hand once the rest of its answer is cut away" {
   var book = book_of([("nurse", "Nurse")])
   book.assign(all_as("Cook", ["cook"]), Set.of(["cook/nurse"]))
-  expect mentions_of("cook/nurse", book)
+  expect verdicts_in("cook/nurse", book)
     == [("cook", :by_hand("Cook")), ("nurse", :by_hand("Nurse"))]
 }
 
@@ -45,7 +46,7 @@ test "pieces that are rejoined into a text that was coded by hand get its catego
   var book = book_of([("bed and breakfast", "Host")])
   book.assign(Map.of_pairs([("bed", "Mistake"), ("nurse", "Nurse")]), Set.of([Text(answer)]))
   book.delete("Mistake")
-  expect mentions_of(answer, book)
+  expect verdicts_in(answer, book)
     == [("bed and breakfast", :by_hand("Host")), ("nurse", :by_hand("Nurse"))]
 }
 
@@ -101,7 +102,8 @@ type Move = assign(position: u8, category: Token) | change_steps(Recipe, separat
 
 fn joined(tokens: [Token]) -> Text { tokens.map(token => token.text).join(" ") }
 
-fn hand_work(wave: Wave, book: Codebook) -> List<(Text, (Text, Verdict))> {
+// Each mention in the wave that's coded by hand, under its respondent's id.
+fn assignments_in(wave: Wave, book: Codebook) -> List<(Text, (Text, Verdict))> {
   code_wave(wave, book).flat_map(respondent => {
     by_hand = respondent.mentions.filter(it => it.verdict is :by_hand(_))
     by_hand.map(it => (respondent.id, (it.phrase, it.verdict)))
@@ -122,13 +124,13 @@ test "in any session, changing the steps changes nothing that was done by hand" 
         phrase = mentions[Int(position) % mentions.size].phrase
         book.assign(all_as(category.name, [phrase]), wave.distinct_answers())
         assigned = (phrase, Verdict.by_hand(category.name))
-        expect hand_work(wave, book).count(it => it.1 == assigned)
+        expect assignments_in(wave, book).count(it => it.1 == assigned)
           == mentions.count(it => it.phrase == phrase)
       }
       :change_steps(recipe, separators) => {
-        before = hand_work(wave, book)
+        before = assignments_in(wave, book)
         book.recipe = Recipe { ..recipe, separators: joined(separators) }
-        expect hand_work(wave, book) == before
+        expect assignments_in(wave, book) == before
       }
     }
   }

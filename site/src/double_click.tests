@@ -59,8 +59,8 @@ table Button  | section: Str    | selector: Str {
 fn start_before(button: Button, browser: Str) -> BrowserTab {
   answers = times(4, "art teacher") + times(2, "art preacher") + ["head cook", "farm vet", "pilot"]
   rules = [
-    rule_for("Cook", "cook"), rule_for("Nurse", "nurse"), rule_for("Vet", "vet"),
-    rule_for("Vet", "vet"),
+    rule_for("cook", "Cook"), rule_for("nurse", "Nurse"), rule_for("vet", "Vet"),
+    rule_for("vet", "Vet"),
   ]
   book = Codebook { ..book_of([("head teacher", "Teacher")]), rules }
   tab = open_tab("/", browser: browser)

@@ -7,7 +7,7 @@ pub fn book_of(decisions: List<(Text, Text)>) -> Codebook {
   Codebook { ..Codebook(), decisions: Map.of_pairs(decisions) }
 }
 
-pub fn rule_for(category: Text, words: Text, exceptions: Text = "") -> Rule {
+pub fn rule_for(words: Text, category: Text, exceptions: Text = "") -> Rule {
   Rule { words, exceptions, category }
 }
 

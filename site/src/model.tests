@@ -142,9 +142,10 @@ fn draw_keywords(edit rng: Rng, survey: Survey, count: Size) -> Text {
 
 fn draw_rule(edit rng: Rng, survey: Survey) -> Rule {
   (words, exceptions) = (rng.between(1, 2), rng.between(0, 1) * rng.between(0, 2))
+  category = pick(edit rng, "WXYZ")
   rule_for(
-    pick(edit rng, "WXYZ"),
     draw_keywords(edit rng, survey, words),
+    category,
     exceptions: draw_keywords(edit rng, survey, exceptions),
   )
 }

@@ -47,7 +47,7 @@ test "a spelling isn't offered if it's in two categories, or in Not codable" {
 test "held, tied and coded mentions don't count" {
   var book = book_of([("nurse", "Nurse")])
   book.held.add("vet nurse")
-  book.rules = [rule_for("Night", "night"), rule_for("Boss", "head")]
+  book.rules = [rule_for("night", "Night"), rule_for("head", "Boss")]
   expect offered(["Vet Nurse", "night nurse", "head night nurse", "staff nurse"], book)
     == ["nurse for Nurse, 1"]
 }
@@ -55,11 +55,11 @@ test "held, tied and coded mentions don't count" {
 test "only a rule with exactly its words keeps a spelling from being offered" {
   var book = book_of([("bus driver", "Driver")])
   book.rules = [
-    rule_for("Other", "driver", exceptions: "night"),
-    rule_for("Other", "school bus driver"),
+    rule_for("driver", "Other", exceptions: "night"),
+    rule_for("school bus driver", "Other"),
   ]
   expect offered(["night bus driver"], book) == ["bus driver for Driver, 1"]
-  book.rules.push(rule_for("Other", "the DRIVER, bus", exceptions: "night"))
+  book.rules.push(rule_for("the DRIVER, bus", "Other", exceptions: "night"))
   expect offered(["night bus driver"], book).is_empty()
 }
 

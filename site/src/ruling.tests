@@ -8,10 +8,10 @@ fn verdicts(answers: [Text], rules: [Rule], book: Codebook = Codebook()) -> List
   coded.flat_map(respondent => respondent.mentions.map(mention => mention.verdict))
 }
 
-fn nurse() -> Rule { rule_for("Nurse", "nurse") }
+fn nurse() -> Rule { rule_for("nurse", "Nurse") }
 
 test "a rule's words have to be there whole and without typos, in any order" {
-  rules = [rule_for("Driver", "Bus DRIVER")]
+  rules = [rule_for("Bus DRIVER", "Driver")]
   expect verdicts(["driver of a bus", "minibus driver", "bus drivr", "bus", "bus/driver"], rules)
     == [:by_rule("Driver", [0]), :open, :open, :open, :open, :open]
 }
@@ -21,26 +21,26 @@ test "a rule's words are never split" {
   book.recipe.never_split = "bed and breakfast"
   expect verdicts(
     ["bed and breakfast owner", "bed"],
-    [rule_for("Host", "breakfast and bed")],
+    [rule_for("breakfast and bed", "Host")],
     book: book,
   ) == [:by_rule("Host", [0]), :open]
 }
 
 test "any one exception keeps a rule from fitting, and then no other gives way to it" {
-  rules = [nurse(), rule_for("Dental", "dental nurse", exceptions: "Asst, student")]
+  rules = [nurse(), rule_for("dental nurse", "Dental", exceptions: "Asst, student")]
   expect verdicts(["dental nurse", "assistant dental nurse", "student dental nurse"], rules)
     == [:by_rule("Dental", [1]), :by_rule("Nurse", [0]), :by_rule("Nurse", [0])]
 }
 
 test "a rule gives way only to one with all of its words and more" {
-  same = [nurse(), rule_for("Carer", "NURSE nurse")]
-  longer = [nurse(), rule_for("Boss", "head senior")]
+  same = [nurse(), rule_for("NURSE nurse", "Carer")]
+  longer = [nurse(), rule_for("head senior", "Boss")]
   expect verdicts(["night nurse"], same) == [:tied(["Carer", "Nurse"])]
   expect verdicts(["senior head nurse"], longer) == [:tied(["Boss", "Nurse"])]
 }
 
 test "rules that agree code a phrase together, however common it is" {
-  expect verdicts(times(5, "nurse midwife"), [nurse(), rule_for("Nurse", "midwife")])[0]
+  expect verdicts(times(5, "nurse midwife"), [nurse(), rule_for("midwife", "Nurse")])[0]
     == :by_rule("Nurse", [0, 1])
 }
 

@@ -121,7 +121,7 @@ fn Session.change_steps(edit self, recipe: Recipe) {
 
 // A rule changes no hand work, and taking it out again brings back every result.
 fn Session.add_rule(edit self, words: Text, category: Text) {
-  (was, rule) = (copy @book, rule_for(category, words))
+  (was, rule) = (copy @book, rule_for(words, category))
   @book.save_rule(rule)
   for answer in @answers { expect hand_work(answer, @book) == hand_work(answer, was) }
   var without = copy @book
