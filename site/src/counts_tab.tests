@@ -1,7 +1,7 @@
 import test_tabs { BrowserTab, css, open_tab }
 import ./helpers { times }
 import ./page_helpers {
-  add_wave, counts, coverage_key, downloaded, name_it, open_section, start_over, start_with,
+  add_wave, counts, coverage_key, downloaded, name_it, open_section, queue, start_over, start_with,
   table_rows,
 }
 
@@ -53,6 +53,20 @@ test "a blank or abandoned name changes nothing, and a deletion can be undone" {
   expect coverage_key(tab) == "0 by hand, 0 automatic, 0 tied, 1 to name"
   tab.click("Undo")
   expect table_rows(tab) == ["Chef 1 100.0%"]
+}
+
+test "a deleted category's people wait, and don't move to one that's spelled nearly like it" {
+  tab = start_with(times(8, "waiter") + times(5, "writer"))
+  name_it(tab, "Waiter")
+  name_it(tab, "Writer")
+  add_wave(tab, times(3, "waiter") + ["writer", "Writer"])
+  open_section(tab, "Counts")
+  tab.click("Delete Writer")
+  expect table_rows(tab) == ["Waiter 3 60.0%"]
+  open_section(tab, "Name clusters")
+  expect queue(tab) == ["writer 2"]
+  tab.click("Undo")
+  expect counts(tab) == ["Waiter 3 60.0%", "Writer 2 40.0%"]
 }
 
 const field = "Fold categories under"

@@ -9,6 +9,13 @@ import ./page_helpers {
 
 with test_tabs
 
+test "a double click codes one cluster" {
+  tab = start_with(["cook", "vet", "nurse", "baker"])
+  tab.double_click("Create Cook")
+  tab.double_click("Not codable")
+  expect queue(tab) == ["nurse 1", "baker 1"] and tab.is_visible("Coded 1 mention as Not codable.")
+}
+
 // The card's top spelling is unticked, so it still leads a cluster once this one is named.
 fn start_with_teachers() -> BrowserTab {
   tab = start_with(times(9, "head teacher") + times(4, "art teacher") + times(2, "art preacher"))

@@ -28,6 +28,13 @@ pub fn name_it(tab: BrowserTab, category: Str) {
   tab.press("enter")
 }
 
+// Opens the page on a first wave of these answers, and gives each its category.
+pub fn start_coded(decisions: List<(Text, Text)>) -> BrowserTab {
+  tab = start_with(decisions.map(decision => decision.0))
+  for (_, category) in decisions { name_it(tab, category) }
+  tab
+}
+
 pub fn table_rows(tab: BrowserTab) -> List<Text> {
   tab.texts(css("tbody tr")).filter(row => not row.is_empty())
 }

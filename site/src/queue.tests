@@ -107,10 +107,3 @@ test "a fragment shows the answer that it was split out of" {
   tab.click("Split multiple answers")
   expect tab.count(css(".sources")) == 0
 }
-
-test "a double click codes one cluster" {
-  tab = start_with(["cook", "vet", "nurse", "baker"])
-  tab.double_click("Create Cook")
-  tab.double_click("Not codable")
-  expect queue(tab) == ["nurse 1", "baker 1"] and tab.is_visible("Coded 1 mention as Not codable.")
-}
