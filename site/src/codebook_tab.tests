@@ -1,6 +1,6 @@
 import test_tabs { open_tab }
 import ./page_helpers {
-  coverage_key, downloaded, name_it, open_file, open_section, queue, start_with,
+  counts, coverage_key, downloaded, name_it, open_file, open_section, queue, start_with,
 }
 
 with test_tabs
@@ -43,4 +43,23 @@ test "a codebook that has only rules is work too, and isn't replaced without a y
   expect tab.screen().contains("Your codebook of 0 phrases and 1 rule in 1 category will be")
   open_file(tab, `{"recipe": {}, "decisions": {"vet": "Vet"}}`)
   expect tab.is_visible("Replace your codebook?")
+}
+
+test "an opened codebook's decisions, holds, cuts and rules all apply, after a reload too" {
+  set_time_limit(120s)
+  file = """
+    \{"recipe": \{}, "decisions": \{"nurse": "Nurse"}, "held": ["nusre"],
+    "cuts": \{"nurse, cook and vet": ["nurse", "cook and vet"]},
+    "rules": [\{"words": "cook", "category": "Cook"}]}
+    """
+  tab = start_with(["nurse, cook and vet", "nusre", "NURSE"])
+  open_section(tab, "Codebook")
+  open_file(tab, file)
+  tab.reload()
+  expect coverage_key(tab) == "1 by hand, 2 automatic, 0 tied, 2 to name"
+  expect queue(tab) == ["vet 1", "nusre 1"]
+  expect counts(tab) == ["Nurse 2 66.7%", "Cook 1 33.3%"]
+  open_section(tab, "Codebook")
+  tab.click("List as CSV")
+  expect downloaded(tab) == ["Category,Typed as", "Nurse,nurse"]
 }

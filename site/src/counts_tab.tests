@@ -1,8 +1,8 @@
 import test_tabs { BrowserTab, css, open_tab }
 import ./helpers { times }
 import ./page_helpers {
-  add_wave, counts, coverage_key, downloaded, name_it, open_section, queue, start_over, start_with,
-  table_rows,
+  add_rule, add_wave, counts, coverage_key, downloaded, name_it, open_section, queue, start_over,
+  start_with, table_rows,
 }
 
 with test_tabs
@@ -190,6 +190,21 @@ test "Not codable is never folded, and nor is one category alone" {
   expect fold_under(tab, "2") == ["Nurse 3 60.0%", "Not codable 1 20.0%", "Vet 1 20.0%"]
   expect folded(tab).is_empty()
   expect fold_under(tab, "4") == ["Not codable 1 20.0%", "All others (2 categories) 4 80.0%"]
+}
+
+test "categories that have only rules are folded, and follow a rule's removal and its Undo" {
+  set_time_limit(120s)
+  tab = start_with(times(3, "nurse") + ["head cook", "farm vet"])
+  name_it(tab, "Nurse")
+  add_rule(tab, "cook", "Cook")
+  add_rule(tab, "vet", "Vet")
+  open_section(tab, "Counts")
+  expect fold_under(tab, "2") == ["Nurse 3 60.0%", "All others (2 categories) 2 40.0%"]
+  open_section(tab, "Keyword rules")
+  tab.click("Remove vet for Vet")
+  expect counts(tab) == ["Nurse 3 60.0%", "Cook 1 20.0%"]
+  tab.click("Undo")
+  expect table_rows(tab) == ["Nurse 3 60.0%", "All others (2 categories) 2 40.0%"]
 }
 
 test "a category with the folded row's name keeps its own row, and its buttons" {

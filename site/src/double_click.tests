@@ -4,7 +4,7 @@ import test_tabs { BrowserTab, css, open_tab }
 import ./codebook { Codebook }
 import ./helpers { book_of, rule_for, times, wave_of }
 import ./page_helpers {
-  add_rule, counts, name_it, open_section, queue, rule_list, start_with, write_rule,
+  add_rule, counts, name_it, open_section, queue, rule_list, start_with, wave_names, write_rule,
 }
 
 with test_tabs
@@ -47,6 +47,18 @@ test "a double click on Remove takes one rule" {
   for name in ["Cook", "Nurse", "Vet"] { add_rule(tab, name.lower_ascii(), name) }
   tab.double_click("Remove cook for Cook")
   expect rule_list(tab) == ["nurse nurse Nurse 3", "vet vet Vet 1"]
+}
+
+test "a double click on Start coding adds one wave" {
+  set_time_limit(120s)
+  tab = open_tab("/")
+  tab.type("Answers", "nurse")
+  tab.double_click("Start coding")
+  expect wave_names(tab) == ["Wave 1"]
+  tab.click("Next wave")
+  tab.type("Answers", "cook")
+  tab.double_click("Start coding")
+  expect wave_names(tab) == ["Wave 1", "Wave 2"]
 }
 
 // The buttons that code or remove something, each with its section.

@@ -72,6 +72,13 @@ pub fn add_wave(tab: BrowserTab, answers: [Text]) {
 
 pub fn open_wave_menu(tab: BrowserTab) { tab.click(css(".wave-menu")) }
 
+pub fn wave_names(tab: BrowserTab) -> List<Text> {
+  open_wave_menu(tab)
+  names = tab.texts(role(:menuitemradio))
+  tab.press("escape")
+  names
+}
+
 pub fn choose_wave(tab: BrowserTab, name: Str) {
   open_wave_menu(tab)
   tab.click(role(:menuitemradio, name))

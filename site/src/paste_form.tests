@@ -220,3 +220,11 @@ test "a second heading row isn't counted" {
   name_it(tab, "Nurse")
   expect queue(tab) == ["cook 1"] and counts(tab) == ["Nurse 1 50.0%"]
 }
+
+test "the blank rows above a heading are respondents once it's no longer a heading" {
+  tab = open_tab("/")
+  tab.paste("Answers", "\nJob\tTown\nnurse\tYork\n\ncook\tYork")
+  expect tab.is_visible("3 respondents, 1 blank")
+  tab.click("The first row is a heading")
+  expect tab.is_visible("5 respondents, 2 blank") and tab.texts(css(".preview li"))[1] == "2 Job"
+}

@@ -1,5 +1,6 @@
 import test_tabs { css }
-import ./page_helpers { add_wave, coverage_key, name_it, queue, start_with }
+import ./helpers { times }
+import ./page_helpers { add_wave, counts, coverage_key, name_it, queue, start_with }
 
 with test_tabs
 
@@ -99,6 +100,20 @@ test "clusters that a search finds can be named together" {
   // The search ends by itself once it has nothing left to show.
   name_it(tab, "Teacher")
   expect queue(tab) == ["cook 1", "vet 1"]
+}
+
+test "a tie that a search finds isn't named together with the rest" {
+  set_time_limit(120s)
+  tab = start_with(times(6, "waiter") + times(5, "writer"))
+  name_it(tab, "Waiter")
+  name_it(tab, "Writer")
+  add_wave(tab, ["witer", "wiper cook", "table wiper"])
+  tab.type("Find clusters", "wi")
+  expect queue(tab) == ["witer tie 1", "wiper cook 1", "table wiper 1"]
+  tab.click("Name these together")
+  name_it(tab, "Cleaner")
+  expect queue(tab) == ["witer tie 1"]
+  expect counts(tab) == ["Cleaner 2 66.7%", "Waiter 0 0.0%", "Writer 0 0.0%"]
 }
 
 test "a fragment shows the answer that it was split out of" {

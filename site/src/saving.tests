@@ -6,7 +6,7 @@ import ./codebook_file
 import ./helpers { book_of, times }
 import ./page_helpers {
   add_wave, choose_wave, counts, coverage_key, downloaded_codebook, name_it, open_section,
-  open_wave_menu, queue, saved_codebook, sections, start_over, start_with,
+  open_wave_menu, queue, saved_codebook, sections, start_over, start_with, wave_names,
 }
 import ./wave { Wave }
 
@@ -150,6 +150,25 @@ test "the same refusal protects waves, heard of or not, and starting over still 
   expect saved_names(tab) == [] and warning(tab).is_empty()
 }
 
+test "the warning gives both of its reasons, and trying again ends just the one about room" {
+  set_time_limit(120s)
+  (overtaken, full) = ("another tab has saved the codebook.", "the browser's storage is full")
+  first = start_with(["nurse", "nurse", "cook"])
+  first.set_storage_full(true)
+  name_it(first, "Nurse")
+  first.set_storage_full(false)
+  name_it(open_tab("/"), "RN")
+  first.set_storage_full(true)
+  add_wave(first, ["vet"])
+  expect warning(first).contains(overtaken) and warning(first).contains(full)
+  first.set_storage_full(false)
+  first.click("Try again")
+  expect warning(first).contains(overtaken) and not warning(first).contains(full)
+  first.reload()
+  expect warning(first).is_empty() and wave_names(first) == ["Wave 1", "Wave 2"]
+  expect counts(first) == ["RN 0 0.0%"]
+}
+
 test "undoing the only unsaved change ends the warning, even if no codebook was ever saved" {
   tab = start_with(["nurse", "cook"])
   tab.set_storage_full(true)
@@ -184,13 +203,6 @@ fn do_work(tab: BrowserTab, work: Work, number: Int) {
       tab.click(css("[role=menuitemradio]:first-child"))
     }
   }
-}
-
-fn wave_names(tab: BrowserTab) -> List<Text> {
-  open_wave_menu(tab)
-  names = tab.texts(role(:menuitemradio))
-  tab.press("escape")
-  names
 }
 
 fn work_shown(tab: BrowserTab) -> (List<Text>, List<Text>, List<Text>, Text, Bool) {

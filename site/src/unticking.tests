@@ -3,8 +3,8 @@ import random
 import test_tabs { BrowserTab, css, open_tab }
 import ./helpers { times }
 import ./page_helpers {
-  add_rule, add_wave, choose_wave, counts, coverage_key, name_it, open_section, preview, queue,
-  saved_codebook, sections, start_with, write_rule,
+  add_rule, add_wave, choose_wave, counts, coverage_key, name_it, open_file, open_section, preview,
+  queue, saved_codebook, sections, start_with, write_rule,
 }
 
 with test_tabs
@@ -231,4 +231,18 @@ test "adding a rule and taking it out again codes nothing that was ticked again"
     tab.click(way_out)
     expect coverage_key(tab) == "4 by hand, 0 automatic, 0 tied, 11 to name"
   }
+}
+
+test "opening a codebook ends an untick, and Undo brings it back" {
+  set_time_limit(120s)
+  tab = start_with(times(9, "baker") + times(2, "banker") + ["vet"])
+  tab.click("Include banker")
+  open_section(tab, "Codebook")
+  open_file(tab, `{"recipe": {}, "decisions": {"vet": "Vet"}}`)
+  open_section(tab, "Name clusters")
+  expect tab.is_checked("Include banker") and queue(tab) == ["baker 11"]
+  tab.click("Undo")
+  expect not tab.is_checked("Include banker") and queue(tab) == ["baker 11", "vet 1"]
+  name_it(tab, "Baker")
+  expect queue(tab) == ["banker 2", "vet 1"] and counts(tab) == ["Baker 9 75.0%"]
 }
