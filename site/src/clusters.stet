@@ -1,11 +1,11 @@
 // Gathers the phrases that have no category yet into clusters for a person to name. A cluster is
 // only a proposal, and codes nothing.
 import text_search
-import ./coding { Respondent }
 import ./common_spellings { common_count }
 import ./matching { Verdict }
 import ./nearest { Example, nearest_labels }
 import ./recipe { Recipe }
+import ./respondent { Respondent }
 import ./tidying { Tidier }
 import ./typos { Spelling }
 

@@ -1,14 +1,13 @@
 // Applies a codebook to a wave.
 import ./codebook { Codebook }
-import ./common_spellings { is_reopened, mentions_spelled, without_common_typos }
-import ./matching { Matcher, Mention }
+import ./common_spellings { is_reopened, without_common_typos }
+import ./matching { Matcher, Mention, all_go_by_nearest, goes_by_nearest }
 import ./pieces { are_pieces_of, pieces_in, pieces_of, pieces_of_part }
+import ./respondent { Respondent, mentions_spelled }
 import ./ruling { Ruler }
 import ./splitting { Splitter }
 import ./tidying { Tidier }
 import ./wave { Wave }
-
-pub data Respondent { key id: Text, answers: List<Text>, mentions: List<Mention> }
 
 // Whether each part of the answer that a person coded is there, with the category that she gave
 // it. This doesn't read the recipe, so what it asks for is the same whatever the steps are.
@@ -21,17 +20,6 @@ spec fn has_assignment(book: Codebook, part: Str, mentions: [Mention]) -> Bool {
   any mention in mentions {
     mention.phrase == part and mention.verdict == :by_hand(category)
   }
-}
-
-pub spec fn is_sound(mention: Mention, matcher: Matcher) -> Bool {
-  mention.spelling == matcher.tidier.spelling(mention.phrase) and match mention.verdict {
-    :by_hand(category) => matcher.decisions.get(mention.phrase) == category
-    else => matcher.allows(mention.phrase, mention.spelling, mention.verdict)
-  }
-}
-
-pub spec fn are_sound(mentions: [Mention], matcher: Matcher) -> Bool {
-  every mention in mentions { is_sound(mention, matcher) }
 }
 
 // Whether a person gave this category to a phrase with this very spelling.
@@ -69,7 +57,7 @@ spec fn goes_by_typos(mention: Mention, matcher: Matcher, count: Int) -> Bool {
   }
 
   mention.spelling == matcher.tidier.spelling(mention.phrase)
-    and (is_sound(mention, matcher) or (is_reopened(mention, matcher) and count >= 5))
+    and (goes_by_nearest(mention, matcher) or (is_reopened(mention, matcher) and count >= 5))
     and (count < 5
       or if mention.verdict is :matched(category) {
         matcher.has_example(mention.spelling, category)
@@ -86,7 +74,7 @@ spec fn goes_by_rules(mention: Mention, matcher: Matcher, ruler: Ruler, count: I
     unruled.phrase == mention.phrase
       and unruled.spelling == mention.spelling
       and goes_by_typos(unruled, matcher, count)
-      and ruler.allows(unruled, mention.verdict)
+      and ruler.is_verdict_with_rules(unruled, mention.verdict)
   }
 }
 
@@ -276,7 +264,7 @@ pub fn match_wave(wave: Wave, book: Codebook, matcher: Matcher) -> List<Responde
   for at in 0..wave.respondents.size {
     invariant is_well_coded(known, book, matcher, splitter) and lists_everyone(coded, wave, at)
     invariant every respondent in coded {
-      are_sound(respondent.mentions, matcher) and every answer in respondent.answers {
+      all_go_by_nearest(respondent.mentions, matcher) and every answer in respondent.answers {
         keeps_assignments(book, answer, respondent.mentions)
       }
     }
@@ -307,7 +295,7 @@ spec fn is_well_coded(
 ) -> Bool {
   every answer, mentions in known {
     keeps_assignments(book, answer, mentions)
-      and are_sound(mentions, matcher)
+      and all_go_by_nearest(mentions, matcher)
       and pieces_in(mentions) == pieces_of(answer, book, splitter)
   }
 }
@@ -321,13 +309,13 @@ fn code_answers(
 ) -> List<Mention> {
   proved require identical(matcher.decisions, book.decisions)
     and is_well_coded(known, book, matcher, splitter)
-  claim is_well_coded(known, book, matcher, splitter) and are_sound(result, matcher)
+  claim is_well_coded(known, book, matcher, splitter) and all_go_by_nearest(result, matcher)
   claim every answer in answers { keeps_assignments(book, answer, result) }
   claim are_pieces_of(result, answers, book, splitter)
 
   var mentions = List<Mention>()
   for at, answer in answers {
-    invariant is_well_coded(known, book, matcher, splitter) and are_sound(mentions, matcher)
+    invariant is_well_coded(known, book, matcher, splitter) and all_go_by_nearest(mentions, matcher)
     invariant every done in answers[..at] { keeps_assignments(book, done, mentions) }
     invariant are_pieces_of(mentions, answers[..at], book, splitter)
 
@@ -340,7 +328,7 @@ fn code_answers(
 
 fn code_answer(answer: Str, book: Codebook, matcher: Matcher, splitter: Splitter) -> List<Mention> {
   proved require identical(matcher.decisions, book.decisions)
-  claim keeps_assignments(book, answer, result) and are_sound(result, matcher)
+  claim keeps_assignments(book, answer, result) and all_go_by_nearest(result, matcher)
   claim pieces_in(result) == pieces_of(answer, book, splitter)
 
   var mentions = List<Mention>()
@@ -361,7 +349,7 @@ fn code_answer(answer: Str, book: Codebook, matcher: Matcher, splitter: Splitter
 }
 
 fn match_each(phrases: [Text], matcher: Matcher) -> List<Mention> {
-  claim are_sound(result, matcher)
+  claim all_go_by_nearest(result, matcher)
   claim pieces_in(result) == phrases.map(phrase => (phrase, false))
 
   phrases.map(phrase => matcher.mention(phrase))

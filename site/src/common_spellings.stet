@@ -1,20 +1,16 @@
 // Keeps a spelling that many people typed from being taken for a slip.
-import ./coding { Respondent, are_sound, is_sound }
-import ./matching { Matcher, Mention, Verdict }
+import ./matching { Matcher, Mention, Verdict, all_go_by_nearest, goes_by_nearest }
 import ./pieces { pieces_in }
+import ./respondent { Respondent, mentions_spelled }
 
 // A spelling with this many mentions in a wave may be a word in its own right, as "employed" is
 // beside "unemployed".
 pub const common_count = 5
 
-pub spec fn mentions_spelled(spelling: Str, coded: [Respondent]) -> Int {
-  coded.sum(it => it.mentions.count(mention => mention.spelling == spelling))
-}
-
 // Whether this mention was left open, where it would have been matched by way of a typo.
 pub spec fn is_reopened(mention: Mention, matcher: Matcher) -> Bool {
   mention.verdict == :open and any category: Text {
-    matcher.allows(mention.phrase, mention.spelling, :matched(category))
+    matcher.is_verdict_of_nearest(mention.phrase, mention.spelling, :matched(category))
       and not matcher.has_example(mention.spelling, category)
   }
 }
@@ -22,9 +18,14 @@ pub spec fn is_reopened(mention: Mention, matcher: Matcher) -> Bool {
 // Reopens each match that took a common spelling for a typo. It comes last, since the mentions can
 // only be counted once every answer is split.
 pub fn without_common_typos(take coded: List<Respondent>, matcher: Matcher) -> List<Respondent> {
-  proved require every respondent in coded { are_sound(respondent.mentions, matcher) }
+  proved require every respondent in coded { all_go_by_nearest(respondent.mentions, matcher) }
   claim result.size == (old coded).size and every i in 0..result.size {
-    is_reviewed(result[i], (old coded)[i], count_spellings(old coded), matcher.decided_spellings())
+    differs_only_by_reopening(
+      result[i],
+      (old coded)[i],
+      count_spellings(old coded),
+      matcher.decided_spellings(),
+    )
   }
 
   claim every spelling: Text {
@@ -42,7 +43,7 @@ pub fn without_common_typos(take coded: List<Respondent>, matcher: Matcher) -> L
 
   claim every respondent in result {
     every mention in respondent.mentions {
-      is_sound(mention, matcher)
+      goes_by_nearest(mention, matcher)
         or (is_reopened(mention, matcher)
           and mentions_spelled(mention.spelling, result) >= common_count)
     }
@@ -58,7 +59,7 @@ fn reopen_common_typos(
   counts: Map<Text, Int>,
   decided: Set<(Text, Text)>,
 ) {
-  claim is_reviewed(respondent, old respondent, counts, decided)
+  claim differs_only_by_reopening(respondent, old respondent, counts, decided)
 
   for edit mention in respondent.mentions {
     if is_common_typo(mention, counts, decided) { mention.verdict = :open }
@@ -72,7 +73,7 @@ fn is_common_typo(mention: Mention, counts: Map<Text, Int>, decided: Set<(Text, 
 }
 
 // Whether the common typos have been reopened, and nothing else has changed.
-spec fn is_reviewed(
+spec fn differs_only_by_reopening(
   now: Respondent,
   was: Respondent,
   counts: Map<Text, Int>,

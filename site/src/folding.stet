@@ -1,8 +1,8 @@
 // Folds the small categories into one row of the counts.
 import unicode
 import ./codebook { not_codable }
-import ./coding { Respondent }
 import ./report { CountRow }
+import ./respondent { Respondent }
 import ./tally { Coverage, categories_of, is_in, percent_of }
 
 // Reads "Fold categories under", or returns none if it isn't a whole number of 0 or more. A number

@@ -160,7 +160,12 @@ pub spec fn Matcher.is_tie(self, phrase: Str, spelling: Str) -> Bool {
 
 // What an automatic verdict has to be. The very wording that a person decided on gets her category.
 // Any other gets a category just if no other is as close, and she hasn't held it back.
-pub spec fn Matcher.allows(self, phrase: Str, spelling: Str, verdict: Verdict) -> Bool {
+pub spec fn Matcher.is_verdict_of_nearest(
+  self,
+  phrase: Str,
+  spelling: Str,
+  verdict: Verdict,
+) -> Bool {
   claim if result { (verdict is :tied(_)) == @is_tie(phrase, spelling) }
   claim if result and verdict is :matched(category) and @held_spellings.has(spelling) {
     @decisions.get(phrase) == category or @has_example(spelling, category)
@@ -181,6 +186,19 @@ pub spec fn Matcher.allows(self, phrase: Str, spelling: Str, verdict: Verdict) -
   }
 }
 
+// Whether the mention has its phrase's spelling, and the verdict that the nearest decisions give
+// it. Neither the keyword rules nor how common it is have any part in that.
+pub spec fn goes_by_nearest(mention: Mention, matcher: Matcher) -> Bool {
+  mention.spelling == matcher.tidier.spelling(mention.phrase) and match mention.verdict {
+    :by_hand(category) => matcher.decisions.get(mention.phrase) == category
+    else => matcher.is_verdict_of_nearest(mention.phrase, mention.spelling, mention.verdict)
+  }
+}
+
+pub spec fn all_go_by_nearest(mentions: [Mention], matcher: Matcher) -> Bool {
+  every mention in mentions { goes_by_nearest(mention, matcher) }
+}
+
 pub fn Matcher.mention(self, phrase: Str) -> Mention {
   spelling = @spelling(phrase)
   Mention { phrase, spelling, verdict: @verdict(phrase, spelling) }
@@ -196,7 +214,7 @@ pub fn Matcher.is_equally_close(self, phrase: Str, categories: List<Text>) -> Bo
 }
 
 fn Matcher.verdict(self, phrase: Str, spelling: Str) -> Verdict {
-  claim @allows(phrase, spelling, result)
+  claim @is_verdict_of_nearest(phrase, spelling, result)
 
   if @decisions.get(phrase) is some(category) { return :matched(category) }
   nearest = nearest_labels(Spelling(spelling), @examples, @max_typos)

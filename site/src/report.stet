@@ -4,7 +4,7 @@ import fields
 import unicode
 import ./clusters { Wording }
 import ./codebook { Codebook }
-import ./coding { Respondent }
+import ./respondent { Respondent }
 import ./tally { Coverage, categories_of, count_respondents, is_in, percent_of, status }
 
 // `percent` is of those who answered. It can add up to over 100, since people name several things.

@@ -1,9 +1,8 @@
 // Gives the keyword rules their say, once typos have had theirs.
-import ./coding { Respondent }
 import ./fitting { Keywords, are_standing, standing_rules }
-import ./common_spellings { mentions_spelled }
 import ./matching { Matcher, Mention, Verdict }
 import ./pieces { pieces_in }
+import ./respondent { Respondent, mentions_spelled }
 import ./rule { Rule }
 
 // `exempt` has the spellings in which rules take no part, since a person has coded or held them.
@@ -45,7 +44,7 @@ pub spec fn Ruler.has_a_say(self, spelling: Str) -> Bool {
 
 // What a verdict has to be, given the mention as it would be if there were no rules. It names just
 // the categories of the rules and the typos, and is a tie if there are two.
-pub spec fn Ruler.allows(self, unruled: Mention, verdict: Verdict) -> Bool {
+pub spec fn Ruler.is_verdict_with_rules(self, unruled: Mention, verdict: Verdict) -> Bool {
   if unruled.verdict is :by_hand(_) or not @has_a_say(unruled.spelling) {
     return identical(verdict, unruled.verdict)
   }
@@ -63,7 +62,7 @@ pub spec fn Ruler.allows(self, unruled: Mention, verdict: Verdict) -> Bool {
 }
 
 // Whether the rules have had their say in each of her mentions, and nothing else has changed.
-pub spec fn Ruler.has_judged(self, now: Respondent, was: Respondent) -> Bool {
+pub spec fn Ruler.differs_only_by_rules(self, now: Respondent, was: Respondent) -> Bool {
   claim if result { pieces_in(now.mentions) == pieces_in(was.mentions) }
 
   now.id == was.id
@@ -72,7 +71,7 @@ pub spec fn Ruler.has_judged(self, now: Respondent, was: Respondent) -> Bool {
     and every at in 0..was.mentions.size {
       now.mentions[at].phrase == was.mentions[at].phrase
         and now.mentions[at].spelling == was.mentions[at].spelling
-        and @allows(was.mentions[at], now.mentions[at].verdict)
+        and @is_verdict_with_rules(was.mentions[at], now.mentions[at].verdict)
     }
 }
 
@@ -84,7 +83,7 @@ spec fn Ruler.agrees_with(self, known: Map<Text, List<Int>>) -> Bool {
 // times, so `known` keeps the rules that stand for each.
 pub fn Ruler.verdict(self, mention: Mention, edit known: Map<Text, List<Int>>) -> Verdict {
   proved require @agrees_with(known)
-  claim @agrees_with(known) and @allows(mention, result)
+  claim @agrees_with(known) and @is_verdict_with_rules(mention, result)
 
   spelling = mention.spelling
   if mention.verdict is :by_hand(_) or @exempt.has(spelling) { return mention.verdict }
@@ -104,14 +103,14 @@ pub fn Ruler.verdict(self, mention: Mention, edit known: Map<Text, List<Int>>) -
 
 fn Ruler.judge(self, edit respondent: Respondent, edit known: Map<Text, List<Int>>) {
   proved require @agrees_with(known)
-  claim @agrees_with(known) and @has_judged(respondent, old respondent)
+  claim @agrees_with(known) and @differs_only_by_rules(respondent, old respondent)
 
   for edit mention in respondent.mentions { mention.verdict = @verdict(mention, edit known) }
 }
 
 pub fn Ruler.apply(self, take coded: List<Respondent>) -> List<Respondent> {
   claim result.size == (old coded).size
-    and every i in 0..result.size { @has_judged(result[i], (old coded)[i]) }
+    and every i in 0..result.size { @differs_only_by_rules(result[i], (old coded)[i]) }
 
   claim every spelling: Text {
     mentions_spelled(spelling, result) == mentions_spelled(spelling, old coded)

@@ -1,5 +1,5 @@
 // The figures of a coded wave.
-import ./coding { Respondent }
+import ./respondent { Respondent }
 
 pub table Status | label: Str {
   coded          | "Coded"
