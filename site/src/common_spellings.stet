@@ -1,4 +1,5 @@
-// Keeps a spelling that many people typed from being taken for a slip.
+// The second pass over a wave. It keeps a spelling that many people typed from being taken for a
+// slip.
 import ./matching { Matcher, Mention, Verdict, all_go_by_nearest, goes_by_nearest }
 import ./pieces { pieces_in }
 import ./respondent { Respondent, mentions_spelled }
@@ -8,15 +9,46 @@ import ./respondent { Respondent, mentions_spelled }
 pub const common_count = 5
 
 // Whether this mention was left open, where it would have been matched by way of a typo.
-pub spec fn is_reopened(mention: Mention, matcher: Matcher) -> Bool {
+spec fn is_reopened(mention: Mention, matcher: Matcher) -> Bool {
   mention.verdict == :open and any category: Text {
     matcher.is_verdict_of_nearest(mention.phrase, mention.spelling, :matched(category))
       and not matcher.has_example(mention.spelling, category)
   }
 }
 
-// Reopens each match that took a common spelling for a typo. It comes last, since the mentions can
-// only be counted once every answer is split.
+// Whether the mention has the one verdict that decisions and typos give it, where its spelling has
+// this many mentions.
+pub spec fn goes_by_typos(mention: Mention, matcher: Matcher, count: Int) -> Bool {
+  opaque
+  spec (phrase, spelling) = (mention.phrase, mention.spelling)
+  claim if result { spelling == matcher.tidier.spelling(phrase) }
+  claim if result and matcher.decisions.get(phrase) is some(hers) {
+    mention.verdict.category() == hers and matcher.has_example(spelling, hers)
+  }
+
+  claim if result and matcher.held.has(phrase) { matcher.held_spellings.has(spelling) }
+  claim if result and mention.verdict is :by_hand(_) { matcher.decisions.has(phrase) }
+  claim if result {
+    (mention.verdict is :tied(_)) == matcher.is_tie(phrase, spelling)
+  }
+
+  claim if result and mention.verdict.category() is some(category) {
+    (any _, hers in matcher.decisions { hers == category })
+      and (matcher.decisions.has(phrase) or not matcher.held.has(phrase))
+      and (matcher.has_example(spelling, category)
+        or (count < 5 and not matcher.held_spellings.has(spelling)))
+  }
+
+  mention.spelling == matcher.tidier.spelling(mention.phrase)
+    and (goes_by_nearest(mention, matcher) or (is_reopened(mention, matcher) and count >= 5))
+    and (count < 5
+      or if mention.verdict is :matched(category) {
+        matcher.has_example(mention.spelling, category)
+      })
+}
+
+// Reopens each match that took a common spelling for a typo. This is a pass of its own, since the
+// mentions can only be counted once every answer is split.
 pub fn without_common_typos(take coded: List<Respondent>, matcher: Matcher) -> List<Respondent> {
   proved require every respondent in coded { all_go_by_nearest(respondent.mentions, matcher) }
   claim result.size == (old coded).size and every i in 0..result.size {
@@ -46,6 +78,12 @@ pub fn without_common_typos(take coded: List<Respondent>, matcher: Matcher) -> L
       goes_by_nearest(mention, matcher)
         or (is_reopened(mention, matcher)
           and mentions_spelled(mention.spelling, result) >= common_count)
+    }
+  }
+
+  claim every respondent in result {
+    every mention in respondent.mentions {
+      goes_by_typos(mention, matcher, mentions_spelled(mention.spelling, result))
     }
   }
 
@@ -80,6 +118,11 @@ spec fn differs_only_by_reopening(
   decided: Set<(Text, Text)>,
 ) -> Bool {
   claim if result { pieces_in(now.mentions) == pieces_in(was.mentions) }
+  claim if result {
+    every mention in was.mentions {
+      mention.verdict is not :by_hand(_) or now.mentions.has(mention)
+    }
+  }
 
   now.id == was.id
     and identical(now.answers, was.answers)

@@ -2,7 +2,8 @@
 import fields
 import ./clusters { Wording }
 import ./codebook { Codebook }
-import ./coding { match_wave }
+import ./common_spellings { without_common_typos }
+import ./first_pass { split_and_match }
 import ./matching { Matcher, Mention, Verdict }
 import ./rule { Rule }
 import ./ruling { Ruler }
@@ -19,7 +20,7 @@ pub type Unruled { counts: Map<Mention, Int>, matcher: Matcher }
 pub fn Unruled.new(wave: Wave, book: Codebook) -> Unruled {
   matcher = Matcher(book)
   var counts = Map<Mention, Int>()
-  for respondent in match_wave(wave, book, matcher) {
+  for respondent in without_common_typos(split_and_match(wave, book, matcher), matcher) {
     for mention in respondent.mentions { counts.increment(mention) }
   }
 

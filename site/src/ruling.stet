@@ -1,4 +1,4 @@
-// Gives the keyword rules their say, once typos have had theirs.
+// The third pass over a wave. It gives the keyword rules their say, once typos have had theirs.
 import ./fitting { Keywords, are_standing, standing_rules }
 import ./matching { Matcher, Mention, Verdict }
 import ./pieces { pieces_in }
@@ -64,6 +64,11 @@ pub spec fn Ruler.is_verdict_with_rules(self, unruled: Mention, verdict: Verdict
 // Whether the rules have had their say in each of her mentions, and nothing else has changed.
 pub spec fn Ruler.differs_only_by_rules(self, now: Respondent, was: Respondent) -> Bool {
   claim if result { pieces_in(now.mentions) == pieces_in(was.mentions) }
+  claim if result {
+    every mention in was.mentions {
+      mention.verdict is not :by_hand(_) or now.mentions.has(mention)
+    }
+  }
 
   now.id == was.id
     and identical(now.answers, was.answers)
