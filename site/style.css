@@ -6,7 +6,7 @@
   --font-heading: "Iowan Old Style", "Palatino Linotype", Charter, Georgia, serif;
   --paper: light-dark(#f7f4ee, #171614);
   --by-hand: light-dark(#0f6e6a, #3fb8b0);
-  --matched: light-dark(#7cc7bd, #2b6f6a);
+  --automatic: light-dark(#7cc7bd, #2b6f6a);
   --tied: light-dark(#e59a1c, #e8a93c);
   --open: light-dark(#ddd7cb, #3a3733);
   --gutter: clamp(0.75rem, 2.5vw, 2rem);
@@ -16,7 +16,7 @@
 :root, body { background: var(--paper) }
 
 .is-by_hand { --tone: var(--by-hand) }
-.is-matched { --tone: var(--matched) }
+.is-automatic { --tone: var(--automatic) }
 .is-tied { --tone: var(--tied) }
 .is-open { --tone: var(--open) }
 

@@ -3,7 +3,7 @@ import widgets/shortcuts { Command }
 import widgets/toasts
 import widgets/tooltips
 import ./cluster_card
-import ./codebook_tab
+import ./codebook_transfer
 import ./counts_tab
 import ./double_click { DoubleClickGuard }
 import ./phrase_table
@@ -54,7 +54,7 @@ claim never uses project.rename_category except [counts_tab.CountsTab]
 claim never uses project.delete_category except [counts_tab.CountsTab]
 claim never uses project.save_rule except [rule_form.RuleForm]
 claim never uses project.remove_rule except [rules_tab.RulesTab]
-claim never uses project.replace_codebook except [codebook_tab.OpenCodebookButton]
+claim never uses project.replace_codebook except [codebook_transfer.OpenCodebookButton]
 
 type Shortcut = undo | redo
 

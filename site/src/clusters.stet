@@ -2,19 +2,16 @@
 // only a proposal, and codes nothing.
 import text_search
 import ./common_spellings { common_count }
-import ./matching { Verdict }
 import ./nearest { Example, nearest_labels }
 import ./recipe { Recipe }
 import ./respondent { Respondent }
 import ./tidying { Tidier }
 import ./typos { Spelling }
+import ./wordings { Wording }
 
 // A common spelling leads a cluster of its own, as "writer" does beside "waiter", if its neighbor
 // has at most this many times as many mentions.
 const typo_rarity = 4
-
-// A phrase, and the number of mentions in which it got this verdict.
-pub data Wording { phrase: Text, verdict: Verdict, count: Int }
 
 // The wordings that tidy to the same spelling.
 pub data Group { key spelling: Text, wordings: List<Wording>, count: Int }
@@ -73,16 +70,6 @@ pub fn sources_of(phrases: Set<Text>, respondents: [Respondent]) -> List<Text> {
 }
 
 // The most common come first, here and in each list below.
-pub fn count_wordings(respondents: [Respondent]) -> List<Wording> {
-  var counts = Map<(Text, Verdict), Int>()
-  for respondent in respondents {
-    for mention in respondent.mentions { counts.increment((mention.phrase, copy mention.verdict)) }
-  }
-
-  wordings = counts.map((found, count) => Wording { phrase: found.0, verdict: found.1, count })
-  wordings.sorted_by(wording => -wording.count)
-}
-
 pub fn propose(wordings: [Wording], recipe: Recipe) -> List<Cluster> {
   uncoded = wordings.filter(wording => wording.verdict.category() is none)
   gather(group_by_spelling(uncoded, Tidier(recipe)), recipe.allowed_typos())

@@ -1,6 +1,7 @@
 import ./codebook { Codebook }
 import ./coding { code_wave }
 import ./helpers { book_of, times, wave_of }
+import ./wordings { count_wordings }
 
 fn clusters_for(answers: [Text], book: Codebook) -> List<Cluster> {
   propose(count_wordings(code_wave(wave_of(answers), book)), book.recipe)

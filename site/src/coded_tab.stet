@@ -1,7 +1,8 @@
 import extra/data_table { DataTable, column }
-import ./download { DownloadButton, Summary, download }
+import ./download { DownloadButton, download }
 import ./project
 import ./report { CodedRow, coded_csv, coded_rows }
+import ./summary { Summary }
 import ./wave { Wave }
 
 pub view CodedTab(wave: Wave) {
@@ -30,6 +31,6 @@ pub view CodedTab(wave: Wave) {
 view Codes(row: CodedRow) {
   <span class="codes">
     for category in row.categories { <span class="category">{category}</span> }
-    for at, phrase in row.waiting key at { <span class="typed">"{phrase}?"</span> }
+    for at, phrase in row.uncoded key at { <span class="typed">"{phrase}?"</span> }
   </span>
 }

@@ -2,7 +2,7 @@ import ./tally { Coverage, percent_of }
 
 table Segment | label: Str {
   by_hand     | "by hand"
-  matched     | "automatic"
+  automatic   | "automatic"
   tied        | "tied"
   open        | "to name"
 }
@@ -10,7 +10,7 @@ table Segment | label: Str {
 fn Segment.count(self, coverage: Coverage) -> Int {
   match self {
     :by_hand => coverage.by_hand
-    :matched => coverage.matched
+    :automatic => coverage.automatic
     :tied => coverage.tied
     :open => coverage.open
   }

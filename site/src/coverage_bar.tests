@@ -10,7 +10,7 @@ test "each part of the bar is as wide as its share of the mentions" with test_ta
   expect coverage_key(tab) == "1 by hand, 2 automatic, 3 tied, 4 to name"
   expect tab.is_visible("30% coded")
     and tab.is_visible("10 mentions · 2 of 4 respondents fully coded")
-  for (segment, percent) in [("by_hand", 10), ("matched", 20), ("tied", 30), ("open", 40)] {
+  for (segment, percent) in [("by_hand", 10), ("automatic", 20), ("tied", 30), ("open", 40)] {
     expect tab.attribute(css(".coverage-bar .is-{segment}"), "style") == "width: {percent}%;"
   }
 

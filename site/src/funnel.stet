@@ -1,10 +1,11 @@
 // How many different texts are left after each step, leaving aside what a person has decided.
-import ./clusters { count_wordings, propose }
+import ./clusters { propose }
 import ./codebook { Codebook }
 import ./coding { code_wave }
 import ./recipe { Recipe, Tidy }
 import ./tidying { Tidier }
 import ./wave { Wave }
+import ./wordings { count_wordings }
 
 // `tidied` has only the steps that are on.
 pub data Funnel { typed: Int, split: Int, tidied: Map<Tidy, Int>, gathered: Int }

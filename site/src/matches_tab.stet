@@ -1,6 +1,6 @@
-import ./download { Summary }
 import ./phrase_table { PhraseTable }
 import ./project
+import ./summary { Summary }
 
 const explanation = "These were coded automatically, since they're spelled like phrases that you "
   + "coded or they fit a keyword rule. They count already, and they follow the steps until you "

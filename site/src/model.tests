@@ -2,7 +2,7 @@
 // slow reading of README.md's rules. That shares only the tidying with the code.
 import random { Rng }
 import unicode
-import ./clusters { count_wordings, propose }
+import ./clusters { propose }
 import ./codebook { Codebook }
 import ./coding { code_wave }
 import ./funnel { Funnel }
@@ -11,6 +11,7 @@ import ./matching { Verdict }
 import ./recipe { Recipe, Tidy, TidyStep, Typos }
 import ./rule { Rule }
 import ./tidying { Tidier, single_spaced }
+import ./wordings { count_wordings }
 
 const surveys_per_seed = 10
 

@@ -1,6 +1,7 @@
-import ./clusters { count_wordings, propose }
+import ./clusters { propose }
 import ./coding { code_wave }
 import ./helpers { book_of, rule_for, times, wave_of }
+import ./wordings { count_wordings }
 
 fn offered(answers: [Text], book: Codebook) -> List<Text> {
   clusters = propose(count_wordings(code_wave(wave_of(answers), book)), book.recipe)

@@ -1,6 +1,5 @@
 // What saving a rule would change in the open wave.
 import fields
-import ./clusters { Wording }
 import ./codebook { Codebook }
 import ./common_spellings { without_common_typos }
 import ./first_pass { split_and_match }
@@ -8,6 +7,7 @@ import ./matching { Matcher, Mention, Verdict }
 import ./rule { Rule }
 import ./ruling { Ruler }
 import ./wave { Wave }
+import ./wordings { Wording }
 
 pub data ChangeRow { phrase: Text, now: Text, then: Text, mentions: Int }
 

@@ -1,6 +1,6 @@
-import ./clusters { count_wordings }
 import ./coding { code_wave }
 import ./helpers { book_of, rule_for, times, wave_of }
+import ./wordings { count_wordings }
 
 fn preview(answers: [Text], book: Codebook, rules: [Rule]) -> List<Text> {
   wave = wave_of(answers)

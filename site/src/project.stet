@@ -1,7 +1,7 @@
 // The page's state: the waves and the codebook, which are saved, and all that follows from them.
 import storage
 import extra/undo { History }
-import ./clusters { Group, count_wordings, phrases_of, propose }
+import ./clusters { Group, phrases_of, propose }
 import ./codebook { Codebook, all_as, category_named }
 import ./coding { code_wave }
 import ./fitting { fitted_phrases }
@@ -14,6 +14,7 @@ import ./saving { Standing, saved_value }
 import ./tally { Coverage }
 import ./tidying { Tidier }
 import ./wave { Wave, unused_name }
+import ./wordings { count_wordings }
 
 const undo_steps = 100
 

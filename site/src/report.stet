@@ -2,10 +2,10 @@
 import csv
 import fields
 import unicode
-import ./clusters { Wording }
 import ./codebook { Codebook }
 import ./respondent { Respondent }
 import ./tally { Coverage, categories_of, count_respondents, is_in, percent_of, status }
+import ./wordings { Wording }
 
 // `percent` is of those who answered. It can add up to over 100, since people name several things.
 // `folded` has the categories that the row replaces, and is empty in a category's own row.
@@ -53,12 +53,12 @@ pub fn counts_csv(rows: [CountRow]) -> Text {
   spreadsheet(["Category", "Respondents", "Percent of those who answered"], body)
 }
 
-// `waiting` has the phrases of the answer that have no category yet.
+// `uncoded` has the phrases of the answer that have no category yet.
 pub data CodedRow {
   id: Text,
   answer: Text,
   categories: List<Text>,
-  waiting: List<Text>,
+  uncoded: List<Text>,
   status: Text,
 }
 
@@ -83,7 +83,7 @@ fn coded_row(respondent: Respondent) -> CodedRow {
 
   claim every category: Text { result.categories.count_of(category) <= 1 }
   claim every phrase: Text {
-    result.waiting.has(phrase) == any mention in respondent.mentions {
+    result.uncoded.has(phrase) == any mention in respondent.mentions {
       mention.phrase == phrase and mention.verdict.category() is none
     }
   }
@@ -93,7 +93,7 @@ fn coded_row(respondent: Respondent) -> CodedRow {
     id: respondent.id,
     answer: respondent.answers.join(" | "),
     categories: categories_of(respondent).into_list(),
-    waiting: uncoded.map(mention => mention.phrase),
+    uncoded: uncoded.map(mention => mention.phrase),
     status: status(respondent).label,
   }
 }

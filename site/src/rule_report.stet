@@ -1,10 +1,10 @@
 // What the keyword rules do in the open wave, as rows to show.
 import fields
 import unicode
-import ./clusters { Wording }
 import ./codebook { Codebook }
 import ./rule { Rule }
 import ./tidying { Tidier }
+import ./wordings { Wording }
 
 // `position` is the rule's in the codebook, and `tidied` is how the steps leave it.
 pub data RuleRow { position: Int, typed: Text, tidied: Text, category: Text, mentions: Int }

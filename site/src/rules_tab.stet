@@ -1,11 +1,11 @@
 import icons { Icon }
 import extra/data_table { column }
 import widgets/toasts
-import ./download { Summary }
 import ./project
 import ./rule { Rule }
 import ./rule_form { RuleForm }
 import ./rule_report { RuleRow, rule_rows }
+import ./summary { Summary }
 import ./wave { Wave }
 
 const explanation = "A rule codes any phrase that has its words, in every wave. It never changes "

@@ -1,7 +1,7 @@
-import ./clusters { count_wordings }
 import ./codebook { Codebook }
 import ./coding { code_wave }
 import ./wave { Wave }
+import ./wordings { count_wordings }
 
 test "the sample has sixty jobs in about nine hundred spellings, as the first screen says" {
   wave = Wave { name: "Sample", respondents: survey(1) }

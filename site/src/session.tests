@@ -2,7 +2,7 @@
 // changed. The claims cover one call at a time, and this covers what they add up to.
 import random { Rng }
 import unicode
-import ./clusters { count_wordings, phrases_of, propose }
+import ./clusters { phrases_of, propose }
 import ./codebook { Codebook, all_as }
 import ./codebook_file
 import ./coding { code_wave }
@@ -10,6 +10,7 @@ import ./helpers { rule_for, wave_of }
 import ./matching { Mention, Verdict }
 import ./recipe { Recipe, Tidy, TidyStep }
 import ./wave { Wave }
+import ./wordings { count_wordings }
 
 const moves_per_session = 16
 const phrases: List<Text> = ["waiter", "Waiter", "writer", "witer", "waitor", "cook"]
@@ -48,8 +49,8 @@ fn hand_work(answer: Str, book: Codebook) -> List<(Text, Text)> {
   })
 }
 
-// `answers` has those of both waves, and `waiting` the phrases that a person has held back.
-type Session { book: Codebook, answers: List<Text>, waiting: Set<Text> = Set() }
+// `answers` has those of both waves, and `held` the phrases that a person has held back.
+type Session { book: Codebook, answers: List<Text>, held: Set<Text> = Set() }
 
 // Names the first spelling of a cluster, and unticks the others.
 fn Session.name_cluster(edit self, wave: Wave, position: Int, category: Str) {
@@ -59,8 +60,8 @@ fn Session.name_cluster(edit self, wave: Wave, position: Int, category: Str) {
   (ticked, unticked) = (phrases_of(groups[..1]), phrases_of(groups[1..]))
   was = copy @book
   @book.assign(all_as(category, ticked.keys()), wave.distinct_answers(), unticked: unticked)
-  @waiting.add_all(unticked)
-  @waiting.remove_all(ticked)
+  @held.add_all(unticked)
+  @held.remove_all(ticked)
 
   for answer in @answers {
     named = mentions_of(answer, was).filter(mention => ticked.has(mention.phrase))
@@ -79,7 +80,7 @@ fn Session.name_cluster(edit self, wave: Wave, position: Int, category: Str) {
 fn Session.send_back(edit self, phrase: Str) {
   was = copy @book
   @book.send_back(Set.of([Text(phrase)]))
-  @waiting.add(phrase)
+  @held.add(phrase)
   for answer in @answers {
     @check_kept(answer, was, hand_work(answer, was).filter(it => it.0 != phrase))
   }
@@ -107,7 +108,7 @@ fn Session.rename(edit self, category: Str, new_name: Str) {
 fn Session.delete(edit self, category: Str) {
   was = copy @book
   @book.delete(category)
-  @waiting.extend(was.decisions.keys().filter(phrase => was.decisions[phrase] == category))
+  @held.extend(was.decisions.keys().filter(phrase => was.decisions[phrase] == category))
   for answer in @answers {
     @check_kept(answer, was, hand_work(answer, was).filter(it => it.1 != category))
   }
@@ -151,7 +152,7 @@ fn Session.check_queue(self, wave: Wave) {
   for mention in mentions {
     holders = clusters.filter(cluster => phrases_of(cluster.groups).has(mention.phrase))
     expect holders.size == (if mention.verdict.category() is none { 1 } else { 0 })
-    if @waiting.has(mention.phrase) { expect holders.size == 1 }
+    if @held.has(mention.phrase) { expect holders.size == 1 }
     if mention.verdict is :tied(_) { expect holders[0].is_tied() and holders[0].groups.size == 1 }
   }
 }

@@ -62,10 +62,11 @@ fn add_one_to_each(edit counts: Map<Text, Int>, categories: Set<Text>) {
   for category in categories { counts.get_or_insert(category, 0) += 1 }
 }
 
-// The first four count mentions, and the last two count respondents.
+// The first four count mentions, and the last two count respondents. `automatic` has both those
+// that were matched and those that a keyword rule coded.
 pub data Coverage {
   by_hand: Int = 0,
-  matched: Int = 0,
+  automatic: Int = 0,
   tied: Int = 0,
   open: Int = 0,
   answered: Int = 0,
@@ -75,7 +76,7 @@ pub data Coverage {
 pub fn Coverage.of(respondents: [Respondent]) -> Coverage {
   claim result.by_hand
     == respondents.sum(it => it.mentions.count(mention => mention.verdict is :by_hand(_)))
-  claim result.matched == respondents.sum(
+  claim result.automatic == respondents.sum(
     it => it.mentions.count(mention => mention.verdict is :matched(_) | :by_rule(_, _))
   )
   claim result.tied
@@ -91,7 +92,7 @@ pub fn Coverage.of(respondents: [Respondent]) -> Coverage {
     for mention in respondent.mentions {
       match mention.verdict {
         :by_hand(_) => coverage.by_hand += 1
-        :matched(_) | :by_rule(_, _) => coverage.matched += 1
+        :matched(_) | :by_rule(_, _) => coverage.automatic += 1
         :tied(_) => coverage.tied += 1
         :open => coverage.open += 1
       }
@@ -101,11 +102,11 @@ pub fn Coverage.of(respondents: [Respondent]) -> Coverage {
   coverage
 }
 
-pub fn Coverage.mentions(self) -> Int { @by_hand + @matched + @tied + @open }
+pub fn Coverage.mentions(self) -> Int { @by_hand + @automatic + @tied + @open }
 
 // This rounds down, so that it never says 100 while there's work left.
 pub fn Coverage.percent(self) -> Int {
-  if @mentions() == 0 { 0 } else { (@by_hand + @matched) * 100 / @mentions() }
+  if @mentions() == 0 { 0 } else { (@by_hand + @automatic) * 100 / @mentions() }
 }
 
 pub fn percent_of(part: Int, whole: Int) -> F64 {

@@ -15,7 +15,8 @@ test "coverage counts each kind of mention, and leaves out blank answers" {
   respondents = coded(["nurse", "NURSE, RN", "nurs, cook, vet, vet", "witer", "witer/cook", ""])
   expect respondents.map(status) == [:coded, :coded, :partly_coded, :uncoded, :uncoded, :blank]
   coverage = Coverage.of(respondents)
-  expect coverage == Coverage { by_hand: 1, matched: 3, tied: 2, open: 4, answered: 5, finished: 2 }
+  expect coverage
+    == Coverage { by_hand: 1, automatic: 3, tied: 2, open: 4, answered: 5, finished: 2 }
   expect coverage.percent() == 40
 }
 

@@ -1,6 +1,6 @@
 // Says that some work isn't saved, and what to do about it. It has no way to be dismissed.
 import browser
-import ./codebook_tab { download_codebook }
+import ./codebook_transfer { download_codebook }
 import ./download { DownloadButton }
 import ./project
 

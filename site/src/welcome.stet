@@ -1,6 +1,6 @@
 // The first screen, for as long as there are no answers.
 import icons { Icon }
-import ./codebook_tab { OpenCodebookButton }
+import ./codebook_transfer { OpenCodebookButton }
 import ./paste_form { PasteForm }
 import ./project
 import ./wave_menu
