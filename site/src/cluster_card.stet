@@ -1,8 +1,8 @@
 // The cluster that's being named.
 import widgets/shortcuts
 import ./category_dialog { CategoryField }
+import ./category_names { category_named, not_codable }
 import ./clusters { Cluster, Group, phrases_of, sources_of }
-import ./codebook { category_named, not_codable }
 import ./matching { Matcher }
 import ./project
 import ./suggestions

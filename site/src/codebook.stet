@@ -5,9 +5,6 @@ import unicode
 import ./recipe { Recipe }
 import ./rule { Rule }
 import ./splitting { Splitter, rejoin_around }
-import ./tidying { single_spaced }
-
-pub const not_codable = "Not codable"
 
 pub data Codebook {
   recipe: Recipe,
@@ -296,10 +293,4 @@ pub fn Codebook.size_in_words(self) -> Text {
   phrases = @decisions.size.with_noun("phrase", "phrases")
   rules = if @rules.is_empty() { "" } else { " and {@rules.size.with_noun("rule", "rules")}" }
   "{phrases}{rules} in {@categories().size.with_noun("category", "categories")}"
-}
-
-// The category that a typed name means, so that "nurse " doesn't start a second "Nurse".
-pub fn category_named(typed: Str, categories: [Text]) -> Text {
-  name = single_spaced(typed)
-  categories.first_where(other => unicode.name_key(other) == unicode.name_key(name)) else name
 }

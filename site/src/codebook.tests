@@ -71,11 +71,6 @@ test "renaming onto another category merges them, and deleting one spares the ot
   expect book.decisions.keys() == ["Baker"]
 }
 
-test "a name in another case means the category that's there" {
-  expect category_named(" bus  DRIVER", ["Bus driver"]) == "Bus driver"
-  expect category_named(" taxi  DRIVER", ["Bus driver"]) == "taxi DRIVER"
-}
-
 test "a category's rules follow it when it's merged, and go when it's deleted" {
   var book = book_of([("RN", "Nurse")])
   book.rules = [rule_for("nurse", "Nurse"), rule_for("care", "Carer"), rule_for("vet", "Vet")]

@@ -1,6 +1,6 @@
 // Folds the small categories into one row of the counts.
 import unicode
-import ./codebook { not_codable }
+import ./category_names { is_not_codable }
 import ./report { CountRow }
 import ./respondent { Respondent }
 import ./tally { Coverage, categories_of, is_in, percent_of }
@@ -19,7 +19,7 @@ fn is_small(row: CountRow, threshold: Size) -> Bool {
     == (row.respondents < threshold
       and unicode.name_key(row.category) != unicode.name_key("Not codable"))
 
-  row.respondents < threshold and unicode.name_key(row.category) != unicode.name_key(not_codable)
+  row.respondents < threshold and not is_not_codable(row.category)
 }
 
 // `rows` are the counts of these respondents, with a row for each category.

@@ -1,7 +1,8 @@
 // Keyword rules to offer, made of what a person has coded. None is used until she saves it.
 import unicode
+import ./category_names { is_not_codable }
 import ./clusters { Cluster }
-import ./codebook { Codebook, not_codable }
+import ./codebook { Codebook }
 import ./fitting { words_in }
 import ./matching { Matcher }
 import ./recipe { Recipe }
@@ -28,7 +29,7 @@ pub fn offers(clusters: [Cluster], book: Codebook) -> List<Offer> {
   for spelling, phrases in phrases_by_spelling(matcher) {
     (category, words) = (book.decisions[phrases[0]], words_in(spelling))
     if phrases.any(phrase => book.decisions[phrase] != category) { continue }
-    if unicode.name_key(category) == unicode.name_key(not_codable) { continue }
+    if is_not_codable(category) { continue }
     if words.is_empty() or ruler.rules.any(rule => rule.words == words) { continue }
     sharing = unnamed.get(words.key_at(0)) else continue
     mentions = sharing.sum(it => if it.words.has_all(words) { it.mentions } else { 0 })

@@ -1,8 +1,9 @@
 // The page's state: the waves and the codebook, which are saved, and all that follows from them.
 import storage
 import extra/undo { History }
+import ./category_names { category_named }
 import ./clusters { Group, phrases_of, propose }
-import ./codebook { Codebook, all_as, category_named }
+import ./codebook { Codebook, all_as }
 import ./coding { code_wave }
 import ./fitting { fitted_phrases }
 import ./offers { offers }

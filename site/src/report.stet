@@ -2,6 +2,7 @@
 import csv
 import fields
 import unicode
+import ./category_names { are_same_name }
 import ./codebook { Codebook }
 import ./respondent { Respondent }
 import ./tally { Coverage, categories_of, count_respondents, is_in, percent_of, status }
@@ -113,7 +114,8 @@ pub fn coded_csv(rows: [CodedRow], categories: [Text]) -> Text {
 
 const first_headings: List<Text> = ["Respondent", "Answer", "Categories", "Status"]
 
-fn are_alike(a: Str, b: Str) -> Bool { unicode.name_key(a) == unicode.name_key(b) }
+// The claims' own test for the same name, which the code doesn't share.
+spec fn are_alike(a: Str, b: Str) -> Bool { unicode.name_key(a) == unicode.name_key(b) }
 
 // Whether each category is headed by its name. If that would repeat one of the first four, its
 // heading only starts with the name, and is unlike every other.
@@ -136,7 +138,7 @@ fn coded_headings(categories: [Text]) -> List<Text> {
 
   var headings = first_headings + categories
   for at, category in categories {
-    if first_headings.any(first => are_alike(first, category)) {
+    if first_headings.any(first => are_same_name(first, category)) {
       headings[4 + at] = unused_heading(category, headings)
     }
   }
@@ -148,7 +150,7 @@ fn unused_heading(category: Str, headings: [Text]) -> Text {
   claim result.starts_with(category) and not headings.any(other => are_alike(other, result))
 
   var heading: Text = category
-  while headings.any(other => are_alike(other, heading)) { heading += " (category)" }
+  while headings.any(other => are_same_name(other, heading)) { heading += " (category)" }
   heading
 }
 

@@ -2,7 +2,7 @@
 import extra/data_table { column }
 import widgets/toasts
 import ./category_dialog { CategoryField }
-import ./codebook { category_named }
+import ./category_names { category_named }
 import ./preview { ChangeRow, Unruled }
 import ./project
 import ./rule { Rule }
