@@ -1,8 +1,8 @@
 import ./codebook_transfer { OpenCodebookButton, download_codebook }
 import ./download { DownloadButton, download }
+import ./phrase_lists { decision_rows, decisions_csv }
 import ./phrase_table { PhraseTable }
 import ./project
-import ./report { decision_rows, decisions_csv }
 import ./summary { Summary }
 
 pub view CodebookTab() {

@@ -1,7 +1,7 @@
 import extra/data_table { DataTable, column }
+import ./coded_table { CodedRow, coded_csv, coded_rows }
 import ./download { DownloadButton, download }
 import ./project
-import ./report { CodedRow, coded_csv, coded_rows }
 import ./summary { Summary }
 import ./wave { Wave }
 

@@ -2,10 +2,10 @@ import icons { Icon }
 import extra/data_table { column }
 import widgets/toasts
 import ./category_dialog { CategoryDialog }
+import ./counts { CountRow, count_rows, counts_csv }
 import ./download { DownloadButton, download }
 import ./folding { fold_rows, read_threshold }
 import ./project
-import ./report { CountRow, count_rows, counts_csv }
 import ./summary { Summary }
 import ./tally { Coverage, percent_of }
 import ./wave { Wave }

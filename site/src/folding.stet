@@ -1,7 +1,7 @@
 // Folds the small categories into one row of the counts.
 import unicode
 import ./category_names { is_not_codable }
-import ./report { CountRow }
+import ./counts { CountRow }
 import ./respondent { Respondent }
 import ./tally { Coverage, categories_of, is_in, percent_of }
 

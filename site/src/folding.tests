@@ -1,7 +1,7 @@
 import random
 import ./coding { code_wave }
+import ./counts { count_rows }
 import ./helpers { book_of, times, wave_of }
-import ./report { count_rows }
 
 // The rows for these answers, where each of the categories has its own name coded into it.
 fn rows_for(answers: [Text], categories: [Text], threshold: Size) -> List<CountRow> {

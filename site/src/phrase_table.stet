@@ -2,8 +2,8 @@
 import extra/data_table { DataTable, column }
 import widgets/toasts
 import ./category_dialog { CategoryDialog }
+import ./phrase_lists { PhraseRow }
 import ./project
-import ./report { PhraseRow }
 
 pub view PhraseTable(rows: List<PhraseRow>, label: Str, empty: Str, can_confirm: Bool = false) {
   var is_moving = false

@@ -7,8 +7,8 @@ import ./codebook { Codebook, all_as }
 import ./coding { code_wave }
 import ./fitting { fitted_phrases }
 import ./offers { offers }
+import ./phrase_lists { match_rows }
 import ./recipe { Recipe }
-import ./report { match_rows }
 import ./rule { Rule }
 import ./sample
 import ./saving { Standing, saved_value }

@@ -1,58 +1,10 @@
-// The results, as rows to show and as files to download.
-import csv
+// Each respondent's categories, as rows to show and as a file.
 import fields
 import unicode
 import ./category_names { are_same_name }
-import ./codebook { Codebook }
+import ./csv_file { spreadsheet }
 import ./respondent { Respondent }
-import ./tally { Coverage, categories_of, count_respondents, is_in, percent_of, status }
-import ./wordings { Wording }
-
-// `percent` is of those who answered. It can add up to over 100, since people name several things.
-// `folded` has the categories that the row replaces, and is empty in a category's own row.
-pub data CountRow { category: Text, respondents: Int, percent: F64, folded: List<Text> = [] }
-
-pub CountRow is fields.Fields
-
-// A row for each category, even one that this wave never mentions, with the largest first.
-pub fn count_rows(respondents: [Respondent], categories: [Text]) -> List<CountRow> {
-  claim is_permutation(result.map(row => row.category), categories)
-  claim every row in result {
-    row.respondents == respondents.count(respondent => is_in(respondent, row.category))
-  }
-
-  claim every row in result {
-    identical(
-      row.percent,
-      percent_of(row.respondents, respondents.count(it => not it.mentions.is_empty())),
-    )
-  }
-
-  claim every row in result { row.folded.is_empty() }
-  claim every at in 1..result.size { result[at - 1].respondents >= result[at].respondents }
-
-  counts = count_respondents(respondents)
-  answered = Coverage.of(respondents).answered
-  rows = categories.map(category => {
-    count = counts.get(category) else 0
-    CountRow { category, respondents: count, percent: percent_of(count, answered) }
-  })
-
-  rows.sorted_by(row => (-row.respondents, unicode.name_key(row.category)))
-}
-
-pub fn counts_csv(rows: [CountRow]) -> Text {
-  claim last spreadsheet(_, lines) returned text
-    and result == text
-    and lines.size == rows.size
-    and every at, row in rows {
-      lines[at] == [row.category, "{row.respondents}", row.percent.to_fixed(1)]
-    }
-
-  body: List<List<Text>> =
-    rows.map(row => [row.category, "{row.respondents}", row.percent.to_fixed(1)])
-  spreadsheet(["Category", "Respondents", "Percent of those who answered"], body)
-}
+import ./tally { categories_of, is_in, status }
 
 // `uncoded` has the phrases of the answer that have no category yet.
 pub data CodedRow {
@@ -175,48 +127,4 @@ fn indicator(row: CodedRow, category: Str) -> Text {
   claim (result == "1") == row.categories.has(category)
 
   if row.categories.has(category) { "1" } else if row.answer.is_empty() { "" } else { "0" }
-}
-
-// `rule` names the keyword rules that coded the phrase, if any did.
-pub data PhraseRow { phrase: Text, category: Text, rule: Text = "", mentions: Int }
-
-pub PhraseRow is fields.Fields
-
-// The automatic matches that are worth a look. An exact repeat of a decided phrase isn't.
-pub fn match_rows(wordings: [Wording], book: Codebook) -> List<PhraseRow> {
-  titles = book.rules.map(rule => rule.title())
-  wordings.filter_map(wording => {
-    category = try wording.verdict.category()
-    if book.decisions.has(wording.phrase) { return none }
-    positions = if wording.verdict is :by_rule(_, rules) { rules } else { [] }
-    rule = positions.map(at => titles[at]).join("; ")
-    some(PhraseRow { phrase: wording.phrase, category, rule, mentions: wording.count })
-  })
-}
-
-// Every decision, with its number of mentions among these wordings.
-pub fn decision_rows(wordings: [Wording], book: Codebook) -> List<PhraseRow> {
-  var counts = Map<Text, Int>()
-  for wording in wordings { counts.get_or_insert(wording.phrase, 0) += wording.count }
-  rows = book.decisions.map((phrase, category) => PhraseRow {
-    phrase,
-    category,
-    mentions: counts.get(phrase) else 0,
-  })
-
-  rows.sorted_by(row => (unicode.name_key(row.category), -row.mentions))
-}
-
-pub fn decisions_csv(rows: [PhraseRow]) -> Text {
-  body: List<List<Text>> = rows.map(row => [row.category, row.phrase])
-  spreadsheet(["Category", "Typed as"], body)
-}
-
-// Excel needs the byte-order mark to read accents, and `for_people` keeps it from running an answer
-// as a formula.
-fn spreadsheet(header: [Text], body: [List<Text>]) -> Text {
-  var writer = csv.Writer.for_people(',')
-  writer.write_row(header)
-  for row in body { writer.write_row(row) }
-  "\u{feff}{writer.take_text()}"
 }
