@@ -5,11 +5,21 @@ import ./csv_file { spreadsheet }
 import ./respondent { Respondent }
 import ./tally { Coverage, count_respondents, is_in, percent_of }
 
+// A row is a category's own, or the one that stands for all the folded categories.
+pub type RowKind = own | folded(categories: List<Text>)
+
 // `percent` is of those who answered. It can add up to over 100, since people name several things.
-// `folded` has the categories that the row replaces, and is empty in a category's own row.
-pub data CountRow { category: Text, respondents: Int, percent: F64, folded: List<Text> = [] }
+pub data CountRow { kind: RowKind, category: Text, respondents: Int, percent: F64 }
 
 pub CountRow is fields.Fields
+
+// A category may have the very name that the folded row has, so the name alone won't do.
+pub fn CountRow.id(self) -> Text {
+  match @kind {
+    :own => "category {@category}"
+    :folded(_) => "folded"
+  }
+}
 
 // A row for each category, even one that this wave never mentions, with the largest first.
 pub fn count_rows(respondents: [Respondent], categories: [Text]) -> List<CountRow> {
@@ -25,14 +35,14 @@ pub fn count_rows(respondents: [Respondent], categories: [Text]) -> List<CountRo
     )
   }
 
-  claim every row in result { row.folded.is_empty() }
+  claim every row in result { row.kind == :own }
   claim every at in 1..result.size { result[at - 1].respondents >= result[at].respondents }
 
   counts = count_respondents(respondents)
   answered = Coverage.of(respondents).answered
   rows = categories.map(category => {
     count = counts.get(category) else 0
-    CountRow { category, respondents: count, percent: percent_of(count, answered) }
+    CountRow { kind: :own, category, respondents: count, percent: percent_of(count, answered) }
   })
 
   rows.sorted_by(row => (-row.respondents, unicode.name_key(row.category)))

@@ -4,7 +4,7 @@ import widgets/toasts
 import ./category_dialog { CategoryDialog }
 import ./counts { CountRow, count_rows, counts_csv }
 import ./download { DownloadButton, download }
-import ./folding { fold_rows, read_threshold }
+import ./folding { fold_rows, folded_categories, read_threshold }
 import ./project
 import ./summary { Summary }
 import ./tally { Coverage, percent_of }
@@ -28,7 +28,7 @@ pub view CountsTab(wave: Wave) {
     column("percent", "Share", width: 420),
     data_table.actions_column("Actions", width: 92),
   ]
-  live table = data_table.table(@rows, row_id, @columns, is_paged: false)
+  live table = data_table.table(@rows, row => row.id(), @columns, is_paged: false)
 
   <Summary text={describe(project.coverage)}>
     <DownloadButton
@@ -49,13 +49,13 @@ pub view CountsTab(wave: Wave) {
         "category" => "{row.category}"
         "respondents" => "{row.respondents.with_commas()}"
         "percent" => <Share row={row} largest={@largest}/>
-        else => if row.folded.is_empty() {
+        else => if row.kind == :own {
           <Actions category={row.category} on.rename={@renaming = row.category}/>
         }
       }
     }
   </data_table.Table>
-  if @rows.last() is some(row) and not row.folded.is_empty() { <Folded categories={row.folded}/> }
+  <Folded categories={folded_categories(@rows)}/>
   if @renaming is some(category) {
     <CategoryDialog
       title="Rename {category}"
@@ -68,11 +68,6 @@ pub view CountsTab(wave: Wave) {
       on.close={@renaming = none}
     />
   }
-}
-
-// A category may have the very name that the folded row has.
-fn row_id(row: CountRow) -> Text {
-  if row.folded.is_empty() { "category {row.category}" } else { "folded" }
 }
 
 view FoldField(is_refused: Bool) {
@@ -97,6 +92,7 @@ view FoldField(is_refused: Bool) {
 }
 
 view Folded(categories: List<Text>) {
+  if categories.is_empty() { return }
   <p class="folded">
     <span class="muted">"Folded into All others:"</span>
     for category in categories { " " <span class="category">{category}</span> }

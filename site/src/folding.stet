@@ -29,13 +29,14 @@ pub fn fold_rows(rows: [CountRow], respondents: [Respondent], threshold: Size) -
   claim if small.size >= 2 {
     result.last() is some(others)
       and identical(result[..result.size - 1], rows.filter(row => not is_small(row, threshold)))
-      and others.folded == small.map(row => row.category)
-      and counts_its_categories(others, respondents)
+      and is_row_for(others, small.map(row => row.category), respondents)
   }
 
   // No category goes missing. It has its row as it was, or it's listed as folded.
   claim every row in rows {
-    any shown in result { identical(shown, row) or shown.folded.has(row.category) }
+    any shown in result {
+      identical(shown, row) or (shown.kind is :folded(categories) and categories.has(row.category))
+    }
   }
 
   // An empty field, which reads as 0, brings back every row.
@@ -50,10 +51,12 @@ pub fn fold_rows(rows: [CountRow], respondents: [Respondent], threshold: Size) -
   shown
 }
 
-// Whether the row has just those who are in any of its categories, and their share of all who
-// answered.
-spec fn counts_its_categories(row: CountRow, respondents: [Respondent]) -> Bool {
-  row.respondents == respondents.count(it => any category in row.folded { is_in(it, category) })
+// Whether the row lists these folded categories, and has just those who are in any of them, with
+// their share of all who answered.
+spec fn is_row_for(row: CountRow, folded: [Text], respondents: [Respondent]) -> Bool {
+  row.kind is :folded(listed)
+    and listed == folded
+    and row.respondents == respondents.count(it => any category in listed { is_in(it, category) })
     and identical(
       row.percent,
       percent_of(row.respondents, respondents.count(it => not it.mentions.is_empty())),
@@ -62,7 +65,7 @@ spec fn counts_its_categories(row: CountRow, respondents: [Respondent]) -> Bool 
 
 // Adding up the categories' counts would count someone who is in two of them twice.
 fn others_row(folded: List<Text>, respondents: [Respondent]) -> CountRow {
-  claim result.folded == folded and counts_its_categories(result, respondents)
+  claim is_row_for(result, folded, respondents)
 
   // The row never has more people than answered.
   claim result.respondents <= respondents.count(it => not it.mentions.is_empty())
@@ -73,6 +76,11 @@ fn others_row(folded: List<Text>, respondents: [Respondent]) -> CountRow {
     category: "All others ({folded.size.with_noun("category", "categories")})",
     respondents: count,
     percent: percent_of(count, Coverage.of(respondents).answered),
-    folded,
+    kind: :folded(folded),
   }
+}
+
+// The categories that have no row of their own among these.
+pub fn folded_categories(rows: [CountRow]) -> List<Text> {
+  if rows.last()?.kind is some(:folded(categories)) { categories } else { [] }
 }

@@ -64,5 +64,7 @@ test "drawn surveys are folded as a count by hand would have it" (seed: Int) {
 
   rows = rows_for(said.map(hers => hers.join(", ")), categories, threshold)
   expect rows.map(row => (row.category, row.respondents)) == expected
-  expect rows.flat_map(row => row.folded).sorted() == folded
+  expect rows.flat_map(row => if row.kind is :folded(names) { names } else { [] }).sorted()
+    == folded
+  expect folded_categories(rows).sorted() == folded
 }
