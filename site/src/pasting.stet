@@ -96,9 +96,8 @@ fn id_rank(heading: Str) -> Size? {
   id_headings.find_where(equals => equals.has(plain))
 }
 
-// The id is the column that's headed like one, or else the first if it has digits and never
-// repeats. The answers are in the other column that has the most different texts that start with a
-// letter. The top row is a heading, unless it's numbered like all the others.
+// Makes three guesses: which column has the ids, which has the answers, and whether the top row is
+// a heading. Blank rows take no part in them.
 pub fn guess_columns(rows: [List<Text>]) -> Columns {
   claim if result.id is some(column) { not result.answers.has(column) }
 
@@ -106,25 +105,52 @@ pub fn guess_columns(rows: [List<Text>]) -> Columns {
   columns = List.filled_by(width(rows), column => Int(column))
   top = rows[top_row(rows)]
   body = rows[top_row(rows) + 1..].filter(row => not is_blank(row))
-  firsts = Set.of(body.map(row => cell(row, 0)))
-  are_firsts_ids = firsts.size == body.size and firsts.all(first => has_digit(first))
-  is_numbered =
-    not firsts.is_empty() and firsts.all(first => are_numbered_alike(cell(top, 0), first))
+  is_numbered = is_numbered_like(top, body)
+  headed = columns_headed_as_ids(columns, top, body, is_numbered)
 
-  // In a numbered row, an "ID" is someone's answer unless it stands over numbers.
-  headed = columns.filter_map(column => {
+  // The id is the column that's headed like one, or else the first.
+  like_ids = headed + (if are_firsts_ids(body) { [0] } else { [] })
+  id = like_ids.first()
+  answers = most_like_answers(columns.filter(column => column != id), like_ids, body)
+
+  // The top row is a heading, unless it's numbered like the rest and heads no ids.
+  Columns { has_header: not is_numbered or not headed.is_empty(), id, answers: [answers] }
+}
+
+// Whether the top row's first cell is numbered like that of every row below it.
+fn is_numbered_like(top: [Text], body: [List<Text>]) -> Bool {
+  not body.is_empty() and body.all(row => are_numbered_alike(cell(top, 0), cell(row, 0)))
+}
+
+// The best heading comes first, and among equals the leftmost.
+fn columns_headed_as_ids(
+  columns: [Int],
+  top: [Text],
+  body: [List<Text>],
+  is_numbered: Bool,
+) -> List<Int> {
+  ranked = columns.filter_map(column => {
     rank = try id_rank(cell(top, column))
+
+    // In a numbered row, an "ID" is someone's answer unless it stands over numbers.
     if is_numbered and not body.all(row => has_digit(cell(row, column))) { return none }
     some((rank, column))
   })
 
-  // Ids vary more than any answers do, so a column of them comes last even if it isn't the id.
-  like_ids = headed.sorted().map(it => it.1) + columns.filter(it => it == 0 and are_firsts_ids)
-  id = like_ids.first()
-  others = columns.filter(column => column != id)
-  answers = others.max_by(column => (not like_ids.has(column), variety(body, column)))
+  ranked.sorted().map(it => it.1)
+}
+
+// Whether the first column has digits in every row, and never repeats.
+fn are_firsts_ids(body: [List<Text>]) -> Bool {
+  firsts = Set.of(body.map(row => cell(row, 0)))
+  firsts.size == body.size and firsts.all(first => has_digit(first))
+}
+
+// The column with the most different texts that start with a letter. Ids vary more than any answers
+// do, so a column of them comes last even if it isn't the id.
+fn most_like_answers(columns: [Int], like_ids: [Int], body: [List<Text>]) -> Int {
+  columns.max_by(column => (not like_ids.has(column), variety(body, column)))
     else panic("there's a second column")
-  Columns { has_header: not is_numbered or not headed.is_empty(), id, answers: [answers] }
 }
 
 fn has_digit(text: Str) -> Bool { text.bytes.any(byte => byte.is_digit()) }
@@ -162,23 +188,33 @@ pub fn read_respondents(rows: [List<Text>], columns: Columns) -> Map<Text, List<
     }
   }
 
-  body = if columns.has_header { rows[min(top_row(rows) + 1, rows.size)..] } else { rows }
+  body = below_heading(rows, columns)
   var respondents = Map<Text, List<Text>>()
   for at, row in body {
     invariant every done in body[..at] { is_under_its_id(done, columns, respondents) }
 
-    var id = "{at + 1}"
-    if columns.id is some(column) {
-      if is_blank(row) { continue }
-
-      // This is another heading, such as the second that some survey tools export.
-      if columns.has_header and id_rank(cell(row, column)) is not none { continue }
-      id = if cell(row, column).is_empty() { "(row {at + 1})" } else { cell(row, column) }
-    }
-
-    answers = columns.answers.map(column => cell(row, column))
-    respondents.get_or_insert(id, []).append(answers.filter(answer => not answer.is_empty()))
+    if is_left_out(row, columns) { continue }
+    answers = columns.answers.map(column => cell(row, column)).filter(it => not it.is_empty())
+    respondents.get_or_insert(id_of(row, at + 1, columns), []).append(answers)
   }
 
   respondents
+}
+
+// Blank rows above a heading go with it.
+fn below_heading(rows: [List<Text>], columns: Columns) -> [List<Text>] {
+  if columns.has_header { rows[min(top_row(rows) + 1, rows.size)..] } else { rows }
+}
+
+// With no id column, every row is a respondent. With one, a blank row isn't, and nor is another
+// heading, such as the second that some survey tools export.
+fn is_left_out(row: [Text], columns: Columns) -> Bool {
+  id_column = columns.id else return false
+  is_blank(row) or (columns.has_header and id_rank(cell(row, id_column)) is not none)
+}
+
+// A row that has no id goes by its number.
+fn id_of(row: [Text], number: Int, columns: Columns) -> Text {
+  id = cell(row, columns.id else return "{number}")
+  if id.is_empty() { "(row {number})" } else { id }
 }
