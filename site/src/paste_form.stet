@@ -1,6 +1,7 @@
 // The form that takes a batch of answers, and shows how it will be read.
 import icons { Icon }
 import uploads
+import ./paste_choices { ColumnChoices, LayoutChoice, are_set_aside }
 import ./pasting { Columns, Layout }
 import ./project
 import ./wave { unused_name }
@@ -9,47 +10,23 @@ const preview_rows = 4
 
 pub view PasteForm(takes_focus: Bool = false, on.done) {
   var text = "", name = "", file_problem = ""
+  var chosen_layout = LayoutChoice.unchosen, chosen_columns = ColumnChoices()
 
-  // Each choice is kept with the number of columns that the text had, and applies whenever it has
-  // as many. At other times the form follows its guesses.
-  var chosen_layout: (Layout, Int)? = none
-  var chosen_columns = Map<Int, Columns>()
-
-  live chosen_sheet: Sheet? = if @chosen_layout is some((layout, old_width)) {
-    hers = read_sheet(@text, layout)
-    if hers.width() == old_width { hers } else { none }
-  } else {
-    none
-  }
-
-  live sheet = @chosen_sheet else read_sheet(@text, pasting.guess_layout(@text))
-  live width = @sheet.width()
-  live columns = @chosen_columns.get(@width) else pasting.guess_columns(@sheet.rows)
-
-  // Choosing anew for this shape doesn't hide that the id which she chose for another is unused.
-  live is_set_aside = if @chosen_columns.has(@width) {
-    @columns.id is none and @chosen_columns.any((_, other) => other.id is not none)
-  } else {
-    not @chosen_columns.is_empty() or (@chosen_layout is not none and @chosen_sheet is none)
-  }
-
+  live sheet = @chosen_layout.read(@text)
+  live columns = @chosen_columns.columns_of(@sheet)
   live respondents = pasting.read_respondents(@sheet.rows, @columns)
   live has_answers = @respondents.any((_, answers) => not answers.is_empty())
 
-  fn choose_layout(layout: Layout) { @chosen_layout = (layout, read_sheet(@text, layout).width()) }
-
   fn set_text(new_text: Str) {
     (@text, @file_problem) = (new_text, "")
-
-    // A layout that couldn't read the text was chosen for the table that the text is mended into.
-    if @chosen_layout is some((layout, 0)) { choose_layout(layout) }
+    @chosen_layout = @chosen_layout.after_edit(new_text)
   }
 
   action open_file(file: File) {
     restart if running
 
     if await Files.read_text(file) is some(contents) {
-      (@chosen_layout, @chosen_columns) = (none, Map())
+      (@chosen_layout, @chosen_columns) = (:unchosen, ColumnChoices())
       set_text(contents)
     } else {
       @file_problem = "That file isn't UTF-8 text. Copy its cells, and paste them here instead."
@@ -81,7 +58,7 @@ pub view PasteForm(takes_focus: Bool = false, on.done) {
     }
     <JoinedLines rows={@sheet.rows}/>
     if not @text.is_blank() {
-      if @is_set_aside {
+      if are_set_aside(@chosen_layout, @chosen_columns, @sheet) {
         <p class="alert warning" role="status">
           "The form has set your choices aside, until the text has as many columns as when you "
           "made them. Check how it's read now."
@@ -90,7 +67,7 @@ pub view PasteForm(takes_focus: Bool = false, on.done) {
       <div class="paste-options">
         <label>
           "Read as"
-          <select value={@sheet.layout} on.change={choose_layout(value)}>
+          <select value={@sheet.layout} on.change={@chosen_layout = LayoutChoice.of(value, @text)}>
             for layout in Layout.all { <option value={layout.name}>{layout.label}</option> }
           </select>
         </label>
@@ -99,10 +76,10 @@ pub view PasteForm(takes_focus: Bool = false, on.done) {
           <input value={edit @name} placeholder={unused_name("", project.waves)}/>
         </label>
       </div>
-      <ColumnChoices
+      <ColumnFields
         rows={@sheet.rows}
         columns={@columns}
-        on.choose={@chosen_columns[@width] = value}
+        on.choose={@chosen_columns.choose(value, @sheet)}
       />
       <Preview respondents={@respondents}/>
     }
@@ -117,18 +94,6 @@ pub view PasteForm(takes_focus: Bool = false, on.done) {
       <button class="primary end" disabled={not @has_answers}>"Start coding"</button>
     </div>
   </form>
-}
-
-data Sheet { layout: Layout, rows: List<List<Text>> = [], problem: Text = "" }
-
-fn Sheet.width(self) -> Int { pasting.width(@rows) }
-
-fn read_sheet(text: Str, layout: Layout) -> Sheet {
-  rows = pasting.read_rows(text, layout) catch e {
-    return Sheet { layout, problem: "This can't be read as a table ({e})." }
-  }
-
-  Sheet { layout, rows }
 }
 
 // Two stray quotes look just like a cell of several lines, so only a person can tell which it is.
@@ -148,7 +113,7 @@ view JoinedLines(rows: [List<Text>]) {
   </p>
 }
 
-view ColumnChoices(rows: [List<Text>], columns: Columns, on.choose: Columns) {
+view ColumnFields(rows: [List<Text>], columns: Columns, on.choose: Columns) {
   live headings = List.filled_by(pasting.width(rows), column => {
     heading = if columns.has_header {
       pasting.cell(rows[pasting.top_row(rows)], column)
