@@ -1,7 +1,8 @@
 // How long an untick lasts, and what it keeps out of the counts.
 import random
 import test_tabs { BrowserTab, css, open_tab }
-import ./helpers { times }
+import ./codebook_file
+import ./helpers { rule_for, times }
 import ./page_helpers {
   add_rule, add_wave, choose_wave, counts, coverage_key, name_it, open_file, open_section, preview,
   queue, saved_codebook, sections, start_with, write_rule,
@@ -159,11 +160,18 @@ test "an untick is no step to undo, and is a hold only while its cluster is name
   expect held(tab) == ["banker"] and tab.is_checked("Include banker")
 }
 
-test "a tick alone codes nothing, even beside a category that's one typo away" {
-  tab = start_with(times(9, "baker") + times(2, "banker") + times(3, "tankers") + ["tanker"])
+// "banker" is unticked while Tanker, which is one typo away, is named.
+fn start_beside_tanker(others: List<Text> = []) -> BrowserTab {
+  bakers = times(9, "baker") + times(2, "banker")
+  tab = start_with(bakers + times(3, "tankers") + ["tanker"] + others)
   tab.click("Include banker")
   tab.click("Skip")
   name_it(tab, "Tanker")
+  tab
+}
+
+test "a tick alone codes nothing, even beside a category that's one typo away" {
+  tab = start_beside_tanker()
   tab.click("Include banker")
   expect queue(tab) == ["baker 11"]
   name_it(tab, "Baker")
@@ -221,16 +229,79 @@ test "an unticked tie of a rule and a typo goes to neither, even once the rule i
 test "adding a rule and taking it out again codes nothing that was ticked again" {
   set_time_limit(120s)
   words = each("banker", "zebra")
-  tab = start_with(times(9, "baker") + times(2, "banker") + times(3, "tankers") + ["tanker"])
-  tab.click("Include banker")
-  tab.click("Skip")
-  name_it(tab, "Tanker")
+  tab = start_beside_tanker()
   tab.click("Include banker")
   for way_out in ["Remove {words} for Other", Text("Undo")] {
     add_rule(tab, words, "Other")
     tab.click(way_out)
     expect coverage_key(tab) == "4 by hand, 0 automatic, 0 tied, 11 to name"
   }
+}
+
+fn is_banker_matched(tab: BrowserTab) -> Bool { coverage_key(tab).contains(" 2 automatic") }
+
+test "renaming or deleting a category that has only rules codes nothing that was ticked again" {
+  set_time_limit(120s)
+  tab = start_beside_tanker()
+  tab.click("Include banker")
+  add_rule(tab, "zebra", "Other")
+  open_section(tab, "Counts")
+  tab.click("Rename Other")
+  name_it(tab, "Zoo")
+  for button in ["Delete Zoo", "Undo", "Undo", "Redo"] {
+    tab.click(button)
+    expect not is_banker_matched(tab)
+  }
+
+  tab.click("Rename Tanker")
+  name_it(tab, "Ship")
+  expect is_banker_matched(tab)
+}
+
+test "saving a rule just as it was is no change of rules, so what was ticked again is matched" {
+  set_time_limit(120s)
+  tab = start_beside_tanker()
+  tab.click("Include banker")
+  add_rule(tab, "zebra", "Other")
+  tab.click("Edit zebra for Other")
+  expect not is_banker_matched(tab)
+  tab.click("Save rule")
+  expect is_banker_matched(tab)
+}
+
+test "undoing and redoing a file that differs only in its rules is a change of rules" {
+  set_time_limit(120s)
+  tab = start_beside_tanker()
+  var book = saved_codebook(tab)
+  book.save_rule(rule_for("zebra", "Other"))
+  is_about_rules = each(true, false)
+  if not is_about_rules { book.held.add("zebra") }
+  open_file(tab, codebook_file.encode(book))
+  tab.click("Replace")
+  expect is_banker_matched(tab)
+  for button in ["Undo", "Redo"] { tab.click(button) }
+  expect is_banker_matched(tab) == not is_about_rules
+}
+
+test "redoing a rule is more than a change of rules, if it brings back what was left out" {
+  set_time_limit(120s)
+  tab = start_beside_tanker(others: times(3, "nurse") + ["nurze"])
+  choose(tab, "nurse")
+  name_it(tab, "Nurse")
+  add_rule(tab, "zebra", "Other")
+  open_section(tab, "Name clusters")
+  for button in ["Undo", "Undo"] { tab.click(button) }
+  choose(tab, "nurse")
+  tab.click("Include nurze")
+  tab.click("Redo")
+  for (title, phrase) in [("nurze", "nurze"), ("baker", "banker")] {
+    choose(tab, title)
+    tab.click("Include {phrase}")
+  }
+
+  expect not is_banker_matched(tab)
+  tab.click("Redo")
+  expect is_banker_matched(tab)
 }
 
 test "opening a codebook ends an untick, and Undo brings it back" {
