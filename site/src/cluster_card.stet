@@ -28,7 +28,7 @@ pub view ClusterCard(cluster: Cluster, can_skip: Bool, on.skip, on.coded) {
   fn code_as(category: Str) {
     if category.is_empty() or @ticked.is_empty() { return }
     left_out = cluster.groups.filter(group => not project.is_ticked(group))
-    project.assign(phrases_of(@ticked), category, unticked: phrases_of(left_out))
+    project.assign(phrases_of(@ticked), category, left_out: phrases_of(left_out))
     on.coded()
   }
 

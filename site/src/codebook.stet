@@ -244,6 +244,10 @@ pub fn Codebook.remove_rule(edit self, rule: Rule) {
   if @rules.find_last_where(other => other == rule) is some(at) { @rules.remove(at) }
 }
 
+pub fn Codebook.differs_only_in_rules(self, other: Codebook) -> Bool {
+  @rules != other.rules and self == Codebook { ..other, rules: @rules }
+}
+
 // The codebook is just as it was, and so is every result that's worked out from it.
 pub proof fn removing_a_rule_undoes_adding_it(book: Codebook, rule: Rule) {
   claim identical(after_adding_and_removing(book, rule), book)

@@ -5,7 +5,6 @@ import ./category_names { category_named }
 import ./clusters { Group, phrases_of, propose }
 import ./codebook { Codebook, all_as }
 import ./coding { code_wave }
-import ./fitting { fitted_phrases }
 import ./offers { offers }
 import ./phrase_lists { match_rows }
 import ./recipe { Recipe }
@@ -14,6 +13,7 @@ import ./sample
 import ./saving { Standing, saved_value }
 import ./tally { Coverage }
 import ./tidying { Tidier }
+import ./unticks { Unticks }
 import ./wave { Wave, unused_name }
 import ./wordings { count_wordings }
 
@@ -52,13 +52,7 @@ pub data Version { book: Codebook, ended_unticks: Set<Text> }
 
 pub var history = History<Version>.new(max_steps: undo_steps)
 var ended_unticks = Set<Text>()
-
-// The phrases that are unticked in clusters that haven't been named. They aren't saved.
-var unticked = Set<Text>()
-
-// What was unticked when the codebook last changed. It's kept from being matched to what was coded
-// then, which would take it off its card. This lags, so that a tick alone never lets a typo in.
-var kept_waiting = Set<Text>()
+var unticks = Unticks()
 
 pub live waves = @saved_waves.value
 pub live book = @saved_book.value
@@ -70,22 +64,14 @@ pub live fold_under = @saved_threshold.value
 pub live wave: Wave? =
   @waves.first_where(wave => wave.name == @saved_choice.value) else @waves.last()
 
-live waiting = waiting_under(@book.rules, @kept_waiting)
+live held_for_now = @unticks.held_for_now(@book.rules, Tidier(@recipe))
 
-// What's held for now. A phrase that a rule fits goes by its tick at once, with no lag, so that
-// what it gets never depends on when the rule was saved.
-fn waiting_under(rules: [Rule], kept: Set<Text>) -> Set<Text> {
-  fitted = fitted_phrases(kept.union(@unticked), rules, Tidier(@recipe))
-  kept.difference(fitted).union(@unticked.intersection(fitted))
-}
-
-// What would be held for now, if these rules were saved in the place of the codebook's.
-pub fn waiting_once_saved(rules: [Rule]) -> Set<Text> {
-  waiting_under(rules, @kept_waiting.union(@unticked))
+pub fn held_once_saved(rules: [Rule]) -> Set<Text> {
+  @unticks.held_once_saved(rules, Tidier(@recipe))
 }
 
 pub live respondents = if @wave is some(wave) {
-  code_wave(wave, @book.with_held(@waiting))
+  code_wave(wave, @book.with_held(@held_for_now))
 } else {
   []
 }
@@ -94,7 +80,7 @@ pub live coverage = Coverage.of(@respondents)
 pub live wordings = count_wordings(@respondents)
 pub live clusters = propose(@wordings, @book.recipe)
 pub live matches = match_rows(@wordings, @book)
-pub live offered = offers(@clusters, @book.with_held(@unticked))
+pub live offered = offers(@clusters, @book.with_held(@unticks.phrases))
 pub live categories = @book.categories()
 
 // What the latest change did, if it was an assignment.
@@ -105,19 +91,18 @@ pub var news = ""
 pub var edits = 0
 
 pub fn is_ticked(group: Group) -> Bool {
-  not group.wordings.any(wording => @unticked.has(wording.phrase))
+  not group.wordings.any(wording => @unticks.phrases.has(wording.phrase))
 }
 
 pub fn set_ticked(group: Group, is_wanted: Bool) {
   phrases = phrases_of([group])
-  if is_wanted { @unticked.remove_all(phrases) } else { @unticked.add_all(phrases) }
+  if is_wanted { @unticks.end(phrases) } else { @unticks.begin(phrases) }
 }
 
 task forget_unticks {
   restart on @wave?.name
 
-  @unticked.clear()
-  if not @kept_waiting.is_empty() { @kept_waiting.clear() }
+  @unticks = Unticks()
 }
 
 // Makes a change to the codebook, as one step to undo.
@@ -126,7 +111,7 @@ fn change(make_change: fn(edit Codebook), ending_unticks: Set<Text> = Set()) {
   var now = copy was
   make_change(edit now)
   if now != was { record(was, ending_unticks) }
-  @unticked.remove_all(ending_unticks)
+  @unticks.end(ending_unticks)
   @edits += 1
   save(now)
 }
@@ -146,7 +131,7 @@ fn newest_book() -> Codebook {
 pub fn undo() {
   var earlier = Version { book: newest_book(), ended_unticks: @ended_unticks }
   if not @history.undo(edit earlier) { return }
-  @unticked.add_all(@ended_unticks)
+  @unticks.begin(@ended_unticks)
   @ended_unticks = earlier.ended_unticks
   save(earlier.book)
 }
@@ -156,24 +141,22 @@ pub fn redo() {
   var later = Version { book: newest_book(), ended_unticks: @ended_unticks }
   if not @history.redo(edit later) { return }
   @ended_unticks = later.ended_unticks
-  @unticked.remove_all(@ended_unticks)
-  left_out = @unticked.filter(it => later.book.decisions.has(it) and not @book.decisions.has(it))
+  @unticks.end(@ended_unticks)
+  left_out = @unticks.coded_by_redo(@book, later.book)
   if not left_out.is_empty() { later.book.send_back(left_out) }
   save(later.book)
 }
 
 fn save(changed: Codebook) {
-  // A change of rules lets go of nothing, or adding one and removing it could let a typo in.
-  is_about_rules = changed.rules != @book.rules
-    and changed == Codebook { ..@book, rules: changed.rules }
+  @unticks.follow_change(@book, changed)
   @saved_book.change(book => book = changed)
   @news = ""
-  if is_about_rules { @kept_waiting.add_all(@unticked) } else { @kept_waiting = @unticked }
 }
 
 fn forget_history() {
   @history.clear()
-  (@news, @kept_waiting) = ("", @unticked)
+  @unticks.catch_up()
+  @news = ""
 }
 
 pub fn change_recipe(make_change: fn(edit Recipe)) {
@@ -192,16 +175,16 @@ fn save_recipe(take was: Codebook, now: Codebook) {
 }
 
 // Gives the phrases a category by hand.
-pub fn assign(phrases: Set<Text>, name: Str, unticked: Set<Text> = Set()) {
+pub fn assign(phrases: Set<Text>, name: Str, left_out: Set<Text> = Set()) {
   category = category_named(name, @categories)
   mentions = @wordings.filter(wording => phrases.has(wording.phrase)).sum(wording => wording.count)
-  decide(all_as(category, phrases.keys()), unticked: unticked)
+  decide(all_as(category, phrases.keys()), left_out: left_out)
   @news = "Coded {mentions.with_noun("mention", "mentions")} as {category}."
 }
 
-pub fn decide(choices: Map<Text, Text>, unticked: Set<Text> = Set()) {
+pub fn decide(choices: Map<Text, Text>, left_out: Set<Text> = Set()) {
   answers = @wave?.distinct_answers() else Set()
-  change(book => book.assign(choices, answers, unticked: unticked), ending_unticks: unticked)
+  change(book => book.assign(choices, answers, unticked: left_out), ending_unticks: left_out)
 }
 
 pub fn send_back(phrases: Set<Text>) { change(book => book.send_back(phrases)) }
@@ -218,8 +201,8 @@ pub fn save_rule(rule: Rule, edited: Rule?) { change(book => book.save_rule(rule
 pub fn remove_rule(rule: Rule) { change(book => book.remove_rule(rule)) }
 
 pub fn replace_codebook(opened: Codebook) {
-  change(book => book = opened, ending_unticks: copy @unticked)
-  @kept_waiting.clear()
+  change(book => book = opened, ending_unticks: copy @unticks.phrases)
+  @unticks = Unticks()
 }
 
 pub fn add_wave(name: Str, respondents: Map<Text, List<Text>>) {

@@ -70,8 +70,8 @@ pub view RuleForm(wave: Wave, edit draft: Rule, edited: Rule?, on.done) {
 
 view Preview(wave: Wave, rule: Rule, edited: Rule?) {
   live rules = rules_once_saved(rule, edited)
-  live waiting = project.waiting_once_saved(@rules)
-  live unruled = Unruled(wave, project.book.with_held(@waiting))
+  live held = project.held_once_saved(@rules)
+  live unruled = Unruled(wave, project.book.with_held(@held))
   live rows = @unruled.changes(@rules, project.wordings)
 
   <p class="muted" role="status">
