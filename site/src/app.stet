@@ -10,6 +10,7 @@ import ./phrase_table
 import ./project
 import ./rule_form
 import ./rules_tab
+import ./saved_waves
 import ./top_bar { TopBar }
 import ./unsaved_notice { UnsavedNotice }
 import ./welcome { Welcome }
@@ -41,7 +42,7 @@ claim never uses Storage.set except [
   project.save,
   project.add_wave,
   project.open_wave,
-  project.set_fold_under,
+  saved_waves.set_fold_under,
   project.remove_wave,
   project.save_again,
   project.erase_everything,
@@ -78,7 +79,7 @@ view Page() {
     if not project.unsaved.is_empty() { <UnsavedNotice/> }
     <div class="screen">
       <TopBar/>
-      if project.wave is some(wave) { <Workspace wave={wave}/> } else { <Welcome/> }
+      if saved_waves.open_wave is some(wave) { <Workspace wave={wave}/> } else { <Welcome/> }
     </div>
     <DoubleClickGuard/>
     <dialog.ConfirmDialog/>

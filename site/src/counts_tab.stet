@@ -6,6 +6,7 @@ import ./counts { CountRow, count_rows, counts_csv }
 import ./download { DownloadButton, download }
 import ./folding { fold_rows, folded_categories, read_threshold }
 import ./project
+import ./saved_waves
 import ./summary { Summary }
 import ./tally { Coverage, percent_of }
 import ./wave { Wave }
@@ -13,7 +14,7 @@ import ./wave { Wave }
 pub view CountsTab(wave: Wave) {
   var renaming: Text? = none
 
-  live threshold = read_threshold(project.fold_under)
+  live threshold = read_threshold(saved_waves.fold_under)
   live unfolded = count_rows(project.respondents, project.categories)
   live rows = if @threshold is some(threshold) {
     fold_rows(@unfolded, project.respondents, threshold)
@@ -79,8 +80,8 @@ view FoldField(is_refused: Bool) {
       autocomplete="off"
       aria-describedby="fold-unit fold-refusal"
       aria-invalid={is_refused}
-      value={project.fold_under}
-      on.input={project.set_fold_under(value)}
+      value={saved_waves.fold_under}
+      on.input={saved_waves.set_fold_under(value)}
     />
     <span id="fold-unit">"respondents"</span>
     if is_refused {

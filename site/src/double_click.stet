@@ -1,16 +1,22 @@
 // Once a click has coded or removed something, the rest of a double click would land on whatever
 // came next, which she hasn't seen. So it's dropped, wherever it lands.
-//
-// A browser may not count a finger's taps. Stet drops a quick second one if it lands on a new
-// control, so a button that stays for the next thing has `project.edits` in its key.
 import browser
-import ./project
+
+// How many times this tab has coded, added or removed something. Undo, Redo and the steps don't
+// count, since quick clicks on those are meant.
+var edits = 0
+
+pub fn count_edit() { @edits += 1 }
+
+// A browser may not count a finger's taps. Stet drops a quick second one if it lands on a new
+// control, so a button that stays in its place for the next thing has this in its key.
+pub live fresh_key = @edits
 
 pub view DoubleClickGuard() {
   var edits_at_first_press = 0
 
   fn drop_if_repeat(press: MouseEvent) {
-    if press.detail > 1 and project.edits != @edits_at_first_press {
+    if press.detail > 1 and @edits != @edits_at_first_press {
       press.prevent_default()
       press.stop_propagation()
     }
@@ -18,7 +24,7 @@ pub view DoubleClickGuard() {
 
   // The button's going down is dropped too, since that would take the focus from the next card.
   fn go_down(press: MouseEvent) {
-    if press.detail == 1 { @edits_at_first_press = project.edits }
+    if press.detail == 1 { @edits_at_first_press = @edits }
     drop_if_repeat(press)
   }
 

@@ -4,6 +4,7 @@ import uploads
 import ./paste_choices { ColumnChoices, LayoutChoice, are_set_aside }
 import ./pasting { Columns, Layout }
 import ./project
+import ./saved_waves
 import ./wave { unused_name }
 
 const preview_rows = 4
@@ -73,7 +74,7 @@ pub view PasteForm(takes_focus: Bool = false, on.done) {
         </label>
         <label>
           "Name of this wave"
-          <input value={edit @name} placeholder={unused_name("", project.waves)}/>
+          <input value={edit @name} placeholder={unused_name("", saved_waves.waves)}/>
         </label>
       </div>
       <ColumnFields

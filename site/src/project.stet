@@ -5,23 +5,20 @@ import ./category_names { category_named }
 import ./clusters { Group, phrases_of, propose }
 import ./codebook { Codebook, all_as }
 import ./coding { code_wave }
+import ./double_click
 import ./offers { offers }
 import ./phrase_lists { match_rows }
 import ./recipe { Recipe }
 import ./rule { Rule }
 import ./sample
-import ./saving { Standing, saved_value }
+import ./saved_waves
+import ./saving { saved_value }
 import ./tally { Coverage }
 import ./tidying { Tidier }
 import ./unticks { Unticks }
-import ./wave { Wave, unused_name }
 import ./wordings { count_wordings }
 
 const undo_steps = 100
-
-live waves_slot = storage.slot("waves", List<Wave>(), shows_notice: false)
-live choice_slot = storage.slot("open wave", Text(""), shows_notice: false)
-live threshold_slot = storage.slot("fold under", Text(""), shows_notice: false)
 
 // Undo would erase what another tab has just done, so that tab's change clears the history.
 live book_slot = storage.slot(
@@ -32,20 +29,9 @@ live book_slot = storage.slot(
   on.outside_change: forget_history(),
 )
 
-// The slots are only used through these. Their keys are written twice, since Stet checks what a
-// slot holds only if it's given its key directly.
-live saved_waves = saved_value(@waves_slot, "waves", [])
-live saved_choice = saved_value(@choice_slot, "open wave", "")
-live saved_threshold = saved_value(@threshold_slot, "fold under", "")
-live saved_book = saved_value(@book_slot, "codebook", Codebook(), area: :unsent)
+live saved_book = saved_value(@book_slot, "codebook", Codebook(), "the codebook", area: :unsent)
 
-// Each thing that has unsaved changes, and why.
-pub live unsaved: List<(Text, Standing)> = [
-  (Text("the codebook"), @saved_book.standing),
-  ("the waves", @saved_waves.standing),
-  ("the choice of wave", @saved_choice.standing),
-  ("the number to fold under", @saved_threshold.standing),
-].filter(it => it.1 != :saved)
+pub live unsaved = @saved_book.unsaved + saved_waves.unsaved
 
 // A codebook, and the unticks that ended with the change that made it.
 pub data Version { book: Codebook, ended_unticks: Set<Text> }
@@ -54,15 +40,8 @@ pub var history = History<Version>.new(max_steps: undo_steps)
 var ended_unticks = Set<Text>()
 var unticks = Unticks()
 
-pub live waves = @saved_waves.value
 pub live book = @saved_book.value
 pub live recipe = @book.recipe
-
-// What's typed in "Fold categories under".
-pub live fold_under = @saved_threshold.value
-
-pub live wave: Wave? =
-  @waves.first_where(wave => wave.name == @saved_choice.value) else @waves.last()
 
 live held_for_now = @unticks.held_for_now(@book.rules, Tidier(@recipe))
 
@@ -70,7 +49,7 @@ pub fn held_once_saved(rules: [Rule]) -> Set<Text> {
   @unticks.held_once_saved(rules, Tidier(@recipe))
 }
 
-pub live respondents = if @wave is some(wave) {
+pub live respondents = if saved_waves.open_wave is some(wave) {
   code_wave(wave, @book.with_held(@held_for_now))
 } else {
   []
@@ -86,10 +65,6 @@ pub live categories = @book.categories()
 // What the latest change did, if it was an assignment.
 pub var news = ""
 
-// How many times this tab has coded, added or removed something. Undo, Redo and the steps don't
-// count, since quick clicks on those are meant.
-pub var edits = 0
-
 pub fn is_ticked(group: Group) -> Bool {
   not group.wordings.any(wording => @unticks.phrases.has(wording.phrase))
 }
@@ -100,7 +75,7 @@ pub fn set_ticked(group: Group, is_wanted: Bool) {
 }
 
 task forget_unticks {
-  restart on @wave?.name
+  restart on saved_waves.open_wave?.name
 
   @unticks = Unticks()
 }
@@ -112,7 +87,7 @@ fn change(make_change: fn(edit Codebook), ending_unticks: Set<Text> = Set()) {
   make_change(edit now)
   if now != was { record(was, ending_unticks) }
   @unticks.end(ending_unticks)
-  @edits += 1
+  double_click.count_edit()
   save(now)
 }
 
@@ -183,7 +158,7 @@ pub fn assign(phrases: Set<Text>, name: Str, left_out: Set<Text> = Set()) {
 }
 
 pub fn decide(choices: Map<Text, Text>, left_out: Set<Text> = Set()) {
-  answers = @wave?.distinct_answers() else Set()
+  answers = saved_waves.open_wave?.distinct_answers() else Set()
   change(book => book.assign(choices, answers, unticked: left_out), ending_unticks: left_out)
 }
 
@@ -206,48 +181,36 @@ pub fn replace_codebook(opened: Codebook) {
 }
 
 pub fn add_wave(name: Str, respondents: Map<Text, List<Text>>) {
-  added = @saved_waves.change(waves => {
-    unused = unused_name(name, waves)
-    waves.push(Wave { name: unused, respondents })
-    unused
-  })
-
-  @edits += 1
-  open_wave(added)
+  open_wave(saved_waves.add(name, respondents))
 }
 
 pub fn add_sample_wave() {
-  number = @waves.size + 1
+  number = saved_waves.waves.size + 1
   add_wave("Sample wave {number}", sample.survey(number))
 }
 
 pub fn open_wave(name: Str) {
-  @saved_choice.overwrite(name)
+  saved_waves.choose(name)
   @news = ""
 }
 
-pub fn set_fold_under(typed: Str) { @saved_threshold.overwrite(typed) }
-
 pub fn remove_wave(name: Str) {
-  @saved_waves.change(waves => waves.retain(wave => wave.name != name))
-  @edits += 1
+  saved_waves.remove(name)
 
   // This is how a person makes room, so what didn't fit before may fit now.
   save_again()
 }
 
+// The codebook comes first, so that it has the first call on any room.
 pub fn save_again() {
-  @saved_book.save_again()
-  @saved_waves.save_again()
-  @saved_choice.save_again()
-  @saved_threshold.save_again()
+  @saved_book.do(:save_again)
+  saved_waves.do_to_each(:save_again)
 }
 
+// The waves go first, which makes room to write the rest.
 pub fn erase_everything() {
-  @saved_waves.overwrite([])
-  open_wave("")
-  set_fold_under("")
-  @saved_book.overwrite(Codebook())
-  @edits += 1
+  saved_waves.do_to_each(:erase)
+  @saved_book.do(:erase)
+  double_click.count_edit()
   forget_history()
 }

@@ -2,6 +2,7 @@
 import icons { Icon }
 import ./cluster_card { ClusterCard }
 import ./clusters { Cluster, combine }
+import ./double_click
 import ./project
 import ./tally { percent_of }
 
@@ -51,7 +52,7 @@ pub view Queue(on.finish) {
       if @current is some(cluster) {
         // What was unticked may lead the next cluster, which still needs a card of its own.
         <ClusterCard
-          key={(cluster.spelling, project.edits)}
+          key={(cluster.spelling, double_click.fresh_key)}
           cluster={cluster}
           can_skip={@listed.size > 1}
           on.skip={go_to(@position + 1)}

@@ -1,6 +1,7 @@
 import icons { Icon }
 import extra/data_table { column }
 import widgets/toasts
+import ./double_click
 import ./project
 import ./rule { Rule }
 import ./rule_form { RuleForm }
@@ -80,7 +81,8 @@ view RuleList(on.edit: Rule) {
         "tidied" => "{row.tidied}"
         "category" => <span class="category">{row.category}</span>
         "mentions" => "{row.mentions.with_commas()}"
-        else => <Actions key={project.edits} row={row} on.edit={on.edit(value)}/>
+        // The next rule moves up into this row, and a double tap on Remove mustn't take it too.
+        else => <Actions key={double_click.fresh_key} row={row} on.edit={on.edit(value)}/>
       }
     }
   </data_table.Table>

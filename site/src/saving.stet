@@ -6,11 +6,19 @@ import storage
 // A tab is overtaken when another saves a value to which this one has unsaved changes.
 pub type Standing = saved | no_room | overtaken
 
-// `key`, `default` and `area` are the slot's own.
+// A value with unsaved changes, by the name that the notice gives it, and why.
+pub data Unsaved { name: Text, standing: Standing }
+
+// What's done to every saved value in turn.
+pub type Chore = save_again | erase
+
+// `key`, `default` and `area` are the slot's own. The slot is made by the caller, since Stet checks
+// what a slot holds only if it's given its key directly.
 pub helper saved_value<T: Json + Copy + Owned + Equal>(
   slot: storage.slot<T>,
   key: Str,
   default: T,
+  name: Str,
   area: StorageArea = :local,
 ) {
   live other_tabs = storage.watch(key, on.outside_change: look_again())
@@ -19,8 +27,16 @@ pub helper saved_value<T: Json + Copy + Owned + Equal>(
   var base: Text? = none
   var was_failing = false
 
-  pub var standing = Standing.saved
+  var standing = Standing.saved
+
   pub live value = slot.value
+
+  // It's empty while this value is saved.
+  pub live unsaved: List<Unsaved> = if @standing == :saved {
+    []
+  } else {
+    [Unsaved { name, standing: @standing }]
+  }
 
   pub fn read_again() { slot.read_again() }
 
@@ -37,9 +53,12 @@ pub helper saved_value<T: Json + Copy + Owned + Equal>(
     look_again()
   }
 
-  pub fn save_again() {
-    if slot.has_failed {
-      change(_ => {})
+  pub fn do(chore: Chore) {
+    match chore {
+      :save_again => if slot.has_failed {
+        change(_ => {})
+      }
+      :erase => overwrite(default)
     }
   }
 

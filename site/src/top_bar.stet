@@ -1,11 +1,12 @@
 import icons { Icon }
 import ./project
+import ./saved_waves
 import ./wave_menu { WaveMenu }
 
 pub view TopBar() {
   <header class="top-bar">
     <h1><Icon name={icons.tags}/>"Answer Coder"</h1>
-    if project.wave is some(wave) {
+    if saved_waves.open_wave is some(wave) {
       <WaveMenu open_name={wave.name}/>
       <button class="ghost end" disabled={not project.history.can_undo()} on.click={project.undo()}>
         <Icon name={icons.undo_2}/>"Undo"

@@ -5,8 +5,8 @@ import ./download { DownloadButton }
 import ./project
 
 pub view UnsavedNotice() {
-  live overtaken = project.unsaved.filter(it => it.1 == :overtaken).map(it => it.0)
-  live needs_room = project.unsaved.any(it => it.1 == :no_room)
+  live overtaken = project.unsaved.filter(it => it.standing == :overtaken).map(it => it.name)
+  live needs_room = project.unsaved.any(it => it.standing == :no_room)
 
   // The screen begins to scroll by itself once this is drawn, which would lose her place in it.
   fn keep_place() {

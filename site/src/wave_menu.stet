@@ -4,6 +4,7 @@ import widgets/dialog
 import widgets/menus
 import ./paste_form { PasteForm }
 import ./project
+import ./saved_waves
 
 pub view WaveMenu(open_name: Str) {
   var is_adding = false
@@ -12,7 +13,7 @@ pub view WaveMenu(open_name: Str) {
     view label() {
       <span>{open_name}</span><Icon name={icons.chevron_down}/>
     }
-    for wave in project.waves {
+    for wave in saved_waves.waves {
       <menus.RadioItem checked={wave.name == open_name} on.click={project.open_wave(wave.name)}>
         {wave.name}
       </menus.RadioItem>
