@@ -6,6 +6,7 @@ import ./cluster_card
 import ./codebook_transfer
 import ./counts_tab
 import ./double_click { DoubleClickGuard }
+import ./editing
 import ./phrase_table
 import ./project
 import ./rule_form
@@ -19,16 +20,18 @@ import ./workspace { Workspace }
 // What can't be undone is only done after a yes.
 claim before project.erase_everything() { dialog.confirm returned true }
 claim before project.remove_wave(_) { dialog.confirm returned true }
+claim never uses editing.erase except [project.erase_everything]
+claim never uses saved_waves.remove except [project.remove_wave]
 
 // These are all the ways to change the codebook.
-claim never uses project.save except [
-  project.change,
-  project.save_recipe,
-  project.undo,
-  project.redo,
+claim never uses editing.save except [
+  editing.change,
+  editing.save_recipe,
+  editing.undo,
+  editing.redo,
 ]
 
-claim never uses project.change except [
+claim never uses editing.change except [
   project.decide,
   project.send_back,
   project.rename_category,
@@ -39,9 +42,9 @@ claim never uses project.change except [
 ]
 
 claim never uses Storage.set except [
-  project.save,
+  editing.save,
   project.add_wave,
-  project.open_wave,
+  project.choose_wave,
   saved_waves.set_fold_under,
   project.remove_wave,
   project.save_again,
@@ -70,8 +73,8 @@ view Page() {
   fn press(key: KeyEvent) {
     shortcut = @listener.press(key, commands) else return
     match shortcut {
-      :undo => project.undo()
-      :redo => project.redo()
+      :undo => editing.undo()
+      :redo => editing.redo()
     }
   }
 

@@ -1,14 +1,14 @@
 import text_search
 import widgets/combobox { Combobox }
 import widgets/dialog
-import ./project
+import ./results
 import ./tidying { single_spaced }
 
 const max_options = 50
 
 // A field for a category's name, which offers those that there are.
 pub view CategoryField(edit typed: Text, on.choose: Text, ...Combobox) {
-  live options = project.categories.filter(name => text_search.contains(name, @typed))
+  live options = results.categories.filter(name => text_search.contains(name, @typed))
 
   <Combobox
     aria-label="Category"

@@ -3,8 +3,10 @@ import widgets/shortcuts
 import ./category_dialog { CategoryField }
 import ./category_names { category_named, not_codable }
 import ./clusters { Cluster, Group, phrases_of, sources_of }
+import ./editing
 import ./matching { Matcher }
 import ./project
+import ./results
 import ./suggestions
 
 const max_wordings = 10
@@ -13,7 +15,7 @@ const max_sources = 3
 pub view ClusterCard(cluster: Cluster, can_skip: Bool, on.skip, on.coded) {
   var typed = ""
 
-  live ticked = cluster.groups.filter(group => project.is_ticked(group))
+  live ticked = cluster.groups.filter(group => is_included(group))
 
   // A tie gets no default, so that a run of Enters can't settle it unseen.
   live default_name = if @ticked.first() is some(group) and not cluster.is_tied() {
@@ -23,12 +25,12 @@ pub view ClusterCard(cluster: Cluster, can_skip: Bool, on.skip, on.coded) {
   }
 
   live name =
-    category_named(if @typed.is_blank() { @default_name } else { @typed }, project.categories)
+    category_named(if @typed.is_blank() { @default_name } else { @typed }, results.categories)
 
   fn code_as(category: Str) {
     if category.is_empty() or @ticked.is_empty() { return }
-    left_out = cluster.groups.filter(group => not project.is_ticked(group))
-    project.assign(phrases_of(@ticked), category, left_out: phrases_of(left_out))
+    left_out = cluster.groups.filter(group => not is_included(group))
+    project.assign(phrases_of(@ticked), category, unticked: phrases_of(left_out))
     on.coded()
   }
 
@@ -39,7 +41,7 @@ pub view ClusterCard(cluster: Cluster, can_skip: Bool, on.skip, on.coded) {
     }
 
     key.prevent_default()
-    project.undo()
+    editing.undo()
     Window.focus("category")
   }
 
@@ -59,7 +61,7 @@ pub view ClusterCard(cluster: Cluster, can_skip: Bool, on.skip, on.coded) {
         <span>
           if @name.is_empty() {
             "Code"
-          } else if project.categories.has(@name) {
+          } else if results.categories.has(@name) {
             "Add to {@name}"
           } else {
             "Create {@name}"
@@ -72,8 +74,8 @@ pub view ClusterCard(cluster: Cluster, can_skip: Bool, on.skip, on.coded) {
       for group in cluster.groups {
         <GroupRow
           group={group}
-          is_ticked={project.is_ticked(group)}
-          on.tick={project.set_ticked(group, value)}
+          is_ticked={is_included(group)}
+          on.tick={editing.set_ticked(phrases_of([group]), value)}
         />
       }
     </ul>
@@ -88,16 +90,20 @@ pub view ClusterCard(cluster: Cluster, can_skip: Bool, on.skip, on.coded) {
   </article>
 }
 
+fn is_included(group: Group) -> Bool {
+  not group.wordings.any(wording => editing.unticks.phrases.has(wording.phrase))
+}
+
 view Choices(cluster: Cluster, is_disabled: Bool, on.pick: Text) {
   live categories = if cluster.is_tied() {
     cluster.groups[0].rivals()
   } else {
-    suggestions.related_categories(cluster.spelling, project.book)
+    suggestions.related_categories(cluster.spelling, editing.book)
   }
 
   live lead = if not cluster.is_tied() {
     "Or add it to"
-  } else if Matcher(project.book).is_equally_close(cluster.title(), @categories) {
+  } else if Matcher(editing.book).is_equally_close(cluster.title(), @categories) {
     "Your call. It's equally close to"
   } else {
     "Your call. With your keyword rules, it could be"
@@ -117,7 +123,7 @@ view Choices(cluster: Cluster, is_disabled: Bool, on.pick: Text) {
 
 // A fragment such as "breakfast" only makes sense beside the answer that it came from.
 view Sources(cluster: Cluster) {
-  live sources = sources_of(phrases_of(cluster.groups), project.respondents)
+  live sources = sources_of(phrases_of(cluster.groups), results.respondents)
   live shown = min(max_sources, @sources.size)
 
   if @sources.is_empty() { return }

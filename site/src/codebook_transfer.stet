@@ -5,10 +5,11 @@ import widgets/dialog
 import widgets/toasts
 import ./codebook_file
 import ./download { download }
+import ./editing
 import ./project
 
 pub fn download_codebook() {
-  download("codebook.json", codebook_file.encode(project.book))
+  download("codebook.json", codebook_file.encode(editing.book))
 }
 
 pub view OpenCodebookButton() {
@@ -32,8 +33,8 @@ action open_codebook(file: File) {
     return
   }
 
-  if project.book.has_work() {
-    detail = "Yours has {project.book.size_in_words()}, and this one has {opened.size_in_words()}."
+  if editing.book.has_work() {
+    detail = "Yours has {editing.book.size_in_words()}, and this one has {opened.size_in_words()}."
     if not await dialog.confirm("Replace your codebook?", detail: detail, accept: "Replace") {
       return
     }

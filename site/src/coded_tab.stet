@@ -1,12 +1,12 @@
 import extra/data_table { DataTable, column }
 import ./coded_table { CodedRow, coded_csv, coded_rows }
 import ./download { DownloadButton, download }
-import ./project
+import ./results
 import ./summary { Summary }
 import ./wave { Wave }
 
 pub view CodedTab(wave: Wave) {
-  live rows = coded_rows(project.respondents)
+  live rows = coded_rows(results.respondents)
   live columns = [
     column("id", "Respondent"),
     column("answer", "Answer", cell_class: "wrap"),
@@ -18,7 +18,7 @@ pub view CodedTab(wave: Wave) {
   <Summary text="The download has every respondent, in the order pasted, with a column of ones and zeros for each category.">
     <DownloadButton
       label="Download table"
-      on.click={download("{wave.name} coded.csv", coded_csv(@rows, project.categories))}
+      on.click={download("{wave.name} coded.csv", coded_csv(@rows, results.categories))}
     />
   </Summary>
   <DataTable class="results" table={@table} label="Coded answers">

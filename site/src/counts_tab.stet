@@ -6,6 +6,7 @@ import ./counts { CountRow, count_rows, counts_csv }
 import ./download { DownloadButton, download }
 import ./folding { fold_rows, folded_categories, read_threshold }
 import ./project
+import ./results
 import ./saved_waves
 import ./summary { Summary }
 import ./tally { Coverage, percent_of }
@@ -15,9 +16,9 @@ pub view CountsTab(wave: Wave) {
   var renaming: Text? = none
 
   live threshold = read_threshold(saved_waves.fold_under)
-  live unfolded = count_rows(project.respondents, project.categories)
+  live unfolded = count_rows(results.respondents, results.categories)
   live rows = if @threshold is some(threshold) {
-    fold_rows(@unfolded, project.respondents, threshold)
+    fold_rows(@unfolded, results.respondents, threshold)
   } else {
     @unfolded
   }
@@ -31,7 +32,7 @@ pub view CountsTab(wave: Wave) {
   ]
   live table = data_table.table(@rows, row => row.id(), @columns, is_paged: false)
 
-  <Summary text={describe(project.coverage)}>
+  <Summary text={describe(results.coverage)}>
     <DownloadButton
       label="Download counts"
       disabled={@rows.is_empty()}

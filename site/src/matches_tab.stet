@@ -1,5 +1,5 @@
 import ./phrase_table { PhraseTable }
-import ./project
+import ./results
 import ./summary { Summary }
 
 const explanation = "These were coded automatically, since they're spelled like phrases that you "
@@ -9,7 +9,7 @@ const explanation = "These were coded automatically, since they're spelled like 
 pub view MatchesTab() {
   <Summary text={explanation}/>
   <PhraseTable
-    rows={project.matches}
+    rows={results.matches}
     label="Automatic matches"
     empty="There are no new spellings to check."
     can_confirm={true}

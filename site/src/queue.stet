@@ -3,7 +3,8 @@ import icons { Icon }
 import ./cluster_card { ClusterCard }
 import ./clusters { Cluster, combine }
 import ./double_click
-import ./project
+import ./editing
+import ./results
 import ./tally { percent_of }
 
 pub view Queue(on.finish) {
@@ -12,9 +13,9 @@ pub view Queue(on.finish) {
   var search = "", is_combining = false
 
   live listed = if @search.is_blank() {
-    project.clusters
+    results.clusters
   } else {
-    project.clusters.filter(cluster => cluster.has_text(@search.trim()))
+    results.clusters.filter(cluster => cluster.has_text(@search.trim()))
   }
 
   live position = if @wanted < @listed.size { @wanted } else { 0 }
@@ -34,7 +35,7 @@ pub view Queue(on.finish) {
   }
 
   fn undo() {
-    project.undo()
+    editing.undo()
     go_to(@position)
   }
 
@@ -43,7 +44,7 @@ pub view Queue(on.finish) {
     Window.focus("category")
   }
 
-  if project.clusters.is_empty() {
+  if results.clusters.is_empty() {
     <Finished on.click={on.finish()}/>
     return
   }
@@ -64,7 +65,7 @@ pub view Queue(on.finish) {
       <News on.undo={undo()}/>
     </div>
     <section class="queue">
-      <h2>"{project.clusters.size.with_noun("cluster", "clusters")} to name"</h2>
+      <h2>"{results.clusters.size.with_noun("cluster", "clusters")} to name"</h2>
       <input
         type="search"
         aria-label="Find clusters"
@@ -99,7 +100,7 @@ view Finished(on.click) {
     <Icon name={icons.circle_check}/>
     <h2>"Every answer is coded"</h2>
     <p class="muted">
-      "Your codebook has {project.book.size_in_words()}, ready for the next wave."
+      "Your codebook has {editing.book.size_in_words()}, ready for the next wave."
     </p>
     <button id="see-counts" class="primary" on.click={on.click()}>"See the counts"</button>
   </div>
@@ -107,8 +108,8 @@ view Finished(on.click) {
 
 view News(on.undo) {
   <p class="news">
-    <span role="status">{project.news}</span>
-    if project.news.is_empty() {
+    <span role="status">{editing.news}</span>
+    if editing.news.is_empty() {
       "Press Enter in the field to code a cluster and go on to the next."
     } else {
       " " <button class="link" on.click={on.undo()}>"Undo that"</button>
@@ -117,7 +118,7 @@ view News(on.undo) {
 }
 
 view Entry(cluster: Cluster) {
-  live largest = project.clusters.first()?.count else 0
+  live largest = results.clusters.first()?.count else 0
 
   <span class="share" style.width="{percent_of(cluster.count, @largest)}%"></span>
   <span class="title">{cluster.title()}</span>

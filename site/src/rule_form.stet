@@ -3,16 +3,19 @@ import extra/data_table { column }
 import widgets/toasts
 import ./category_dialog { CategoryField }
 import ./category_names { category_named }
+import ./editing
 import ./preview { ChangeRow, Unruled }
 import ./project
+import ./results
 import ./rule { Rule }
+import ./tidying { Tidier }
 import ./wave { Wave }
 
 // `edited` is the saved rule that the draft would replace.
 pub view RuleForm(wave: Wave, edit draft: Rule, edited: Rule?, on.done) {
   var was_refused = false
 
-  live rule = Rule { ..@draft, category: category_named(@draft.category, project.categories) }
+  live rule = Rule { ..@draft, category: category_named(@draft.category, results.categories) }
 
   fn save() {
     if @rule.refusal() is not none {
@@ -70,9 +73,9 @@ pub view RuleForm(wave: Wave, edit draft: Rule, edited: Rule?, on.done) {
 
 view Preview(wave: Wave, rule: Rule, edited: Rule?) {
   live rules = rules_once_saved(rule, edited)
-  live held = project.held_once_saved(@rules)
-  live unruled = Unruled(wave, project.book.with_held(@held))
-  live rows = @unruled.changes(@rules, project.wordings)
+  live held = editing.unticks.held_once_saved(@rules, Tidier(editing.recipe))
+  live unruled = Unruled(wave, editing.book.with_held(@held))
+  live rows = @unruled.changes(@rules, results.wordings)
 
   <p class="muted" role="status">
     if rule.refusal() is not none {
@@ -88,7 +91,7 @@ view Preview(wave: Wave, rule: Rule, edited: Rule?) {
 }
 
 fn rules_once_saved(rule: Rule, edited: Rule?) -> List<Rule> {
-  var book = copy project.book
+  var book = copy editing.book
   book.save_rule(rule, edited: edited)
   book.rules
 }

@@ -2,7 +2,9 @@ import icons { Icon }
 import extra/data_table { column }
 import widgets/toasts
 import ./double_click
+import ./editing
 import ./project
+import ./results
 import ./rule { Rule }
 import ./rule_form { RuleForm }
 import ./rule_report { RuleRow, rule_rows }
@@ -16,10 +18,10 @@ pub view RulesTab(wave: Wave) {
   var draft = Rule(), chosen: Rule? = none
 
   // If the rule goes while it's being edited, as by an Undo, the draft becomes a new one.
-  live edited: Rule? = project.book.rules.first_where(rule => rule == @chosen)
+  live edited: Rule? = editing.book.rules.first_where(rule => rule == @chosen)
 
-  fn fill_in(rule: Rule, editing: Rule? = none) {
-    (@draft, @chosen) = (rule, editing)
+  fn fill_in(rule: Rule, saved: Rule? = none) {
+    (@draft, @chosen) = (rule, saved)
     Window.focus("rule-words")
   }
 
@@ -32,18 +34,18 @@ pub view RulesTab(wave: Wave) {
   />
   <Offers on.choose={fill_in(value)}/>
   <h2>"Your rules"</h2>
-  <RuleList on.edit={fill_in(value, editing: value)}/>
+  <RuleList on.edit={fill_in(value, saved: value)}/>
 }
 
 view Offers(on.choose: Rule) {
-  if project.offered.is_empty() { return }
+  if results.offered.is_empty() { return }
   <section class="offers" aria-labelledby="offers-heading">
     <h2 id="offers-heading">"Offers"</h2>
     <p class="muted">
       "From what you've coded, with the mentions still to name that each would fit."
     </p>
     <ul>
-      for offer in project.offered key offer.rule.words {
+      for offer in results.offered key offer.rule.words {
         <li>
           <button on.click={on.choose(offer.rule)}>
             <span class="typed">{offer.rule.words}</span>
@@ -59,7 +61,7 @@ view Offers(on.choose: Rule) {
 }
 
 view RuleList(on.edit: Rule) {
-  live rows = rule_rows(project.wordings, project.book)
+  live rows = rule_rows(results.wordings, editing.book)
   live columns = [
     column("typed", "Rule", cell_class: "wrap"),
     column("tidied", "After the steps", cell_class: "wrap"),
@@ -94,7 +96,7 @@ view Actions(row: RuleRow, on.edit: Rule) {
     project.remove_rule(rule)
   }
 
-  rule = project.book.rules.get(row.position) else return
+  rule = editing.book.rules.get(row.position) else return
 
   <button
     class="ghost icon small"

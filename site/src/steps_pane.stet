@@ -1,13 +1,13 @@
 // The stack of steps, each with the number of different texts that it leaves.
 import extra/sortable { Sortable }
+import ./editing { change_recipe }
 import ./funnel { Funnel }
-import ./project { change_recipe }
 import ./recipe { Tidy, TidyStep, Typos }
 import ./tidying { read_short_form }
 import ./wave { Wave }
 
 pub view StepsPane(wave: Wave) {
-  live recipe = project.recipe
+  live recipe = editing.recipe
   live funnel = Funnel.of(wave, @recipe)
 
   <aside class="steps" aria-label="Steps">
@@ -113,14 +113,14 @@ view Fillers() {
   <label>
     "Filler words"
     <textarea
-      value={project.recipe.fillers}
+      value={editing.recipe.fillers}
       on.change={change_recipe(it => it.fillers = copy value)}
     ></textarea>
   </label>
 }
 
 view ShortForms() {
-  live lines = project.recipe.short_forms
+  live lines = editing.recipe.short_forms
 
   <label>
     "Short forms"
@@ -147,7 +147,7 @@ view TypoLimit() {
     for count in 1..=3 {
       <button
         class="small"
-        aria-pressed={project.recipe.max_typos == count}
+        aria-pressed={editing.recipe.max_typos == count}
         on.click={choose(count)}
       >
         {count.with_noun("typo", "typos")}

@@ -1,5 +1,5 @@
 import icons { Icon }
-import ./project
+import ./editing
 import ./saved_waves
 import ./wave_menu { WaveMenu }
 
@@ -8,10 +8,10 @@ pub view TopBar() {
     <h1><Icon name={icons.tags}/>"Answer Coder"</h1>
     if saved_waves.open_wave is some(wave) {
       <WaveMenu open_name={wave.name}/>
-      <button class="ghost end" disabled={not project.history.can_undo()} on.click={project.undo()}>
+      <button class="ghost end" disabled={not editing.history.can_undo()} on.click={editing.undo()}>
         <Icon name={icons.undo_2}/>"Undo"
       </button>
-      <button class="ghost" disabled={not project.history.can_redo()} on.click={project.redo()}>
+      <button class="ghost" disabled={not editing.history.can_redo()} on.click={editing.redo()}>
         <Icon name={icons.redo_2}/>"Redo"
       </button>
     }

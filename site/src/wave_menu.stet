@@ -14,7 +14,7 @@ pub view WaveMenu(open_name: Str) {
       <span>{open_name}</span><Icon name={icons.chevron_down}/>
     }
     for wave in saved_waves.waves {
-      <menus.RadioItem checked={wave.name == open_name} on.click={project.open_wave(wave.name)}>
+      <menus.RadioItem checked={wave.name == open_name} on.click={project.choose_wave(wave.name)}>
         {wave.name}
       </menus.RadioItem>
     }

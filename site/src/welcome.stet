@@ -1,6 +1,7 @@
 // The first screen, for as long as there are no answers.
 import icons { Icon }
 import ./codebook_transfer { OpenCodebookButton }
+import ./editing
 import ./paste_form { PasteForm }
 import ./project
 import ./wave_menu
@@ -36,10 +37,10 @@ pub view Welcome() {
     </div>
     <div class="card stack">
       <h3>"Code your own answers"</h3>
-      if project.book.has_work() {
+      if editing.book.has_work() {
         <p class="alert primary">
           <span>
-            "Your codebook of {project.book.size_in_words()} will be applied. "
+            "Your codebook of {editing.book.size_in_words()} will be applied. "
             <button class="link" on.click={wave_menu.start_over()}>"Start without it"</button>
           </span>
         </p>

@@ -5,8 +5,8 @@ import ./coded_tab { CodedTab }
 import ./counts_tab { CountsTab }
 import ./coverage_bar { CoverageBar }
 import ./matches_tab { MatchesTab }
-import ./project
 import ./queue { Queue }
+import ./results
 import ./rules_tab { RulesTab }
 import ./steps_pane { StepsPane }
 import ./wave { Wave }
@@ -23,7 +23,7 @@ table Section | label: Str {
 pub view Workspace(wave: Wave) {
   var section = Section.naming
 
-  <CoverageBar coverage={project.coverage}/>
+  <CoverageBar coverage={results.coverage}/>
   <div class="workspace">
     <main>
       <tabs.Tabs
@@ -35,8 +35,8 @@ pub view Workspace(wave: Wave) {
       >
         view label(section) {
           <span>{section.label}</span>
-          if section == :matches and not project.matches.is_empty() {
-            <span class="badge">{project.matches.size.with_commas()}</span>
+          if section == :matches and not results.matches.is_empty() {
+            <span class="badge">{results.matches.size.with_commas()}</span>
           }
         }
       </tabs.Tabs>
