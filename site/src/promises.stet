@@ -104,6 +104,10 @@ pub spec fn has_no_unknown_category(mention: Mention, book: Codebook) -> Bool {
 
 // It has the one verdict that decisions, typos and the keyword rules give it between them.
 pub spec fn goes_by_rules(mention: Mention, matcher: Matcher, ruler: Ruler, count: Int) -> Bool {
+  claim if result and matcher.is_tie(mention.phrase, mention.spelling) {
+    mention.verdict is :tied(_)
+  }
+
   any unruled: Mention {
     unruled.phrase == mention.phrase
       and unruled.spelling == mention.spelling
