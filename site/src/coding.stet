@@ -26,7 +26,7 @@ pub fn code_wave(wave: Wave, book: Codebook) -> List<Respondent> {
   }
 
   // For its second, that nobody counts twice, each respondent is here once, with her own mentions.
-  claim lists_everyone(result, wave, wave.respondents.size)
+  claim lists_everyone(result, wave)
   claim every respondent in result {
     are_pieces_of(respondent.mentions, respondent.answers, book, book.splitter())
   }

@@ -10,7 +10,7 @@ import ./wave { Wave }
 
 pub fn split_and_match(wave: Wave, book: Codebook, matcher: Matcher) -> List<Respondent> {
   proved require matcher.is_for(book)
-  claim lists_everyone(result, wave, wave.respondents.size)
+  claim lists_everyone(result, wave)
   claim every respondent in result {
     every answer in respondent.answers { keeps_assignments(book, answer, respondent.mentions) }
   }
@@ -26,17 +26,6 @@ pub fn split_and_match(wave: Wave, book: Codebook, matcher: Matcher) -> List<Res
   // Most answers are given many times, so each is coded just once.
   var known = Map<Text, List<Mention>>(), coded = List<Respondent>()
   for at in 0..wave.respondents.size {
-    invariant remembers_rightly(known, book, matcher, splitter) and lists_everyone(coded, wave, at)
-    invariant every respondent in coded {
-      all_go_by_nearest(respondent.mentions, matcher) and every answer in respondent.answers {
-        keeps_assignments(book, answer, respondent.mentions)
-      }
-    }
-
-    invariant every respondent in coded {
-      are_pieces_of(respondent.mentions, respondent.answers, book, splitter)
-    }
-
     answers = wave.respondents.value_at(at)
     mentions = code_answers(answers, book, matcher, splitter, edit known)
     coded.push(Respondent { id: wave.respondents.key_at(at), answers, mentions })

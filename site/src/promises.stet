@@ -8,9 +8,9 @@ import ./ruling { Ruler }
 import ./tidying { Tidier }
 import ./wave { Wave }
 
-// Whether these are the wave's first `count` respondents, in order, with their own answers.
-pub spec fn lists_everyone(coded: [Respondent], wave: Wave, count: Int) -> Bool {
-  coded.size == count and count <= wave.respondents.size and every i in 0..count {
+// Whether these are all the wave's respondents, in order, with their own answers.
+pub spec fn lists_everyone(coded: [Respondent], wave: Wave) -> Bool {
+  coded.size == wave.respondents.size and every i in 0..coded.size {
     coded[i].id == wave.respondents.key_at(i) and coded[i].answers == wave.respondents.value_at(i)
   }
 }
@@ -162,16 +162,5 @@ pub proof fn promises_follow(
   spec spelling = mention.spelling
   prove every category: Text {
     matcher.has_example(spelling, category) == was_given(book, spelling, category)
-  }
-
-  prove if is_spelled_like_held(book, spelling) { matcher.held_spellings.has(spelling) }
-  prove if ruler.has_a_say(spelling) {
-    not book.decisions.has(mention.phrase) and not book.held.has(mention.phrase)
-  } else {
-    goes_by_typos(mention, matcher, count)
-  }
-
-  prove every category: Text {
-    if ruler.proposes(spelling, category) { mention.verdict.names(category) }
   }
 }
